@@ -1,0 +1,79 @@
+// An ornament, and the choice of one for an interval.
+import json { Json }
+import ./pattern { Pattern }
+
+pub const lowest_height = -3
+pub const highest_height = 6
+pub const fewest_beats = 2
+pub const most_beats = 6
+
+// How many steps a drawn note is from the first note, in the direction that the tune is going.
+pub type Height = Int where lowest_height <= it <= highest_height
+
+// What happens on each beat after the first, which belongs to the note that's being decorated. A
+// beat that's none holds the note before it.
+pub type Drawing = List<Height?> where fewest_beats - 1 <= it.size <= most_beats - 1
+
+pub table Tint | color: Literal {
+  ice          | "#7dd3fc"
+  violet       | "#c4b5fd"
+  mint         | "#6ee7c8"
+  rose         | "#f9a8d4"
+  peach        | "#fdba8c"
+  lime         | "#c5ee7d"
+  cobalt       | "#86a5ff"
+  coral        | "#fb8a94"
+}
+
+pub data Ornament is Json {
+  name: Text,
+  pattern: Pattern,
+  drawing: Drawing,
+  tint: Tint = :ice,
+  is_on: Bool = true,
+}
+
+pub fn Ornament.beats(self) -> Int { @drawing.size + 1 }
+
+pub fn Ornament.matches(self, interval: Int) -> Bool { @is_on and @pattern.fits(interval) }
+
+// How many steps above the first note the ornament is on a beat, or none if it holds there. The
+// drawing is stretched to reach across the interval, and turned upside down if that falls.
+pub fn Ornament.steps_at(self, beat: Int, interval: Int) -> Int? {
+  require 0 <= beat < @beats()
+
+  if beat == 0 { return 0 }
+  drawn = try @drawing[beat - 1]
+  stretch = interval.abs() * beat / @beats() - @pattern.kind.sample * beat / @beats()
+  if interval < 0 { -(drawn + stretch) } else { drawn + stretch }
+}
+
+// Whether the ornament at `index` is the most specific match, and the first of any that tie.
+pub spec fn wins(ornaments: [Ornament], index: Int, interval: Int) -> Bool {
+  0 <= index < ornaments.size
+    and ornaments[index].matches(interval)
+    and every at, rival in ornaments {
+      if rival.matches(interval) {
+        own = ornaments[index].pattern.breadth()
+        own < rival.pattern.breadth() or (own == rival.pattern.breadth() and index <= at)
+      }
+    }
+}
+
+// The position of the ornament that decorates this interval.
+pub fn choose(ornaments: [Ornament], interval: Int) -> Int? {
+  claim (result is none) == (every ornament in ornaments { not ornament.matches(interval) })
+  claim if result is some(index) { wins(ornaments, index, interval) }
+
+  var best: Int? = none
+  for index, ornament in ornaments {
+    if not ornament.matches(interval) { continue }
+    if best is some(leader) and ornaments[leader].pattern.breadth() <= ornament.pattern.breadth() {
+      continue
+    }
+
+    best = index
+  }
+
+  best
+}

@@ -1,0 +1,35 @@
+import ./pattern { Direction, Kind }
+
+fn ornament_for(kind: Kind, direction: Direction = :either) -> Ornament {
+  Ornament { name: "", pattern: Pattern { kind, direction }, drawing: [1, 2, 3] }
+}
+
+fn figure(ornament: Ornament, interval: Int) -> List<Int?> {
+  List.filled_by(ornament.beats(), beat => ornament.steps_at(beat, interval))
+}
+
+test "the most specific match wins, wherever it is in the list" {
+  ornaments = [
+    ornament_for(:anything),
+    ornament_for(:leap, :up),
+    ornament_for(:leap),
+    ornament_for(:wide_leap, :up),
+  ]
+  expect [0, 3, -3, 9, -9].map(it => choose(ornaments, it)) == [0, 1, 2, 3, 2]
+}
+
+test "a tie goes to the first ornament that's switched on" {
+  step = ornament_for(:step)
+  expect choose([step, step], 1) == 0
+  expect choose([Ornament { ..step, is_on: false }, step], 1) == 1
+  expect choose([step], 2) is none
+  expect choose([], 0) is none
+}
+
+test "a run is played as drawn, stretched over a wider leap, and turned over for a fall" {
+  run = ornament_for(:leap)
+  expect figure(run, 4) == [0, 1, 2, 3]
+  expect figure(run, 8) == [0, 2, 4, 6]
+  expect figure(run, 3) == [0, 0, 1, 2]
+  expect figure(run, -8) == [0, -2, -4, -6]
+}

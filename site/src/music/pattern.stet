@@ -1,0 +1,83 @@
+// Which intervals an ornament is for. An interval is counted in steps of the scale, and is negative
+// if the tune falls.
+import json { Json }
+
+// `sample` is the interval on which an ornament of this kind is drawn.
+pub table Kind | label: Str        | sample: Int {
+  anything     | "any interval"    | 2
+  repeat       | "a repeated note" | 0
+  step         | "a step"          | 1
+  skip         | "a skip"          | 2
+  leap         | "a leap"          | 4
+  wide_leap    | "a wide leap"     | 5
+}
+
+pub table Direction | label: Str {
+  either            | "up or down"
+  up                | "up"
+  down              | "down"
+}
+
+pub data Pattern is Json { kind: Kind, direction: Direction = :either }
+
+// Patterns are compared on the intervals up to this size. A wider one fits just as this one does.
+pub const widest_compared = 7
+
+table has_size(kind: Kind, interval: Int) -> Bool {
+  :anything  | _       => true
+  :repeat    | 0       => true
+  :step      | -1 or 1 => true
+  :skip      | -2 or 2 => true
+  :leap      | -2..=2  => false
+  :leap      | _       => true
+  :wide_leap | -4..=4  => false
+  :wide_leap | _       => true
+  _          | _       => false
+}
+
+// A repeated note goes nowhere, so its pattern has no direction, whatever was chosen earlier.
+pub fn Pattern.heading(self) -> Direction {
+  if @kind == :repeat { :either } else { @direction }
+}
+
+pub fn Pattern.fits(self, interval: Int) -> Bool {
+  has_size(@kind, interval) and match @heading() {
+    :either => true
+    :up => interval > 0
+    :down => interval < 0
+  }
+}
+
+// How many of the compared intervals it fits. The fewer, the more specific it is.
+pub fn Pattern.breadth(self) -> Int {
+  claim result == range_list(-7, 8).count(interval => @fits(interval))
+
+  var count = 0
+  for interval in -widest_compared..=widest_compared {
+    if @fits(interval) { count += 1 }
+  }
+
+  count
+}
+
+// The interval on which its ornament is drawn and tried out.
+pub fn Pattern.sample(self) -> Int {
+  claim @fits(result)
+
+  if @heading() == :down { -@kind.sample } else { @kind.sample }
+}
+
+pub fn Pattern.describe(self) -> Text {
+  if @heading() == :either { @kind.label } else { "{@kind.label} {@direction.label}" }
+}
+
+// Counting agrees with the plain meaning of "more specific": a pattern that fits only some of what
+// another fits is the narrower one, even if `extra`, which tells them apart, is huge.
+pub proof fn special_case_is_narrower(special: Pattern, general: Pattern, extra: Int) {
+  require every interval in -7..8 {
+    if special.fits(interval) { general.fits(interval) }
+  }
+
+  require general.fits(extra) and not special.fits(extra)
+  claim special.breadth() < general.breadth()
+}
