@@ -1,0 +1,94 @@
+// Decorating a line of notes, and then decorating the decorations.
+import ./note { Note, are_at_least, fills, interval_after, keeps }
+import ./ornament { Ornament, choose, wins }
+
+// The notes that an ornament puts in the place of `plain`, which is `interval` from the next note.
+pub fn spell_out(plain: Note, interval: Int, ornaments: [Ornament], index: Int) -> List<Note> {
+  require 0 <= index < ornaments.size
+  claim fills(result, plain.start, plain.end)
+  claim result[0].pitch == plain.pitch
+  claim every made in result { made.ornament == index }
+
+  chosen = ornaments[index]
+  var notes = List<Note>(), pitch = plain.pitch, start = plain.start
+  for beat in 1..chosen.beats() {
+    steps = chosen.steps_at(beat, interval) else continue
+    end = plain.start + plain.length() * beat / chosen.beats()
+    notes.push(Note { pitch, start, end, ornament: index })
+    pitch = plain.pitch + steps
+    start = end
+  }
+
+  notes.push(Note { pitch, start, end: plain.end, ornament: index })
+  notes
+}
+
+// What a note becomes in the next generation. If the winning ornament would make a note that's too
+// short, the note stays plain, and a less specific ornament doesn't get a turn.
+pub fn decorate(plain: Note, interval: Int, ornaments: [Ornament], shortest: Int) -> List<Note> {
+  claim fills(result, plain.start, plain.end)
+  claim result[0].pitch == plain.pitch
+  claim if result.size == 1 { result[0] == plain } else { are_at_least(result, shortest) }
+  claim result.size == 1 or every made in result {
+    made.ornament is some(index) and wins(ornaments, index, interval)
+  }
+
+  // The winner is always used if there's room for it.
+  claim if choose(ornaments, interval) is some(index) {
+    figure = spell_out(plain, interval, ornaments, index)
+    if figure.size > 1 and are_at_least(figure, shortest) { result == figure }
+  }
+
+  winner = choose(ornaments, interval) else return [plain]
+  notes = spell_out(plain, interval, ornaments, winner)
+  if notes.size > 1 and notes.all(made => made.length() >= shortest) { notes } else { [plain] }
+}
+
+pub fn next_generation(line: [Note], ornaments: [Ornament], shortest: Int) -> List<Note> {
+  require line.size > 0
+  spec start = line[0].start
+  spec end = line[line.size - 1].end
+  proved require fills(line, start, end) and are_at_least(line, shortest)
+  claim result == range_list(0, line.size)
+    .flat_map(at => decorate(line[at], interval_after(line, at), ornaments, shortest))
+  claim fills(result, start, end) and are_at_least(result, shortest)
+  claim keeps(result, line)
+
+  var notes = List<Note>()
+  for at, plain in line {
+    invariant if at == 0 { notes.is_empty() } else { fills(notes, start, line[at - 1].end) }
+    invariant are_at_least(notes, shortest) and keeps(notes, line[..at])
+    notes.append(decorate(plain, interval_after(line, at), ornaments, shortest))
+  }
+
+  notes
+}
+
+// The melody and each generation that grows from it. There's no limit to their number: they end
+// only when another round would add no note.
+pub fn grow(melody: [Note], ornaments: [Ornament], shortest: Int) -> List<List<Note>> {
+  require melody.size > 0 and shortest > 0
+  spec start = melody[0].start
+  spec end = melody[melody.size - 1].end
+  proved require fills(melody, start, end) and are_at_least(melody, shortest)
+  claim result.size > 0 and result[0] == melody
+  claim every generation in result { keeps(generation, melody) }
+  claim every generation in result { fills(generation, start, end) }
+  claim every generation in result { are_at_least(generation, shortest) }
+  claim every at in 1..result.size {
+    result[at] == next_generation(result[at - 1], ornaments, shortest)
+  }
+
+  claim if result.last() is some(finest) {
+    next_generation(finest, ornaments, shortest).size == finest.size
+  }
+
+  var generations = List<List<Note>>(), line: List<Note> = melody
+  loop {
+    invariant keeps(line, melody) and fills(line, start, end) and are_at_least(line, shortest)
+    generations.push(line)
+    next = next_generation(line, ornaments, shortest)
+    if next.size == line.size { return generations }
+    line = next
+  }
+}
