@@ -1,0 +1,58 @@
+// All that a person chooses about a snowflake. It's what is saved, shared and undone.
+import json { Json }
+import ./growth { grow }
+import ./note { Note, are_at_least, fills, slow_note_ticks }
+import ./ornament { Ornament }
+import ./scale { Scale }
+
+pub const corners = 6
+pub const lowest_pitch = -4
+pub const highest_pitch = 8
+
+// There's one for each tint.
+pub const most_ornaments = 8
+
+// The choices for the shortest note, as fractions of a slow note.
+pub const divisions: List<Int> = [1, 2, 3, 4, 6, 8, 12, 16, 24, 32, 48, 64, 96, 128]
+
+pub type Pitch = Int where lowest_pitch <= it <= highest_pitch
+pub type Division = Int where 1 <= it <= 128 and divisions.has(it)
+pub type Tenths = Int where 15 <= it <= 80
+
+pub data Design is Json {
+  melody: List<Pitch> where it.size == corners,
+  ornaments: List<Ornament> where it.size <= most_ornaments,
+  scale: Scale = :pentatonic,
+  // The shortest note is a slow note divided by this.
+  division: Division = 64,
+  // How long a slow note lasts, in tenths of a second.
+  slow_note: Tenths = 40,
+}
+
+pub fn Design.slow_note_seconds(self) -> F64 { F64(@slow_note) / 10.0 }
+
+// The plain melody, and then each generation of it.
+pub fn Design.generations(self) -> List<List<Note>> {
+  claim result.size > 0 and result[0].size == corners
+
+  // Every original note keeps its pitch and starting time in all generations.
+  claim every generation in result {
+    every corner, pitch in @melody {
+      any kept in generation {
+        kept.pitch == pitch and kept.start == corner * slow_note_ticks
+      }
+    }
+  }
+
+  // Generations that play together never drift apart, fall silent or overlap themselves.
+  claim every generation in result { fills(generation, 0, corners * slow_note_ticks) }
+  claim every generation in result { are_at_least(generation, slow_note_ticks / @division) }
+
+  plain = List.filled_by(corners, corner => Note {
+    pitch: @melody[corner],
+    start: corner * slow_note_ticks,
+    end: (corner + 1) * slow_note_ticks,
+  })
+
+  grow(plain, @ornaments, slow_note_ticks / @division)
+}

@@ -1,0 +1,81 @@
+import json
+import ./presets { little_star }
+
+// A slow model of the rules, which shares no code with them. It keeps time as exact fractions of a
+// slow note, where the real thing counts ticks.
+data ModelNote { pitch: Int, above: i128, below: i128 }
+
+fn model_fits(ornament: Ornament, interval: Int) -> Bool {
+  if ornament.pattern.kind == :repeat { return interval == 0 }
+  if ornament.pattern.direction == :up and interval <= 0 { return false }
+  if ornament.pattern.direction == :down and interval >= 0 { return false }
+  match ornament.pattern.kind {
+    :step => interval.abs() == 1
+    :skip => interval.abs() == 2
+    :leap => interval.abs() >= 3
+    :wide_leap => interval.abs() >= 5
+    else => true
+  }
+}
+
+fn model_decorate(design: Design, plain: ModelNote, interval: Int) -> List<ModelNote> {
+  winner = design.ornaments
+      .filter(it => it.is_on and model_fits(it, interval))
+      .min_by(it => List.filled_by(15, n => n - 7).count(other => model_fits(it, other)))
+    else return [plain]
+
+  beats = winner.drawing.size + 1
+  one_beat = ModelNote { ..plain, below: plain.below * beats }
+  var notes: List<ModelNote> = [one_beat]
+  for beat in 1..beats {
+    if winner.drawing[beat - 1] is some(drawn) {
+      steps = drawn - winner.pattern.kind.sample * beat / beats + interval.abs() * beat / beats
+      notes.push(ModelNote {
+        ..one_beat,
+        pitch: plain.pitch + (if interval < 0 { -steps } else { steps }),
+      })
+    } else {
+      notes[notes.size - 1].above += plain.above
+    }
+  }
+
+  if notes.any(it => it.above * design.division < it.below) { [plain] } else { notes }
+}
+
+test "the generations are those of a slow model" (design: Design) {
+  var model = design.melody.map(pitch => ModelNote { pitch, above: 1, below: 1 })
+  generations = design.generations()
+  for generation in generations {
+    expect generation.map(it => it.pitch) == model.map(it => it.pitch)
+    for at, note in generation {
+      // Each generation may round a note's ends to the nearest tick.
+      exact = model[at].above * slow_note_ticks / model[at].below
+      expect (exact - note.length()).abs() <= generations.size
+    }
+
+    model = List
+      .filled_by(model.size, at => at)
+      .flat_map(
+        at => model_decorate(
+          design,
+          model[at],
+          model[(at + 1) % model.size].pitch - model[at].pitch,
+        )
+      )
+  }
+
+  expect model.size == generations[generations.size - 1].size
+}
+
+test "every choice of shortest note is a whole number of ticks" {
+  expect divisions.all(division => slow_note_ticks % division == 0)
+}
+
+test "the first generation of Little Star" {
+  expect little_star.generations()[1].map(it => it.pitch)
+    == [0, 1, 0, -1, 0, 0, 1, 2, 3, 4, 3, 2, 3, 2, 5, 4, 5, 4, 3, 4, 3, 2, 1]
+}
+
+test "a design reads back from JSON" (design: Design) {
+  expect json.try_decode<Design>(json.encode(design)) == design
+}
