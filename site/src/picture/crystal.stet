@@ -1,0 +1,128 @@
+// The shape of the snowflake, which is worked out from the same notes that are played.
+//
+// Each side of the hexagon is a slow note. A decorated note sprouts a crystal from its edge, whose
+// outline is the ornament and its mirror image: time runs from root to tip, and pitch sets the
+// width. So each new note has two edges, on which the next generation sprouts.
+import math { tau }
+import ../music/design { corners }
+import ../music/note { Note, interval_after }
+import ./point { Point, between, path_through, toward }
+
+pub const hexagon_radius = 96.0
+const arm_length = 226.0
+const sixth = tau / 6.0
+
+// Crystals double with each generation, so those that are too small to see are left out.
+const smallest_crystal = 2.5
+
+// A place where a crystal grows. `ground` is the direction of the edge that it stands on.
+pub data Bud { root: Point, ground: Point, angle: F64, length: F64 }
+
+// One use of an ornament, and all the mirrored places where it shows. `profile` is one side of a
+// crystal of length 1: a point for the start of each note, and then the tip.
+pub data Sprout {
+  generation: Int,
+  ornament: Int,
+  notes: List<Note>,
+  profile: List<Point>,
+  buds: List<Bud>,
+}
+
+// The first side is the top one, and the rest follow clockwise.
+pub fn side_angle(side: Int) -> F64 { F64(side) * sixth - tau / 4.0 }
+
+pub fn corner_point(corner: Int) -> Point {
+  toward(side_angle(corner) - sixth / 2.0) * hexagon_radius
+}
+
+pub fn sprouts_of(generations: [List<Note>]) -> List<Sprout> {
+  var sprouts = List<Sprout>()
+  for side in 0..corners {
+    angle = side_angle(side)
+    root = between(corner_point(side), corner_point(side + 1), 0.5)
+    arm = Bud { root, ground: toward(angle + tau / 4.0), angle, length: arm_length }
+    add_sprouts(edit sprouts, generations, 1, side, [arm])
+  }
+
+  sprouts
+}
+
+// Adds all that grows from the note at `parent` in the generation before this one.
+fn add_sprouts(
+  edit sprouts: List<Sprout>,
+  generations: [List<Note>],
+  generation: Int,
+  parent: Int,
+  buds: [Bud],
+) {
+  line = generations.get(generation) else return
+  plain = generations[generation - 1][parent]
+  first = line.partition_point(it => it.start < plain.start)
+  notes = line[first..line.partition_point(it => it.start < plain.end)]
+  if notes.size == 1 or buds[0].length < smallest_crystal { return }
+
+  ornament = notes[0].ornament else panic("Only an ornament divides a note.")
+  is_falling = interval_after(generations[generation - 1], parent) < 0
+  sprout = Sprout { generation, ornament, notes, profile: profile_of(notes, is_falling), buds }
+  sprouts.push(sprout)
+  for at in 0..notes.size {
+    add_sprouts(edit sprouts, generations, generation + 1, first + at, sprout.buds_on(at))
+  }
+}
+
+// A falling ornament is turned the right way up, so that it has the same shape as a rising one.
+pub fn profile_of(notes: [Note], is_falling: Bool) -> List<Point> {
+  heights = notes.map(it => if is_falling { -it.pitch } else { it.pitch })
+  lowest = heights.min() else return []
+  range = max((heights.max() else lowest) - lowest, 2)
+  span = F64(notes.sum(it => it.length()))
+  sides = List.filled_by(notes.size, at => Point {
+    x: F64(notes[at].start - notes[0].start) / span,
+    y: 0.022 + 0.085 * F64(heights[at] - lowest) / F64(range),
+  })
+
+  sides + [Point { x: 1.0, y: 0.0 }]
+}
+
+// Where a point of a profile is drawn, on the crystal's right (1) or left (-1) flank.
+fn Bud.place(self, point: Point, flank: F64) -> Point {
+  across = toward(@angle + tau / 4.0)
+
+  // The crystal's foot is slanted to lie along the edge that it stands on.
+  outward = if point.x == 0.0 { @ground * @ground.dot(across).sign() } else { across }
+  @root + (toward(@angle) * point.x + outward * (point.y * flank)) * @length
+}
+
+pub fn Bud.outline(self, profile: [Point]) -> Text {
+  left = profile.map(it => @place(it, -1.0))
+  right = profile.reversed()[1..].map(it => @place(it, 1.0))
+  path_through(left + right)
+}
+
+// Branches lean toward the tip, and are longest a third of the way along, as a real flake's are.
+fn Sprout.buds_on(self, note: Int) -> List<Bud> {
+  (from, to) = (@profile[note], @profile[note + 1])
+  middle = (from.x + to.x) / 2.0
+  taper = min(0.3 + 2.0 * middle, 1.55 - 1.3 * middle)
+  scale = min(0.95 * (to.x - from.x).pow(0.6) * taper, 0.44)
+
+  var buds = List<Bud>()
+  for bud in @buds {
+    for flank in [-1.0, 1.0] {
+      (start, end) = (bud.place(from, flank), bud.place(to, flank))
+      buds.push(Bud {
+        root: between(start, end, 0.5),
+        ground: (end - start) / (end - start).length(),
+        angle: bud.angle + flank * sixth,
+        length: bud.length * scale,
+      })
+    }
+  }
+
+  buds
+}
+
+// An SVG path of its crystals. `growth` runs from 0, for none at all, to 1 for their full size.
+pub fn Sprout.outline(self, growth: F64 = 1.0) -> Text {
+  @buds.map(bud => Bud { ..bud, length: bud.length * growth }.outline(@profile)).join("")
+}
