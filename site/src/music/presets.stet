@@ -17,11 +17,11 @@ fn rule(
 pub const little_star = Design {
   melody: [0, 0, 3, 3, 4, 4],
   ornaments: [
-    rule("Turn", :ice, :repeat, [1, 0, -1]),
+    rule("Turn", :cobalt, :repeat, [1, 0, -1]),
     rule("Run", :violet, :leap, [1, 2, 3]),
-    rule("Lilt", :mint, :step, [-1, 2]),
+    rule("Lilt", :ice, :step, [-1, 2]),
     rule("Flick", :rose, :anything, [3]),
   ],
-  division: 48,
-  slow_note: 42,
+  division: 64,
+  slow_note: 45,
 }

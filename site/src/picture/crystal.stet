@@ -122,7 +122,10 @@ fn Sprout.buds_on(self, note: Int) -> List<Bud> {
   buds
 }
 
-// An SVG path of its crystals. `growth` runs from 0, for none at all, to 1 for their full size.
-pub fn Sprout.outline(self, growth: F64 = 1.0) -> Text {
-  @buds.map(bud => Bud { ..bud, length: bud.length * growth }.outline(@profile)).join("")
+// An SVG path of its crystals.
+pub fn Sprout.outline(self) -> Text { @buds.map(bud => bud.outline(@profile)).join("") }
+
+// An SVG path of the half of each crystal that catches the light.
+pub fn Sprout.facets(self) -> Text {
+  @buds.map(bud => path_through([bud.root] + @profile.map(it => bud.place(it, -1.0)))).join("")
 }

@@ -1,0 +1,21 @@
+.flake {
+  position: relative;
+  container-type: inline-size;
+  width: min(100%, max(100dvh - 9.5rem, 28rem));
+  aspect-ratio: 1;
+  margin-inline: auto;
+  background: radial-gradient(closest-side, #2a4f9a55, #1a336822 65%, transparent);
+}
+
+svg {
+  position: absolute;
+  inset: 0;
+  width: 100%;
+  height: 100%;
+  stroke-linejoin: round;
+}
+
+.crystals { filter: drop-shadow(0 0 7px #6db6ff80); will-change: transform }
+.facets { fill: #ffffffa8 }
+.hexagon { fill: #16295a; stroke: var(--gold); stroke-width: 1.8 }
+.etching { fill: #0d1a3d; stroke: #7dd3fc55; stroke-width: 1 }

@@ -1,0 +1,50 @@
+// The snowflake itself.
+import ../music/design { corners }
+import ../picture/crystal { corner_point }
+import ../picture/point { path_through }
+import ../state/workshop
+
+pub view Flake() {
+  live finest = workshop.generations.size - 1
+  live notes = workshop.generations[@finest].size
+
+  <div class="flake">
+    <svg
+      class="crystals"
+      viewBox="-330 -330 660 660"
+      role="img"
+      aria-label="A snowflake of {@notes} notes"
+    >
+      for generation in 1..=@finest {
+        <Generation generation={generation}/>
+      }
+      <Hexagon/>
+    </svg>
+  </div>
+}
+
+view Hexagon() {
+  live outline = path_through(List.filled_by(corners, corner_point))
+
+  <path class="hexagon" d="{@outline}Z"/>
+  <path class="etching" d="{@outline}Z" transform="scale(0.86)"/>
+}
+
+// All of a generation's crystals of one color are a single path.
+view Generation(generation: Int) {
+  live sprouts = workshop.sprouts.filter(it => it.generation == generation)
+
+  <g
+    data-generation={generation}
+    stroke-width={1.5 / F64(generation)}
+    fill-opacity={min(0.16 + 0.14 * F64(generation), 0.8)}
+  >
+    for index, ornament in workshop.design.ornaments key index {
+      outline = @sprouts.filter(it => it.ornament == index).map(it => it.outline()).join("")
+      if not outline.is_empty() {
+        <path d={outline} fill={ornament.tint.color} stroke={ornament.tint.color}/>
+      }
+    }
+    <path class="facets" d={@sprouts.map(it => it.facets()).join("")}/>
+  </g>
+}

@@ -1,0 +1,21 @@
+import test_tabs { BrowserTab, css, open_tab }
+import ../music/ornament { Tint }
+
+with test_tabs
+
+fn crystals(tab: BrowserTab, generation: Int, tint: Tint) -> Int {
+  path = css(".crystals [data-generation='{generation}'] [fill='{tint.color}']")
+  if tab.count(path) == 0 { return 0 }
+  (tab.attribute(path, "d") else "").bytes.count(it => it == 'M')
+}
+
+test "each crystal has the color of the ornament that made it" {
+  tab = open_tab("/")
+  tints: List<Tint> = [:cobalt, :violet, :ice, :rose]
+
+  // The melody has three repeats, two leaps and a step.
+  expect tints.map(tint => crystals(tab, 1, tint)) == [3, 2, 1, 0]
+
+  // Its first generation has a repeat, a leap and 21 steps, and each shows on both flanks.
+  expect tints.map(tint => crystals(tab, 2, tint)) == [2, 2, 42, 0]
+}
