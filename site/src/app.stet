@@ -1,4 +1,6 @@
+import widgets/tooltips { Tooltips }
 import ./views/flake { Flake }
+import ./views/toolbar { Toolbar }
 
 view Page() {
   <div class="machine dark">
@@ -7,11 +9,13 @@ view Page() {
         <h1>"Snowflake Ornament Machine"</h1>
         <p>"Six slow notes, a few ornaments, and ornaments on the ornaments."</p>
       </hgroup>
+      <Toolbar/>
     </header>
     <main>
       <section class="stage" aria-label="Snowflake">
         <Flake/>
       </section>
     </main>
+    <Tooltips/>
   </div>
 }

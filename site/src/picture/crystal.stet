@@ -8,7 +8,8 @@ import ../music/design { corners }
 import ../music/note { Note, interval_after }
 import ./point { Point, between, path_through, toward }
 
-pub const hexagon_radius = 96.0
+pub const frame_radius = 330.0
+const hexagon_radius = 96.0
 const arm_length = 226.0
 const sixth = tau / 6.0
 

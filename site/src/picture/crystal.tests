@@ -29,6 +29,6 @@ test "each generation has twice the mirror images of the last" {
 
 test "any snowflake fits its frame, and has few enough crystals to draw" (design: Design) {
   buds = sprouts_of(design.generations()).flat_map(it => it.buds)
-  expect buds.all(bud => (bud.root + toward(bud.angle) * bud.length).length() < 330.0)
+  expect buds.all(bud => (bud.root + toward(bud.angle) * bud.length).length() < frame_radius)
   expect buds.size < 10_000
 }

@@ -3,6 +3,7 @@ import ../music/design { corners }
 import ../picture/crystal { corner_point }
 import ../picture/point { path_through }
 import ../state/workshop
+import ./bead { Bead }
 
 pub view Flake() {
   live finest = workshop.generations.size - 1
@@ -20,6 +21,9 @@ pub view Flake() {
       }
       <Hexagon/>
     </svg>
+    for corner in 0..corners {
+      <Bead corner={corner}/>
+    }
   </div>
 }
 

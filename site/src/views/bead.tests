@@ -1,0 +1,39 @@
+import test_tabs { open_tab }
+import ./helpers { melody }
+
+with test_tabs
+
+test "the arrows and the keys retune one note, and Undo and Redo retrace that" {
+  tab = open_tab("/")
+  expect melody(tab) == "C4 C4 G4 G4 A4 A4" and tab.is_disabled("Undo")
+  tab.click("Raise note 2")
+  tab.press_in("Note 6", "down")
+  expect melody(tab) == "C4 D4 G4 G4 A4 G4"
+  tab.click("Undo")
+  expect melody(tab) == "C4 D4 G4 G4 A4 A4"
+  tab.click("Redo")
+  expect melody(tab) == "C4 D4 G4 G4 A4 G4" and tab.is_disabled("Redo")
+}
+
+test "a drag stops at the top of the range, and is one step to undo" {
+  tab = open_tab("/")
+  tab.point_at("Note 1", 15.0, 15.0)
+  tab.pointer_down()
+  tab.point_at("Note 1", 15.0, -13.0)
+  expect melody(tab) == "E4 C4 G4 G4 A4 A4"
+  tab.point_at("Note 1", 15.0, -200.0)
+  tab.pointer_up()
+  tab.point_at("Note 1", 15.0, 20.0)
+  expect melody(tab) == "G5 C4 G4 G4 A4 A4" and tab.is_disabled("Raise note 1")
+  tab.click("Undo")
+  expect melody(tab) == "C4 C4 G4 G4 A4 A4" and tab.is_disabled("Undo")
+}
+
+test "an interrupted touch lets go of the note" {
+  tab = open_tab("/")
+  tab.finger_down("Note 3", 15.0, 15.0)
+  tab.finger_move("Note 3", 15.0, 57.0)
+  tab.cancel_touch()
+  tab.point_at("Note 3", 15.0, 15.0)
+  expect melody(tab) == "C4 C4 C4 G4 A4 A4"
+}

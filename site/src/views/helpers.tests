@@ -1,0 +1,3 @@
+import test_tabs { BrowserTab, css }
+
+pub fn melody(tab: BrowserTab) -> Text { tab.texts(css(".bead")).join(" ") }

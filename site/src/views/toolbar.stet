@@ -1,0 +1,26 @@
+// The buttons that act on the whole design.
+import icons { Icon }
+import ../state/workshop
+
+pub view Toolbar() {
+  <div class="row toolbar">
+    <button
+      class="ghost icon"
+      aria-label="Undo"
+      data-tip="Undo"
+      disabled={not workshop.can_undo}
+      on.click={workshop.undo()}
+    >
+      <Icon name={icons.undo_2}/>
+    </button>
+    <button
+      class="ghost icon"
+      aria-label="Redo"
+      data-tip="Redo"
+      disabled={not workshop.can_redo}
+      on.click={workshop.redo()}
+    >
+      <Icon name={icons.redo_2}/>
+    </button>
+  </div>
+}
