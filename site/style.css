@@ -42,3 +42,18 @@ main {
 }
 
 .stage { grid-area: stage }
+
+.panel {
+  display: grid;
+  grid-template-columns: minmax(0, 1fr);
+  gap: 0.6rem;
+  padding: 0.75rem 0.9rem 0.9rem;
+  border: 1px solid var(--hairline);
+  border-radius: 14px;
+  background: var(--panel);
+}
+
+.panel > header { display: flex; align-items: center; justify-content: space-between }
+
+select, input:not([type]) { background-color: var(--well) }
+small, hgroup p { color: #a3b4d6 }

@@ -1,5 +1,6 @@
 import widgets/tooltips { Tooltips }
 import ./views/flake { Flake }
+import ./views/ornament_list { OrnamentList }
 import ./views/toolbar { Toolbar }
 
 view Page() {
@@ -15,6 +16,7 @@ view Page() {
       <section class="stage" aria-label="Snowflake">
         <Flake/>
       </section>
+      <OrnamentList/>
     </main>
     <Tooltips/>
   </div>

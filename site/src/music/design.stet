@@ -2,7 +2,8 @@
 import json { Json }
 import ./growth { grow }
 import ./note { Note, are_at_least, fills, slow_note_ticks }
-import ./ornament { Ornament }
+import ./ornament { Ornament, Tint }
+import ./pattern { Direction, Kind, Pattern }
 import ./scale { Scale }
 
 pub const corners = 6
@@ -55,4 +56,22 @@ pub fn Design.generations(self) -> List<List<Note>> {
   })
 
   grow(plain, @ornaments, slow_note_ticks / @division)
+}
+
+// Adds a simple ornament, with a color of its own and a pattern that no other has, so that it has a
+// chance to be heard. Does nothing if there's no room.
+pub fn Design.add_ornament(edit self) {
+  if @ornaments.size == most_ornaments { return }
+  tint = Tint.all.first_where(free => @ornaments.all(it => it.tint != free)) else :ice
+  patterns = Direction.all.flat_map(direction => Kind.all.map(kind => Pattern { kind, direction }))
+  pattern = patterns
+      .filter(free => @ornaments.all(it => it.pattern.describe() != free.describe()))
+      .min_by(it => it.breadth())
+    else panic("There are more patterns than ornaments.")
+  @ornaments.push(Ornament {
+    name: "Ornament {@ornaments.size + 1}",
+    pattern,
+    drawing: [3, 2],
+    tint,
+  })
 }

@@ -1,5 +1,5 @@
 // Decorating a line of notes, and then decorating the decorations.
-import ./note { Note, are_at_least, fills, interval_after, keeps }
+import ./note { Note, are_at_least, fills, interval_after, keeps, notes_between }
 import ./ornament { Ornament, choose, wins }
 
 // The notes that an ornament puts in the place of `plain`, which is `interval` from the next note.
@@ -93,4 +93,17 @@ pub fn grow(melody: [Note], ornaments: [Ornament], shortest: Int) -> List<List<N
     if next.size == line.size { return generations }
     line = next
   }
+}
+
+// How many notes the ornament at `index` has decorated, in all generations.
+pub fn times_used(generations: [List<Note>], index: Int) -> Int {
+  var times = 0
+  for at in 1..generations.size {
+    times += generations[at - 1].count(plain => {
+      made = notes_between(generations[at], plain.start, plain.end)
+      made.size > 1 and made[0].ornament == index
+    })
+  }
+
+  times
 }

@@ -35,3 +35,11 @@ pub spec fn keeps(later: [Note], earlier: [Note]) -> Bool {
     any kept in later { kept.pitch == note.pitch and kept.start == note.start }
   }
 }
+
+// The position of the note that's sounding at this tick.
+pub fn index_at(line: [Note], tick: Int) -> Int { line.partition_point(it => it.end <= tick) }
+
+// The notes that lie between two ticks, each of which is where some note starts or ends.
+pub fn notes_between(line: [Note], start: Int, end: Int) -> [Note] {
+  line[index_at(line, start)..index_at(line, end)]
+}

@@ -33,6 +33,10 @@ pub data Ornament is Json {
   is_on: Bool = true,
 }
 
+pub fn Ornament.title(self) -> Text {
+  if @name.is_blank() { "Unnamed" } else { @name }
+}
+
 pub fn Ornament.beats(self) -> Int { @drawing.size + 1 }
 
 pub fn Ornament.matches(self, interval: Int) -> Bool { @is_on and @pattern.fits(interval) }

@@ -20,8 +20,13 @@ pub table Direction | label: Str {
 
 pub data Pattern is Json { kind: Kind, direction: Direction = :either }
 
-// Patterns are compared on the intervals up to this size. A wider one fits just as this one does.
-pub const widest_compared = 7
+// Patterns are compared on the intervals of up to seven steps. A wider one fits just as those do.
+pub const compared_intervals: List<Int> = [-7, -6, -5, -4, -3, -2, -1, 0, 1, 2, 3, 4, 5, 6, 7]
+
+pub fn describe_interval(interval: Int) -> Text {
+  if interval == 0 { return "Repeated note" }
+  "{if interval > 0 { "Up" } else { "Down" }} {interval.abs().with_noun("step", "steps")}"
+}
 
 table has_size(kind: Kind, interval: Int) -> Bool {
   :anything  | _       => true
@@ -53,7 +58,7 @@ pub fn Pattern.breadth(self) -> Int {
   claim result == range_list(-7, 8).count(interval => @fits(interval))
 
   var count = 0
-  for interval in -widest_compared..=widest_compared {
+  for interval in compared_intervals {
     if @fits(interval) { count += 1 }
   }
 

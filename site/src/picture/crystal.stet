@@ -5,7 +5,9 @@
 // width. So each new note has two edges, on which the next generation sprouts.
 import math { tau }
 import ../music/design { corners }
-import ../music/note { Note, interval_after }
+import ../music/growth { spell_out }
+import ../music/note { Note, index_at, interval_after, notes_between, slow_note_ticks }
+import ../music/ornament { Ornament }
 import ./point { Point, between, path_through, toward }
 
 pub const frame_radius = 330.0
@@ -58,8 +60,8 @@ fn add_sprouts(
 ) {
   line = generations.get(generation) else return
   plain = generations[generation - 1][parent]
-  first = line.partition_point(it => it.start < plain.start)
-  notes = line[first..line.partition_point(it => it.start < plain.end)]
+  first = index_at(line, plain.start)
+  notes = notes_between(line, plain.start, plain.end)
   if notes.size == 1 or buds[0].length < smallest_crystal { return }
 
   ornament = notes[0].ornament else panic("Only an ornament divides a note.")
@@ -72,7 +74,7 @@ fn add_sprouts(
 }
 
 // A falling ornament is turned the right way up, so that it has the same shape as a rising one.
-pub fn profile_of(notes: [Note], is_falling: Bool) -> List<Point> {
+fn profile_of(notes: [Note], is_falling: Bool) -> List<Point> {
   heights = notes.map(it => if is_falling { -it.pitch } else { it.pitch })
   lowest = heights.min() else return []
   range = max((heights.max() else lowest) - lowest, 2)
@@ -129,4 +131,12 @@ pub fn Sprout.outline(self) -> Text { @buds.map(bud => bud.outline(@profile)).jo
 // An SVG path of the half of each crystal that catches the light.
 pub fn Sprout.facets(self) -> Text {
   @buds.map(bud => path_through([bud.root] + @profile.map(it => bud.place(it, -1.0)))).join("")
+}
+
+// An SVG path of the crystal that an ornament makes by itself, lying along x from 0 to 100.
+pub fn emblem(ornament: Ornament) -> Text {
+  plain = Note { pitch: 0, start: 0, end: slow_note_ticks }
+  notes = spell_out(plain, ornament.pattern.kind.sample, [ornament], 0)
+  bud = Bud { root: Point { x: 0.0, y: 0.0 }, ground: toward(tau / 4.0), angle: 0.0, length: 100.0 }
+  bud.outline(profile_of(notes, false))
 }

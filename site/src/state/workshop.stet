@@ -9,6 +9,11 @@ pub var design = presets.little_star
 pub live generations = @design.generations()
 pub live sprouts = crystal.sprouts_of(@generations)
 
+var picked = 0
+
+// The ornament that's being edited. If the one that was picked has gone, it's the last.
+pub live selected = min(@picked, @design.ornaments.size - 1)
+
 var history = History<Design>.new(max_steps: 200)
 var is_mid_gesture = false
 
@@ -43,4 +48,14 @@ pub fn undo() {
 pub fn redo() {
   end_gesture()
   @history.redo(edit @design)
+}
+
+pub fn select(index: Int) {
+  end_gesture()
+  @picked = index
+}
+
+pub fn add_ornament() {
+  change(it => it.add_ornament())
+  select(@design.ornaments.size - 1)
 }

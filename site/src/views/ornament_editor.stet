@@ -1,0 +1,89 @@
+// The controls for one ornament.
+import icons { Icon }
+import ../music/growth { times_used }
+import ../music/ornament { Ornament, choose }
+import ../music/pattern { Direction, Kind, compared_intervals, describe_interval }
+import ../state/workshop
+
+pub view OrnamentEditor(index: Int, ornament: Ornament) {
+  <div class="editor">
+    <div class="line">
+      <input
+        aria-label="Name"
+        maxlength="20"
+        value={ornament.name}
+        on.input={workshop.adjust(it => it.ornaments[index].name = copy value)}
+        on.blur={workshop.end_gesture()}
+      />
+      <button
+        class="ghost icon"
+        aria-label="Delete this ornament"
+        data-tip="Delete this ornament"
+        on.click={workshop.change(it => _ = it.ornaments.remove(index))}
+      >
+        <Icon name={icons.trash_2}/>
+      </button>
+    </div>
+    <div class="line">
+      "For"
+      <select
+        aria-label="Interval"
+        value={ornament.pattern.kind}
+        on.change={workshop.change(it => it.ornaments[index].pattern.kind = value)}
+      >
+        for kind in Kind.all {
+          <option value={kind.name}>{kind.label}</option>
+        }
+      </select>
+      if ornament.pattern.kind != :repeat {
+        <select
+          aria-label="Direction"
+          value={ornament.pattern.direction}
+          on.change={workshop.change(it => it.ornaments[index].pattern.direction = value)}
+        >
+          for direction in Direction.all {
+            <option value={direction.name}>{direction.label}</option>
+          }
+        </select>
+      }
+    </div>
+    if why_unused(index, ornament) is some(reason) { <p class="unused" role="status">{reason}</p> }
+    <Winners edited={ornament}/>
+  </div>
+}
+
+fn why_unused(index: Int, ornament: Ornament) -> Text? {
+  if times_used(workshop.generations, index) > 0 { return none }
+  if not ornament.is_on { return "It's switched off." }
+  if compared_intervals.all(it => choose(workshop.design.ornaments, it) != index) {
+    return "Other ornaments win every interval that it fits."
+  }
+
+  if ornament.drawing.all(it => it is none) { return "It only holds, so its intervals stay plain." }
+  "It has nothing to decorate yet. Change the melody, or allow shorter notes."
+}
+
+// Shows which ornament wins each interval, and underlines those that the edited one fits.
+view Winners(edited: Ornament) {
+  <div>
+    <ol class="winners" aria-label="Who wins each interval">
+      for interval in compared_intervals {
+        winner =
+          choose(workshop.design.ornaments, interval).map(at => workshop.design.ornaments[at])
+        verdict = "{describe_interval(interval)}: {winner?.title() else "stays plain"}"
+        <li
+          aria-label={verdict}
+          data-tip={verdict}
+          class.won={winner is not none}
+          class.fits={edited.pattern.fits(interval)}
+          style.background-color={winner?.tint.color}
+        >
+          {interval.abs()}
+        </li>
+      }
+    </ol>
+    <small class="legend">
+      <span>"← down"</span><span>"The most specific ornament wins"</span><span>"up →"</span>
+    </small>
+  </div>
+}

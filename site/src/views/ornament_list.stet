@@ -1,0 +1,70 @@
+// The ornaments, and the editor for the one that's selected.
+import icons { Icon }
+import ../music/design { most_ornaments }
+import ../music/growth { times_used }
+import ../music/ornament { Ornament }
+import ../picture/crystal { emblem }
+import ../state/workshop
+import ./ornament_editor { OrnamentEditor }
+
+pub view OrnamentList() {
+  live ornaments = workshop.design.ornaments
+
+  <section class="panel ornaments" aria-label="Ornaments" tabindex="-1">
+    <header>
+      <h2>"Ornaments"</h2>
+      <button
+        class="ghost small"
+        disabled={@ornaments.size == most_ornaments}
+        on.click={workshop.add_ornament()}
+      >
+        <Icon name={icons.plus}/>"New ornament"
+      </button>
+    </header>
+    <ul>
+      for index, ornament in @ornaments key index {
+        <Card index={index} ornament={ornament}/>
+      }
+    </ul>
+    if @ornaments.get(workshop.selected) is some(ornament) {
+      <OrnamentEditor key={workshop.selected} index={workshop.selected} ornament={ornament}/>
+    } else {
+      <p class="empty">
+        "With no ornaments, the melody stays a plain hexagon. Add one, and it sprouts."
+      </p>
+    }
+  </section>
+}
+
+view Card(index: Int, ornament: Ornament) {
+  live uses = times_used(workshop.generations, index)
+
+  <li
+    class.selected={index == workshop.selected}
+    class.off={not ornament.is_on}
+    style.color={ornament.tint.color}
+  >
+    <button
+      class="plain"
+      aria-label="Edit {ornament.title()}"
+      aria-pressed={index == workshop.selected}
+      on.click={workshop.select(index)}
+    >
+      <svg viewBox="-2 -14 104 28" preserveAspectRatio="none" aria-hidden="true">
+        <path d="{emblem(ornament)}Z"/>
+      </svg>
+      <span class="words">
+        <strong>{ornament.title()}</strong>
+        <small>" for {ornament.pattern.describe()}"</small>
+      </span>
+      <small class="uses" data-tip="Used {@uses.with_noun("time", "times")}">"×{@uses}"</small>
+    </button>
+    <input
+      type="checkbox"
+      role="switch"
+      aria-label="Use {ornament.title()}"
+      checked={ornament.is_on}
+      on.change={workshop.change(it => it.ornaments[index].is_on = checked)}
+    />
+  </li>
+}

@@ -1,0 +1,74 @@
+import test_tabs { BrowserTab, css, open_tab, role }
+
+with test_tabs
+
+fn verdict(tab: BrowserTab, interval: Int) -> Text {
+  tab.name_of(css(".winners li:nth-child({interval + 8})"))
+}
+
+test "a new, more specific ornament takes its intervals from the old one" {
+  tab = open_tab("/")
+  expect verdict(tab, 1) == "Up 1 step: Lilt"
+  tab.click("New ornament")
+  tab.type("Name", "Wisp")
+  expect tab.texts(css(".selected .words")) == ["Wisp for a step up"]
+  expect [-1, 0, 1].map(it => verdict(tab, it))
+    == ["Down 1 step: Lilt", "Repeated note: Turn", "Up 1 step: Wisp"]
+
+  tab.type("Interval", "a wide leap")
+  tab.type("Direction", "down")
+  expect [-5, -4, 5].map(it => verdict(tab, it))
+    == ["Down 5 steps: Wisp", "Down 4 steps: Run", "Up 5 steps: Run"]
+  expect tab.texts(css(".winners .fits")) == ["7", "6", "5"]
+}
+
+test "an ornament that's switched off leaves its intervals to the next best" {
+  tab = open_tab("/")
+  tab.click("Use Turn")
+  expect verdict(tab, 0) == "Repeated note: Flick" and tab.is_visible("It's switched off.")
+  tab.click("Use Flick")
+  expect verdict(tab, 0) == "Repeated note: stays plain"
+}
+
+test "each card counts the notes that its ornament has decorated" {
+  tab = open_tab("/")
+  tab.click("Use Lilt")
+  tab.click("Use Flick")
+
+  // There are three repeats and two leaps, and the shorter run begins with one more repeat.
+  expect tab.texts(css(".uses")) == ["×4", "×2", "×0", "×0"]
+}
+
+test "an ornament that loses a tie says so" {
+  tab = open_tab("/")
+  tab.click("Edit Flick")
+  tab.type("Interval", "a step")
+  expect tab.is_visible("Other ornaments win every interval that it fits.")
+}
+
+test "a name is typed as one step, and a blank one still has a card" {
+  tab = open_tab("/")
+  tab.type("Name", "Twirl")
+  tab.click("Undo")
+  expect tab.value("Name") == "Turn"
+  tab.type("Name", " ")
+  expect tab.is_visible("Edit Unnamed")
+}
+
+test "every ornament can be deleted, and brought back" {
+  tab = open_tab("/")
+  tab.click("Edit Flick")
+  for _ in 0..4 { tab.click("Delete this ornament") }
+  expect tab.is_visible(role(:img, "A snowflake of 6 notes"))
+    and tab.has_text(css(".empty"), "no ornaments")
+  tab.click("Undo")
+  expect tab.value("Name") == "Turn"
+}
+
+test "there's room for eight ornaments, and undoing the last selects another" {
+  tab = open_tab("/")
+  for _ in 0..4 { tab.click("New ornament") }
+  expect tab.is_disabled("New ornament") and tab.value("Name") == "Ornament 8"
+  tab.click("Undo")
+  expect tab.value("Name") == "Ornament 7"
+}
