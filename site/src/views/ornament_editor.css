@@ -3,6 +3,7 @@
 .line { display: flex; gap: 0.4rem; align-items: center; min-width: 0 }
 .line :is(input, select) { flex: 1; width: 0 }
 
+.hint { flex: 1; font-size: 0.78rem; line-height: 1.2 }
 .unused { color: var(--gold); font-size: 0.8rem }
 
 .winners { display: flex; gap: 2px; margin: 0 0 0.5rem; padding: 0; list-style: none }

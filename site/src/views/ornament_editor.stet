@@ -1,9 +1,10 @@
 // The controls for one ornament.
 import icons { Icon }
 import ../music/growth { times_used }
-import ../music/ornament { Ornament, choose }
+import ../music/ornament { Ornament, choose, fewest_beats, most_beats }
 import ../music/pattern { Direction, Kind, compared_intervals, describe_interval }
 import ../state/workshop
+import ./pad { Pad }
 
 pub view OrnamentEditor(index: Int, ornament: Ornament) {
   <div class="editor">
@@ -47,9 +48,34 @@ pub view OrnamentEditor(index: Int, ornament: Ornament) {
         </select>
       }
     </div>
+    <Pad index={index} ornament={ornament}/>
+    <div class="line">
+      <small class="hint">"Drag to draw."<br/>"Tap a note to rub it out."</small>
+      <BeatCount index={index} beats={ornament.beats()}/>
+    </div>
     if why_unused(index, ornament) is some(reason) { <p class="unused" role="status">{reason}</p> }
     <Winners edited={ornament}/>
   </div>
+}
+
+view BeatCount(index: Int, beats: Int) {
+  <button
+    class="icon small"
+    aria-label="Fewer beats"
+    disabled={beats == fewest_beats}
+    on.click={workshop.change(it => _ = it.ornaments[index].drawing.pop())}
+  >
+    <Icon name={icons.minus}/>
+  </button>
+  <span>"{beats} beats"</span>
+  <button
+    class="icon small"
+    aria-label="More beats"
+    disabled={beats == most_beats}
+    on.click={workshop.change(it => it.ornaments[index].drawing.push(0))}
+  >
+    <Icon name={icons.plus}/>
+  </button>
 }
 
 fn why_unused(index: Int, ornament: Ornament) -> Text? {
