@@ -1,0 +1,100 @@
+// Plays the generations together. The same code feeds the speakers and makes a recording.
+import ../music/note { Note, index_at }
+import ../music/scale { Scale }
+import ../music/timeline { has_joined, tick_at }
+import ./hall { Hall }
+import ./instrument { Instrument, Partial, instrument_for }
+
+pub data Part { generation: Int, notes: List<Note> }
+
+// A generation that's muted has no part.
+pub data Score {
+  parts: List<Part> = [],
+  scale: Scale = :pentatonic,
+  slow_note_seconds: F64 = 1.0,
+  is_doubled: Bool = true,
+}
+
+// Notes start between slices of this many samples, which is well under a millisecond.
+const slice_size = 64
+
+// What one generation is sounding. `held` is the start and the frequency of its current note.
+type Voice { held: (Int, F64)? = none, partials: List<Partial> = [] }
+
+fn Voice.release(edit self) {
+  @held = none
+  for edit partial in @partials { partial.damp() }
+}
+
+fn Voice.add_to(edit self, edit block: [F32]) {
+  for edit partial in @partials { partial.add_to(edit block) }
+  @partials.retain(it => it.is_audible())
+}
+
+pub type Synth {
+  pub score: Score = Score {},
+  pub position: F64 = 0.0,
+  pub is_playing: Bool = false,
+  pub volume: F64 = 1.0,
+  rate: F64,
+  voices: Map<Int, Voice> = Map(),
+  tryout: Voice = Voice {},
+  hall: Hall,
+}
+
+pub fn Synth.new(rate: F64) -> Synth { Synth { rate, hall: Hall(rate) } }
+
+// Sounds one note at once, apart from the score.
+pub fn Synth.chime(edit self, pitch: Int) {
+  @tryout.release()
+  @tryout.partials.append(Instrument.chimes.strike(@score.scale.hertz(pitch), false, 1.8, @rate))
+}
+
+// Fills a silent block with the next samples, left and right in turn.
+pub fn Synth.fill(edit self, edit block: [F32]) {
+  for start in 0..block.size by slice_size {
+    edit slice = block[start..min(start + slice_size, block.size)]
+    @follow_score()
+    for _, edit voice in @voices { voice.add_to(edit slice) }
+    @tryout.add_to(edit slice)
+    if @is_playing {
+      @position += F64(slice.size / 2) / (@rate * @score.slow_note_seconds)
+    }
+  }
+
+  @hall.add_to(edit block)
+
+  // The curve rounds off any peak that would otherwise clip.
+  for edit sample in block { sample = F32((1.6 * F64(sample)).tanh() * @volume) }
+}
+
+// Makes each voice hold the note that the score has at this position. Nothing is scheduled ahead,
+// so an edit, a jump or a mute is heard at once.
+fn Synth.follow_score(edit self) {
+  for generation, edit voice in @voices {
+    is_wanted = @is_playing
+      and has_joined(generation, @position)
+      and @score.parts.any(it => it.generation == generation)
+    if not is_wanted and voice.held is not none { voice.release() }
+  }
+
+  if not @is_playing { return }
+  for part in @score.parts {
+    if not has_joined(part.generation, @position) { continue }
+    current = part.notes[index_at(part.notes, tick_at(@position))]
+    hertz = @score.scale.hertz(current.pitch)
+    edit voice = @voices.get_or_insert(part.generation, Voice {})
+    if voice.held == some((current.start, hertz)) { continue }
+
+    voice.release()
+    voice.held = (current.start, hertz)
+    voice.partials.append(@score.strike(part.generation, hertz, @rate))
+  }
+}
+
+// Generations that share an instrument share its loudness too.
+fn Score.strike(self, generation: Int, hertz: F64, rate: F64) -> List<Partial> {
+  played_on = instrument_for(generation)
+  sharers = @parts.count(it => instrument_for(it.generation) == played_on)
+  played_on.strike(hertz, @is_doubled, 1.0 / F64(sharers).sqrt(), rate)
+}
