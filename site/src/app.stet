@@ -1,7 +1,11 @@
 import widgets/tooltips { Tooltips }
+import ./audio/output { BrowserOutput, Output }
 import ./views/flake { Flake }
 import ./views/ornament_list { OrnamentList }
 import ./views/toolbar { Toolbar }
+import ./views/transport { Transport }
+
+with Output = BrowserOutput {}
 
 view Page() {
   <div class="machine dark">
@@ -15,6 +19,7 @@ view Page() {
     <main>
       <section class="stage" aria-label="Snowflake">
         <Flake/>
+        <Transport/>
       </section>
       <OrnamentList/>
     </main>

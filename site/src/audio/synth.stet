@@ -15,6 +15,15 @@ pub data Score {
   is_doubled: Bool = true,
 }
 
+// What the page tells the synthesizer. The score is only sent when it has changed.
+pub data Orders {
+  is_playing: Bool,
+  volume: F64 = 1.0,
+  score: Score? = none,
+  jump: F64? = none,
+  chime: Int? = none,
+}
+
 // Notes start between slices of this many samples, which is well under a millisecond.
 const slice_size = 64
 
@@ -32,10 +41,10 @@ fn Voice.add_to(edit self, edit block: [F32]) {
 }
 
 pub type Synth {
-  pub score: Score = Score {},
-  pub position: F64 = 0.0,
-  pub is_playing: Bool = false,
-  pub volume: F64 = 1.0,
+  score: Score = Score {},
+  position: F64 = 0.0,
+  is_playing: Bool = false,
+  volume: F64 = 1.0,
   rate: F64,
   voices: Map<Int, Voice> = Map(),
   tryout: Voice = Voice {},
@@ -44,8 +53,18 @@ pub type Synth {
 
 pub fn Synth.new(rate: F64) -> Synth { Synth { rate, hall: Hall(rate) } }
 
+// Returns the position that it has reached.
+pub fn Synth.obey(edit self, orders: Orders) -> ignorable F64 {
+  if orders.score is some(score) { @score = score }
+  if orders.jump is some(position) { @position = position }
+  if orders.chime is some(pitch) { @chime(pitch) }
+  @is_playing = orders.is_playing
+  @volume = orders.volume
+  @position
+}
+
 // Sounds one note at once, apart from the score.
-pub fn Synth.chime(edit self, pitch: Int) {
+fn Synth.chime(edit self, pitch: Int) {
   @tryout.release()
   @tryout.partials.append(Instrument.chimes.strike(@score.scale.hertz(pitch), false, 1.8, @rate))
 }

@@ -2,8 +2,10 @@
 import ../music/design { corners }
 import ../picture/crystal { corner_point }
 import ../picture/point { path_through }
+import ../state/player
 import ../state/workshop
 import ./bead { Bead }
+import ./transport { PlayButton }
 
 pub view Flake() {
   live finest = workshop.generations.size - 1
@@ -21,6 +23,7 @@ pub view Flake() {
       }
       <Hexagon/>
     </svg>
+    <PlayButton/>
     for corner in 0..corners {
       <Bead corner={corner}/>
     }
@@ -40,6 +43,7 @@ view Generation(generation: Int) {
 
   <g
     data-generation={generation}
+    class.grown={generation < player.joined}
     stroke-width={1.5 / F64(generation)}
     fill-opacity={min(0.16 + 0.14 * F64(generation), 0.8)}
   >

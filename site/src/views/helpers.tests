@@ -1,3 +1,14 @@
 import test_tabs { BrowserTab, css }
+import ../audio/output { Output }
+import ../audio/synth { Orders }
+
+// Takes orders, and has no clock of its own.
+pub data QuietOutput {}
+
+pub QuietOutput is Output {
+  fn unlock(self) {}
+
+  fn send(self, _orders: Orders) -> Output.send { :asleep }
+}
 
 pub fn melody(tab: BrowserTab) -> Text { tab.texts(css(".bead")).join(" ") }
