@@ -32,16 +32,17 @@ html, body { background: var(--night) }
 }
 
 h1 { font-size: 1.6rem; font-weight: 400; line-height: 1.1; letter-spacing: 0.01em }
-h2 { font-size: 1.2rem; font-weight: 400 }
+h2 { margin: 0; font-family: var(--font-heading); font-size: 1.25rem; font-weight: 400 }
 
 main {
   display: grid;
-  grid-template: "ornaments stage generations" / 21rem minmax(0, 1fr) 18rem;
+  grid-template: "ornaments stage listening" / 21rem minmax(0, 1fr) 18rem;
   gap: 0.75rem;
   align-items: start;
 }
 
 .stage { grid-area: stage }
+.listening { display: grid; grid-area: listening; gap: 0.6rem }
 
 .panel {
   display: grid;
@@ -53,7 +54,7 @@ main {
   background: var(--panel);
 }
 
-.panel > header { display: flex; align-items: center; justify-content: space-between }
+.panel > header { display: flex; align-items: center; justify-content: space-between; margin: 0 }
 
 select, input:not([type]) { background-color: var(--well) }
 small, hgroup p { color: #a3b4d6 }

@@ -1,7 +1,9 @@
 import widgets/tooltips { Tooltips }
 import ./audio/output { BrowserOutput, Output }
 import ./views/flake { Flake }
+import ./views/lanes { Lanes }
 import ./views/ornament_list { OrnamentList }
+import ./views/settings { Settings }
 import ./views/toolbar { Toolbar }
 import ./views/transport { Transport }
 
@@ -22,6 +24,10 @@ view Page() {
         <Transport/>
       </section>
       <OrnamentList/>
+      <div class="listening">
+        <Settings/>
+        <Lanes/>
+      </div>
     </main>
     <Tooltips/>
   </div>

@@ -1,6 +1,7 @@
 // Where the performance has got to, and which generations take part in it.
 import ../audio/synth { Part, Score }
-import ../music/timeline { has_joined, lap }
+import ../music/note { slow_note_ticks }
+import ../music/timeline { has_joined, lap, tick_at }
 import ./speaker
 import ./workshop
 
@@ -9,19 +10,31 @@ pub var is_playing = false
 // It starts after the growing lap, so that the page opens on a whole snowflake.
 pub var position = lap
 pub var volume = 80
+pub var is_doubled = true
+pub var solo: Int? = none
+var muted: List<Int> = []
 var jumped_to = lap
 
+pub live tick = tick_at(@position)
+pub live side = @tick / slow_note_ticks
+
+live numbers = List.filled_by(workshop.generations.size, generation => generation)
+
 // How many generations have joined so far.
-pub live joined =
-  List.filled_by(workshop.generations.size, at => at).count(it => has_joined(it, @position))
+pub live joined = @numbers.count(it => has_joined(it, @position))
+
+// The generations that take part. A solo counts only while its generation exists.
+pub live heard: List<Int> = if @solo is some(only) and @numbers.has(only) {
+  [only]
+} else {
+  @numbers.filter(it => not @muted.has(it))
+}
 
 pub live score = Score {
-  parts: List.filled_by(workshop.generations.size, generation => Part {
-    generation,
-    notes: workshop.generations[generation],
-  }),
+  parts: @heard.map(generation => Part { generation, notes: workshop.generations[generation] }),
   scale: workshop.design.scale,
   slow_note_seconds: workshop.design.slow_note_seconds(),
+  is_doubled: @is_doubled,
 }
 
 pub fn toggle() {
@@ -35,6 +48,9 @@ pub fn grow_from_seed() {
   @is_playing = true
 }
 
+// This ends any growing, so that the side is shown whole.
+pub fn go_to(corner: Int) { jump_to(lap + F64(corner)) }
+
 fn jump_to(target: F64) {
   @position = target
   @jumped_to = target
@@ -43,11 +59,24 @@ fn jump_to(target: F64) {
 
 pub fn set_volume(percent: Int) { @volume = percent }
 
+pub fn set_doubled(is_on: Bool) { @is_doubled = is_on }
+
+// A tick during a solo starts from what's being heard, so that no other box changes.
+pub fn set_heard(generation: Int, is_heard: Bool) {
+  @muted = @numbers.filter(it => if it == generation { not is_heard } else { not @heard.has(it) })
+  @solo = none
+}
+
+pub fn toggle_solo(generation: Int) {
+  @solo = if @solo == generation { none } else { generation }
+  @muted = []
+}
+
 // The sound's clock has the last word, but small differences are left alone, or the picture would
 // jitter. Just after a jump the ear is still behind it, and the picture waits there.
-pub fn keep_in_step(heard: F64) {
-  seconds_apart = (heard - @position).abs() * workshop.design.slow_note_seconds()
-  if @is_playing and seconds_apart > 0.04 { @position = max(heard, @jumped_to) }
+pub fn keep_in_step(by_ear: F64) {
+  seconds_apart = (by_ear - @position).abs() * workshop.design.slow_note_seconds()
+  if @is_playing and seconds_apart > 0.04 { @position = max(by_ear, @jumped_to) }
 }
 
 task advance {

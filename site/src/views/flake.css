@@ -20,6 +20,7 @@ svg {
 /* A generation spreads out from the hexagon as it joins, and draws back when it leaves. */
 g { clip-path: circle(80px at 0 0) view-box; opacity: 0; transition: clip-path 0.5s, opacity 0.5s }
 g.grown { clip-path: circle(340px at 0 0) view-box; opacity: 1; transition: clip-path 1.8s, opacity 0.3s }
+g.grown.silent { opacity: 0.25 }
 
 .facets { fill: #ffffffa8 }
 .hexagon { fill: #16295a; stroke: var(--gold); stroke-width: 1.8 }

@@ -43,6 +43,7 @@ view Generation(generation: Int) {
 
   <g
     data-generation={generation}
+    class.silent={not player.heard.has(generation)}
     class.grown={generation < player.joined}
     stroke-width={1.5 / F64(generation)}
     fill-opacity={min(0.16 + 0.14 * F64(generation), 0.8)}

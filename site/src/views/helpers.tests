@@ -1,6 +1,6 @@
 import test_tabs { BrowserTab, css }
 import ../audio/output { Output }
-import ../audio/synth { Orders }
+import ../audio/synth { Orders, Score }
 
 // Takes orders, and has no clock of its own.
 pub data QuietOutput {}
@@ -12,3 +12,7 @@ pub QuietOutput is Output {
 }
 
 pub fn melody(tab: BrowserTab) -> Text { tab.texts(css(".bead")).join(" ") }
+
+pub fn score_sent() -> Score {
+  Output.send.calls.filter_map(it => it.args.orders.score).last() else panic("No score was sent.")
+}

@@ -1,0 +1,121 @@
+// The generations, one above another, over the span of one slow note.
+import ../audio/instrument { instrument_for }
+import ../music/design { corners }
+import ../music/note { Note, notes_between, slow_note_ticks }
+import ../music/ornament { choose }
+import ../music/pattern { describe_interval }
+import ../state/player
+import ../state/workshop
+
+const span_width = 240.0
+const lane_height = 42.0
+const note_height = 4.0
+
+// All the lanes share one range of pitches, so an original note is at the same height in each.
+data Range { lowest: Int, highest: Int }
+
+fn Range.top_of(self, pitch: Int) -> F64 {
+  share = if @lowest == @highest { 0.5 } else { F64(@highest - pitch) / F64(@highest - @lowest) }
+  3.0 + share * (lane_height - note_height - 6.0)
+}
+
+live pitch = workshop.design.melody[player.side]
+live next_pitch = workshop.design.melody[(player.side + 1) % corners]
+
+live excerpts: List<List<Note>> = workshop.generations.map(
+  line => notes_between(line, player.side * slow_note_ticks, (player.side + 1) * slow_note_ticks)
+)
+
+live pitches = @excerpts.flat_map(notes => notes.map(it => it.pitch)) + [@next_pitch]
+live range = Range { lowest: @pitches.min() else @pitch, highest: @pitches.max() else @pitch }
+
+pub view Lanes() {
+  <section class="panel" aria-label="Generations">
+    <header><h2>"Generations"</h2></header>
+    <div class="sides" role="group" aria-label="Slow notes">
+      for side, pitch in workshop.design.melody key side {
+        <button
+          class="plain"
+          aria-label="Go to note {side + 1}"
+          aria-pressed={side == player.side}
+          on.click={player.go_to(side)}
+        >
+          {workshop.design.scale.note_name(pitch)}
+        </button>
+      }
+    </div>
+    <small class="story">{story()}</small>
+    <ol>
+      for generation, notes in @excerpts key generation {
+        <li class.quiet={not player.heard.has(generation) or generation >= player.joined}>
+          <Mixer generation={generation}/>
+          <Roll notes={notes}/>
+        </li>
+      }
+    </ol>
+  </section>
+}
+
+fn story() -> Text {
+  interval = @next_pitch - @pitch
+  opening = describe_interval(interval)
+  winner = choose(workshop.design.ornaments, interval) else return "{opening}: no ornament fits."
+  name = workshop.design.ornaments[winner].title()
+  is_decorated = @excerpts.any(notes => notes.size > 1)
+  "{opening}: {name} {if is_decorated { "decorates it" } else { "wins, but adds no notes" }}."
+}
+
+view Mixer(generation: Int) {
+  line = workshop.generations.get(generation) else return
+
+  <div class="mixer">
+    <label>
+      <input
+        type="checkbox"
+        aria-label="Hear generation {generation}"
+        checked={player.heard.has(generation)}
+        on.change={player.set_heard(generation, checked)}
+      />
+      <span>"{generation} · {instrument_for(generation).label}"</span>
+    </label>
+    <small class="size">"{line.size} notes"</small>
+    <button
+      class="plain"
+      aria-label="Solo generation {generation}"
+      aria-pressed={player.solo == generation}
+      on.click={player.toggle_solo(generation)}
+    >
+      "Solo"
+    </button>
+  </div>
+}
+
+// The original notes, at either end, are gold. The rest have the color of their ornament.
+view Roll(notes: [Note]) {
+  <svg viewBox="-3 0 256 {lane_height}" aria-hidden="true">
+    for at, note in notes key at {
+      tint = note.ornament.map(it => workshop.design.ornaments[it].tint)
+      <rect
+        class.original={at == 0}
+        x={width_of(note.start % slow_note_ticks)}
+        y={@range.top_of(note.pitch)}
+        width={width_of(note.length()) - 0.5}
+        height={note_height}
+        rx="1.5"
+        fill={tint?.color}
+      />
+    }
+    <circle
+      class="original"
+      cx={span_width + 6.0}
+      cy={@range.top_of(@next_pitch) + note_height / 2.0}
+      r="3"
+    />
+    <path
+      class="playhead"
+      d="M{width_of(player.tick % slow_note_ticks).to_fixed(1)} 0V{lane_height}"
+    />
+  </svg>
+}
+
+fn width_of(ticks: Int) -> F64 { span_width * F64(ticks) / F64(slow_note_ticks) }

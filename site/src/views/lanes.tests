@@ -1,0 +1,77 @@
+import test_tabs { BrowserTab, css, open_tab, wait }
+import ../audio/output { Output }
+import ./helpers { QuietOutput, score_sent }
+
+with test_tabs, Output = QuietOutput {}
+
+// One attribute of each note in a generation's lane.
+fn lane(tab: BrowserTab, generation: Int, attribute: Str) -> Text {
+  notes = "[aria-label=Generations] li:nth-child({generation + 1}) rect"
+  var values = List<Text>()
+  for at in 1..=tab.count(css(notes)) {
+    values.push(tab.attribute(css("{notes}:nth-of-type({at})"), attribute) else "none")
+  }
+
+  values.join(" ")
+}
+
+fn heard() -> List<Int> { score_sent().parts.map(it => it.generation) }
+
+test "a lane shows each note's time and pitch" {
+  tab = open_tab("/")
+  tab.click("Use Lilt")
+  tab.click("Use Flick")
+
+  // The turn is 0, 1, 0, -1, on a scale that runs from 1 at y = 3 to -1 at y = 35.
+  expect tab.is_visible("Repeated note: Turn decorates it.")
+  expect lane(tab, 0, "y") == "19" and lane(tab, 0, "width") == "239.5"
+  expect lane(tab, 1, "y") == "19 3 19 35" and lane(tab, 1, "x") == "0 60 120 180"
+
+  // The last side runs down from 4 to the first note, which is 0.
+  tab.click("Go to note 6")
+  expect tab.is_visible("Down 4 steps: Run decorates it.")
+  expect lane(tab, 1, "y") == "3 11 19 27"
+  expect lane(tab, 1, "fill") == "#c4b5fd #c4b5fd #c4b5fd #c4b5fd"
+
+  tab.click("Go to note 4")
+  expect tab.is_visible("Up 1 step: no ornament fits.")
+
+  // Five notes become four each, and then one more does.
+  expect tab.texts(css(".size")) == ["6 notes", "21 notes", "24 notes"]
+}
+
+test "the lanes follow the music round the hexagon" {
+  tab = open_tab("/")
+  tab.set_frame_rate(4)
+  tab.type("Slow note", "20")
+  tab.click("Go to note 6")
+  tab.click("Play")
+  expect Output.send.calls[0].args.orders.jump == 11.0
+  wait(5s)
+  expect tab.attribute("Go to note 2", "aria-pressed") == "true"
+}
+
+test "only the generations that are ticked are played" {
+  tab = open_tab("/")
+  tab.type("Shortest note", "10")
+  tab.click("Play")
+  tab.click("Hear generation 1")
+  expect heard() == [0, 2, 3] and tab.count(css(".crystals .silent")) == 1
+  tab.click("Solo generation 1")
+  expect heard() == [1] and not tab.is_checked("Hear generation 0")
+  tab.click("Hear generation 3")
+  expect heard() == [1, 3]
+  for _ in 0..2 { tab.click("Solo generation 2") }
+  expect heard() == [0, 1, 2, 3]
+}
+
+test "a solo stays alone as generations are added, and ends if its own goes" {
+  tab = open_tab("/")
+  tab.click("Play")
+  tab.type("Shortest note", "3")
+  tab.click("Solo generation 1")
+  tab.type("Shortest note", "10")
+  expect heard() == [1]
+  tab.type("Shortest note", "0")
+  expect heard() == [0]
+}

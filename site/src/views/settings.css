@@ -1,0 +1,10 @@
+.settings { gap: 0.4rem }
+.settings > label { grid-template-columns: 1fr auto; gap: 0; align-items: baseline }
+
+.settings > label > span { grid-column: 1 }
+
+small { grid-column: 2; margin: 0; font-variant-numeric: tabular-nums }
+input[type="range"] { grid-column: 1 / -1; width: 100%; height: 1.5rem; min-height: 0 }
+
+.pair { display: flex; gap: 0.9rem; align-items: center }
+.pair select { flex: 1; width: 0 }

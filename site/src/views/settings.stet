@@ -1,0 +1,63 @@
+// How far the decoration goes, and how it's played.
+import ../music/design { divisions }
+import ../music/scale { Scale }
+import ../state/player
+import ../state/workshop
+
+pub view Settings() {
+  live chosen = workshop.design
+  live milliseconds = (@chosen.slow_note_seconds() * 1000.0 / F64(@chosen.division)).to_fixed(0)
+  live shortest = "1/{@chosen.division} · {@milliseconds} ms"
+  live slow = "{@chosen.slow_note_seconds().to_fixed(1)} s"
+
+  <section class="panel settings" aria-label="Settings">
+    <label>
+      <span>"Shortest note"</span>
+      <small>{@shortest}</small>
+      <input
+        type="range"
+        aria-label="Shortest note"
+        aria-valuetext={@shortest}
+        min="0"
+        max={divisions.size - 1}
+        value={divisions.partition_point(it => it < @chosen.division)}
+        on.input={workshop.adjust(it => it.division = divisions[value])}
+        on.change={workshop.end_gesture()}
+      />
+    </label>
+    <label>
+      <span>"Slow note"</span>
+      <small>{@slow}</small>
+      <input
+        type="range"
+        aria-label="Slow note"
+        aria-valuetext={@slow}
+        min="15"
+        max="80"
+        value={@chosen.slow_note}
+        on.input={workshop.adjust(it => it.slow_note = value)}
+        on.change={workshop.end_gesture()}
+      />
+    </label>
+    <div class="pair">
+      <select
+        aria-label="Scale"
+        value={@chosen.scale}
+        on.change={workshop.change(it => it.scale = value)}
+      >
+        for scale in Scale.all {
+          <option value={scale.name}>{scale.label}</option>
+        }
+      </select>
+      <label data-tip="Doubles the slow generations lower, and the quick ones higher">
+        <input
+          type="checkbox"
+          role="switch"
+          checked={player.is_doubled}
+          on.change={player.set_doubled(checked)}
+        />
+        "Octaves"
+      </label>
+    </div>
+  </section>
+}
