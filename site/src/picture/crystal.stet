@@ -140,3 +140,23 @@ pub fn emblem(ornament: Ornament) -> Text {
   bud = Bud { root: Point { x: 0.0, y: 0.0 }, ground: toward(tau / 4.0), angle: 0.0, length: 100.0 }
   bud.outline(profile_of(notes, false))
 }
+
+pub fn Sprout.start(self) -> Int { @notes[0].start }
+
+pub fn Sprout.end(self) -> Int { @notes[@notes.size - 1].end }
+
+// Where the music has got to at this tick, on both flanks of each of its crystals.
+pub fn Sprout.sparks(self, tick: Int) -> List<Point> {
+  if not (@start() <= tick < @end()) { return [] }
+  at = index_at(@notes, tick)
+  share = F64(tick - @notes[at].start) / F64(@notes[at].length())
+  reached = between(@profile[at], @profile[at + 1], share)
+  @buds.flat_map(bud => [bud.place(reached, -1.0), bud.place(reached, 1.0)])
+}
+
+// Where the plain melody has got to on the hexagon.
+pub fn hexagon_spark(tick: Int) -> Point {
+  side = tick / slow_note_ticks
+  share = F64(tick % slow_note_ticks) / F64(slow_note_ticks)
+  between(corner_point(side), corner_point(side + 1), share)
+}

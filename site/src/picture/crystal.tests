@@ -32,3 +32,8 @@ test "any snowflake fits its frame, and has few enough crystals to draw" (design
   expect buds.all(bud => (bud.root + toward(bud.angle) * bud.length).length() < frame_radius)
   expect buds.size < 10_000
 }
+
+test "sparks climb both flanks of a crystal while its notes play" {
+  expect path_through(arms()[0].sparks(slow_note_ticks / 8)) == "M-19.4 -111.4L19.4 -111.4"
+  expect arms()[0].sparks(slow_note_ticks).is_empty()
+}

@@ -37,6 +37,8 @@ pub live score = Score {
   is_doubled: @is_doubled,
 }
 
+pub fn is_sounding(generation: Int) -> Bool { generation < @joined and @heard.has(generation) }
+
 pub fn toggle() {
   speaker.wake()
   @is_playing = not @is_playing

@@ -24,6 +24,8 @@
   transition: box-shadow 0.4s;
 }
 
+.bead.sounding { box-shadow: 0 0 0 2px #fff, 0 0 22px 6px #ffdf9499 }
+
 button {
   display: grid;
   place-items: center;

@@ -2,6 +2,7 @@
 import icons { Icon }
 import ../music/design { highest_pitch, lowest_pitch }
 import ../picture/crystal { corner_point, frame_radius }
+import ../state/player
 import ../state/workshop
 
 const pixels_per_step = 14.0
@@ -54,6 +55,7 @@ pub view Bead(corner: Int) {
     </button>
     <div
       class="bead"
+      class.sounding={player.is_playing and player.side == corner}
       role="slider"
       tabindex="0"
       aria-label="Note {corner + 1}"

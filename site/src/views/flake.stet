@@ -5,6 +5,7 @@ import ../picture/point { path_through }
 import ../state/player
 import ../state/workshop
 import ./bead { Bead }
+import ./glow { Glow }
 import ./transport { PlayButton }
 
 pub view Flake() {
@@ -23,6 +24,7 @@ pub view Flake() {
       }
       <Hexagon/>
     </svg>
+    if player.is_playing { <Glow/> }
     <PlayButton/>
     for corner in 0..corners {
       <Bead corner={corner}/>

@@ -47,7 +47,7 @@ pub view Lanes() {
     <small class="story">{story()}</small>
     <ol>
       for generation, notes in @excerpts key generation {
-        <li class.quiet={not player.heard.has(generation) or generation >= player.joined}>
+        <li class.quiet={not player.is_sounding(generation)}>
           <Mixer generation={generation}/>
           <Roll notes={notes}/>
         </li>

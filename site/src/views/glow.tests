@@ -1,0 +1,23 @@
+import test_tabs { css, open_tab, wait }
+import ../audio/output { Output }
+import ./helpers { QuietOutput }
+
+with test_tabs, Output = QuietOutput {}
+
+test "the sparks are where the music is, in the generations that are heard" {
+  tab = open_tab("/")
+  tab.click("Hear generation 2")
+  tab.click("Play")
+
+  // Halfway through the first note, the spark is in the middle of the top side.
+  wait(2250ms)
+  x = tab.attribute(css(".glow circle"), "cx")?.to_float() else panic("There's no spark.")
+  expect x.abs() < 2.0
+  expect tab.attribute(css(".glow [data-generation='1'] .lit"), "d")?.contains("L0.0 -309.1")
+    == true
+  expect [1, 2, 3].map(it => tab.count(css(".glow [data-generation='{it}']:not(.past)")))
+    == [1, 0, 1]
+
+  tab.click("Pause")
+  expect tab.count(css(".glow")) == 0
+}
