@@ -2,6 +2,7 @@
 import icons { Icon }
 import ../music/design { highest_pitch, lowest_pitch }
 import ../picture/crystal { corner_point, frame_radius }
+import ../state/audition
 import ../state/player
 import ../state/workshop
 
@@ -18,6 +19,7 @@ pub view Bead(corner: Int) {
 
   fn tune(wanted: Int) {
     allowed = wanted.clamp(lowest_pitch, highest_pitch)
+    if allowed != @pitch { audition.note(allowed) }
     workshop.adjust(it => it.melody[corner] = allowed)
   }
 

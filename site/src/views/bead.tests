@@ -1,7 +1,8 @@
 import test_tabs { open_tab }
-import ./helpers { melody }
+import ../audio/output { Output }
+import ./helpers { QuietOutput, melody }
 
-with test_tabs
+with test_tabs, Output = QuietOutput {}
 
 test "the arrows and the keys retune one note, and Undo and Redo retrace that" {
   tab = open_tab("/")

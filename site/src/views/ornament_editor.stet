@@ -3,6 +3,7 @@ import icons { Icon }
 import ../music/growth { times_used }
 import ../music/ornament { Ornament, choose, fewest_beats, most_beats }
 import ../music/pattern { Direction, Kind, compared_intervals, describe_interval }
+import ../state/audition
 import ../state/workshop
 import ./pad { Pad }
 
@@ -16,6 +17,9 @@ pub view OrnamentEditor(index: Int, ornament: Ornament) {
         on.input={workshop.adjust(it => it.ornaments[index].name = copy value)}
         on.blur={workshop.end_gesture()}
       />
+      <button class="ghost" aria-label="Hear this ornament" on.click={audition.ornament(ornament)}>
+        <Icon name={icons.volume_2}/>"Hear"
+      </button>
       <button
         class="ghost icon"
         aria-label="Delete this ornament"

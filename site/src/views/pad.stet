@@ -2,6 +2,7 @@
 import ../music/ornament { Height, Ornament, highest_height, lowest_height }
 import ../picture/grid { Cell, Grid, draw_stroke, margin, pad_height, pad_width, row_height }
 import ../picture/point { Point, path_through }
+import ../state/audition
 import ../state/workshop
 
 // `is_tap_on_note` stays true while a press that began on a note hasn't left it.
@@ -17,6 +18,7 @@ pub view Pad(index: Int, ornament: Ornament) {
 
   fn draw(from: Cell, to: Cell) {
     workshop.adjust(it => draw_stroke(edit it.ornaments[index].drawing, from, to))
+    if 0 < to.beat < ornament.beats() { audition.note(@layout.pitch_of(to.height)) }
   }
 
   fn press(event: PointerEvent) {
@@ -92,7 +94,9 @@ view Beat(index: Int, ornament: Ornament, beat: Int) {
   live name = @height.map(it => workshop.design.scale.note_name(@layout.pitch_of(it)))
 
   fn nudge(steps: Int) {
-    set_beat(index, beat, ((@height else 0) + steps).clamp(lowest_height, highest_height))
+    moved = ((@height else 0) + steps).clamp(lowest_height, highest_height)
+    set_beat(index, beat, moved)
+    audition.note(@layout.pitch_of(moved))
   }
 
   <g

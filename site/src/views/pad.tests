@@ -1,6 +1,8 @@
 import test_tabs { BrowserTab, css, open_tab }
+import ../audio/output { Output }
+import ./helpers { QuietOutput }
 
-with test_tabs
+with test_tabs, Output = QuietOutput {}
 
 fn drawn(tab: BrowserTab) -> Text {
   var names = List<Text>()
