@@ -1,11 +1,17 @@
+import site
+import widgets/toasts { ToastList }
 import widgets/tooltips { Tooltips }
 import ./audio/output { BrowserOutput, Output }
 import ./views/flake { Flake }
+import ./views/gallery { Gallery }
 import ./views/lanes { Lanes }
 import ./views/ornament_list { OrnamentList }
 import ./views/settings { Settings }
 import ./views/toolbar { Toolbar }
 import ./views/transport { Transport }
+
+// The built page works in any folder of a site.
+const config = site.Config { base: "./" }
 
 with Output = BrowserOutput {}
 
@@ -22,6 +28,7 @@ view Page() {
       <section class="stage" aria-label="Snowflake">
         <Flake/>
         <Transport/>
+        <Gallery/>
       </section>
       <OrnamentList/>
       <div class="listening">
@@ -29,6 +36,7 @@ view Page() {
         <Lanes/>
       </div>
     </main>
+    <ToastList/>
     <Tooltips/>
   </div>
 }

@@ -73,7 +73,7 @@ test "every choice of shortest note is a whole number of ticks" {
 
 test "the first generation of Little Star" {
   expect little_star.generations()[1].map(it => it.pitch)
-    == [0, 1, 0, -1, 0, 0, 1, 2, 3, 4, 3, 2, 3, 2, 5, 4, 5, 4, 3, 4, 3, 2, 1]
+    == [0, 1, 0, -1, 0, 0, 1, 2, 3, 4, 3, 2, 3, 2, 6, 4, 5, 4, 3, 4, 3, 2, 1]
 }
 
 test "a design reads back from JSON" (design: Design) {

@@ -19,9 +19,77 @@ pub const little_star = Design {
   ornaments: [
     rule("Turn", :cobalt, :repeat, [1, 0, -1]),
     rule("Run", :violet, :leap, [1, 2, 3]),
-    rule("Lilt", :ice, :step, [-1, 2]),
+    rule("Lilt", :ice, :step, [-1, 3]),
     rule("Flick", :rose, :anything, [3]),
   ],
+  division: 96,
+  slow_note: 48,
+}
+
+const first_frost = Design {
+  melody: [7, 4, 5, 2, 3, 4],
+  ornaments: [
+    rule("Swoop", :violet, :leap, [-1, 2]),
+    rule("Mordent", :ice, :step, [-1, 0]),
+    rule("Sigh", :mint, :step, [3, 2], going: :down),
+  ],
+  scale: :minor,
+  division: 96,
+  slow_note: 54,
+}
+
+const music_box = Design {
+  melody: [0, 4, 2, 7, 3, 5],
+  ornaments: [
+    rule("Arpeggio", :rose, :leap, [2, 4, 6]),
+    rule("Passing note", :peach, :skip, [1]),
+    rule("Curl", :violet, :anything, [3, 4]),
+  ],
+  scale: :major,
+  division: 48,
+  slow_note: 36,
+}
+
+const fern = Design {
+  melody: [0, 1, 2, 3, 2, 1],
+  ornaments: [
+    rule("Frond", :mint, :step, [1, 3, 2, 0]),
+    rule("Tendril", :lime, :anything, [1, 2, 4, 3]),
+  ],
+  scale: :hirajoshi,
+  division: 128,
+  slow_note: 75,
+}
+
+const sleigh_ride = Design {
+  melody: [0, 0, 4, 4, -1, -1],
+  ornaments: [
+    rule("Jingle", :coral, :repeat, [none, 0, 2, 4, 2]),
+    rule("Gallop", :ice, :leap, [none, 2, 6, none, 5]),
+    rule("Trot", :cobalt, :anything, [4, 2]),
+  ],
+  scale: :dorian,
   division: 64,
-  slow_note: 45,
+  slow_note: 36,
+}
+
+const diamond_dust = Design {
+  melody: [0, 3, 0, 4, 1, 4],
+  ornaments: [
+    rule("Prism", :ice, :leap, [3, 6, 1]),
+    rule("Glint", :rose, :skip, [5]),
+    rule("Shiver", :violet, :wide_leap, [-2, 3]),
+  ],
+  scale: :whole_tone,
+  division: 128,
+  slow_note: 64,
+}
+
+pub table Preset | title: Str    | design: Design {
+  star           | "Little Star" | little_star
+  frost          | "First Frost" | first_frost
+  box            | "Music Box"   | music_box
+  frond          | "Fern"        | fern
+  sleigh         | "Sleigh Ride" | sleigh_ride
+  dust           | "Diamonds"    | diamond_dust
 }

@@ -32,11 +32,13 @@ pub data Sprout {
 }
 
 // The first side is the top one, and the rest follow clockwise.
-pub fn side_angle(side: Int) -> F64 { F64(side) * sixth - tau / 4.0 }
+fn side_angle(side: Int) -> F64 { F64(side) * sixth - tau / 4.0 }
 
 pub fn corner_point(corner: Int) -> Point {
   toward(side_angle(corner) - sixth / 2.0) * hexagon_radius
 }
+
+pub fn hexagon_outline() -> Text { path_through(List.filled_by(corners, corner_point)) + "Z" }
 
 pub fn sprouts_of(generations: [List<Note>]) -> List<Sprout> {
   var sprouts = List<Sprout>()

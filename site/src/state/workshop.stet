@@ -1,10 +1,16 @@
 // The design that's being worked on, and all that follows from it.
+import router
+import storage
 import extra/undo { History }
+import widgets/toasts
 import ../music/design { Design }
+import ../music/link
 import ../music/presets
 import ../picture/crystal
 
-pub var design = presets.little_star
+// Each tab has its own design, and a new one starts from whichever was edited last.
+live saved = storage.slot("snowflake", presets.little_star)
+pub var design = @saved.value
 
 pub live generations = @design.generations()
 pub live sprouts = crystal.sprouts_of(@generations)
@@ -36,18 +42,19 @@ pub fn adjust(make_change: fn(edit Design)) {
   if not @is_mid_gesture { @history.record(@design) }
   @is_mid_gesture = true
   @design = next
+  save()
 }
 
 pub fn end_gesture() { @is_mid_gesture = false }
 
 pub fn undo() {
   end_gesture()
-  @history.undo(edit @design)
+  if @history.undo(edit @design) { save() }
 }
 
 pub fn redo() {
   end_gesture()
-  @history.redo(edit @design)
+  if @history.redo(edit @design) { save() }
 }
 
 pub fn select(index: Int) {
@@ -58,4 +65,29 @@ pub fn select(index: Int) {
 pub fn add_ornament() {
   change(it => it.add_ornament())
   select(@design.ornaments.size - 1)
+}
+
+pub fn load(next: Design) {
+  change(it => it = next)
+  select(0)
+}
+
+// An edited design is no longer the one in the link, which would otherwise come back at a reload.
+fn save() {
+  @saved.set(@design)
+  if not router.fragment().is_empty() { router.replace("/") }
+}
+
+// Only looking at someone else's snowflake doesn't replace the saved one.
+task open_link {
+  restart on router.fragment()
+
+  if router.fragment().is_empty() { return }
+  shared = link.decode(router.fragment()) else {
+    toasts.show("The snowflake in that link couldn't be read. Was it cut short?", kind: :error)
+    return
+  }
+
+  end_gesture()
+  @history.change(edit @design, it => it = shared)
 }

@@ -1,7 +1,7 @@
 .flake {
   position: relative;
   container-type: inline-size;
-  width: min(100%, max(100dvh - 9.5rem, 28rem));
+  width: min(100%, max(100dvh - 13.6rem, 28rem));
   aspect-ratio: 1;
   margin-inline: auto;
   background: radial-gradient(closest-side, #2a4f9a55, #1a336822 65%, transparent);

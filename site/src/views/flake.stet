@@ -1,7 +1,6 @@
 // The snowflake itself.
 import ../music/design { corners }
-import ../picture/crystal { corner_point }
-import ../picture/point { path_through }
+import ../picture/crystal { hexagon_outline }
 import ../state/player
 import ../state/workshop
 import ./bead { Bead }
@@ -22,7 +21,8 @@ pub view Flake() {
       for generation in 1..=@finest {
         <Generation generation={generation}/>
       }
-      <Hexagon/>
+      <path class="hexagon" d={hexagon_outline()}/>
+      <path class="etching" d={hexagon_outline()} transform="scale(0.86)"/>
     </svg>
     if player.is_playing { <Glow/> }
     <PlayButton/>
@@ -30,13 +30,6 @@ pub view Flake() {
       <Bead corner={corner}/>
     }
   </div>
-}
-
-view Hexagon() {
-  live outline = path_through(List.filled_by(corners, corner_point))
-
-  <path class="hexagon" d="{@outline}Z"/>
-  <path class="etching" d="{@outline}Z" transform="scale(0.86)"/>
 }
 
 // All of a generation's crystals of one color are a single path.

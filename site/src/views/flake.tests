@@ -16,6 +16,6 @@ test "each crystal has the color of the ornament that made it" {
   // The melody has three repeats, two leaps and a step.
   expect tints.map(tint => crystals(tab, 1, tint)) == [3, 2, 1, 0]
 
-  // Its first generation has a repeat, a leap and 21 steps, and each shows on both flanks.
-  expect tints.map(tint => crystals(tab, 2, tint)) == [2, 2, 42, 0]
+  // Its first generation has a repeat, a leap, 20 steps and a skip, and each shows on both flanks.
+  expect tints.map(tint => crystals(tab, 2, tint)) == [2, 2, 40, 2]
 }

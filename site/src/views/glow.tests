@@ -10,7 +10,7 @@ test "the sparks are where the music is, in the generations that are heard" {
   tab.click("Play")
 
   // Halfway through the first note, the spark is in the middle of the top side.
-  wait(2250ms)
+  wait(2400ms)
   x = tab.attribute(css(".glow circle"), "cx")?.to_float() else panic("There's no spark.")
   expect x.abs() < 2.0
   expect tab.attribute(css(".glow [data-generation='1'] .lit"), "d")?.contains("L0.0 -309.1")

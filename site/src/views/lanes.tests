@@ -53,16 +53,15 @@ test "the lanes follow the music round the hexagon" {
 
 test "only the generations that are ticked are played" {
   tab = open_tab("/")
-  tab.type("Shortest note", "10")
   tab.click("Play")
   tab.click("Hear generation 1")
-  expect heard() == [0, 2, 3] and tab.count(css(".crystals .silent")) == 1
+  expect heard() == [0, 2, 3, 4] and tab.count(css(".crystals .silent")) == 1
   tab.click("Solo generation 1")
   expect heard() == [1] and not tab.is_checked("Hear generation 0")
   tab.click("Hear generation 3")
   expect heard() == [1, 3]
   for _ in 0..2 { tab.click("Solo generation 2") }
-  expect heard() == [0, 1, 2, 3]
+  expect heard() == [0, 1, 2, 3, 4]
 }
 
 test "a solo stays alone as generations are added, and ends if its own goes" {

@@ -1,5 +1,8 @@
 // The buttons that act on the whole design.
+import browser
 import icons { Icon }
+import widgets/toasts
+import ../music/link
 import ../state/workshop
 
 pub view Toolbar() {
@@ -22,5 +25,15 @@ pub view Toolbar() {
     >
       <Icon name={icons.redo_2}/>
     </button>
+    <button class="ghost" on.click={await copy_link()}><Icon name={icons.link}/>"Copy link"</button>
   </div>
+}
+
+fn copy_link() {
+  address = "{window.location.href.cut('#').0}#{link.encode(workshop.design)}"
+  if await Clipboard.write(address) {
+    toasts.show("Copied a link to this snowflake.", kind: :success)
+  } else {
+    toasts.show("This browser wouldn't copy the link.", kind: :error)
+  }
 }

@@ -9,7 +9,7 @@ const grown = css(".crystals .grown")
 test "growing starts from the bare hexagon, and adds a generation at each corner" {
   tab = open_tab("/")
   tab.set_frame_rate(4)
-  expect tab.count(grown) == 3
+  expect tab.count(grown) == 4
   tab.click("Hear it grow")
   wait(4s)
   expect tab.count(grown) == 0
@@ -42,7 +42,7 @@ test "the synthesizer is told what the controls say" {
   expect Output.send.calls.is_empty()
   tab.click("Hear it grow")
   first = Output.send.calls[0].args.orders
-  expect first.is_playing and first.jump == 0.0 and first.score?.parts.size == 4
+  expect first.is_playing and first.jump == 0.0 and first.score?.parts.size == 5
 
   tab.type("Volume", "50")
   tab.click("Pause")

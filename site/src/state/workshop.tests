@@ -1,0 +1,61 @@
+import codec
+import test_tabs { BrowserTab, css, open_blank_tab, open_tab }
+import ../views/helpers { melody }
+
+with test_tabs
+
+const little_star = "C4 C4 G4 G4 A4 A4"
+const fern = "C4 D4 E♭4 G4 E♭4 D4"
+
+fn link_from(tab: BrowserTab) -> Text {
+  tab.click("Copy link")
+  "/#" + (tab.copied()?.cut('#').1 else panic("No link was copied."))
+}
+
+test "the design is kept over a reload, as it was after the last Undo" {
+  tab = open_tab("/")
+  tab.click("Fern")
+  tab.click("Music Box")
+  tab.click("Undo")
+  tab.reload()
+  expect melody(tab) == fern
+}
+
+test "a damaged save gives way to the first preset" {
+  tab = open_blank_tab()
+  tab.store(:local, "snowflake", `{"melody":[1,2],"ornaments":[]}`)
+  tab.visit("/")
+  expect melody(tab) == little_star
+}
+
+test "two tabs keep their own designs, and the one edited last is saved" {
+  (first, second) = (open_tab("/"), open_tab("/"))
+  first.type("Name", "First")
+  second.type("Name", "Second")
+  expect first.value("Name") == "First"
+  first.reload()
+  expect first.value("Name") == "Second"
+}
+
+test "a friend's link shows their snowflake, and replaces one's own only when it's edited" {
+  friend = open_tab("/", browser: "friend")
+  friend.click("Fern")
+  friend.type("Name", "Fröhlich ❄")
+  address = link_from(friend)
+
+  tab = open_tab("/")
+  tab.type("Name", "Mine")
+  tab.visit(address)
+  expect melody(tab) == fern and tab.value("Name") == "Fröhlich ❄" and link_from(tab) == address
+  expect open_tab("/").value("Name") == "Mine"
+
+  tab.type("Name", "Ours")
+  tab.reload()
+  expect tab.address() == "/" and tab.value("Name") == "Ours"
+}
+
+test "a link that's cut short, or asks for endless notes, is refused" {
+  endless = codec.base64_url(`{"melody":[0,0,0,0,0,0],"ornaments":[],"division":999999}`)
+  tab = open_tab("/#" + each("eyJtZWxvZHki", endless))
+  expect melody(tab) == little_star and tab.has_text(css(".toast"), "couldn't be read")
+}
