@@ -162,3 +162,8 @@ pub fn hexagon_spark(tick: Int) -> Point {
   share = F64(tick % slow_note_ticks) / F64(slow_note_ticks)
   between(corner_point(side), corner_point(side + 1), share)
 }
+
+// Smaller crystals are drawn finer and more solid, so that they still show.
+pub fn stroke_width(generation: Int) -> F64 { 1.5 / F64(generation) }
+
+pub fn fill_opacity(generation: Int) -> F64 { min(0.16 + 0.14 * F64(generation), 0.8) }

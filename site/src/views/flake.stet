@@ -1,6 +1,6 @@
 // The snowflake itself.
 import ../music/design { corners }
-import ../picture/crystal { hexagon_outline }
+import ../picture/crystal { fill_opacity, hexagon_outline, stroke_width }
 import ../state/player
 import ../state/workshop
 import ./bead { Bead }
@@ -40,8 +40,8 @@ view Generation(generation: Int) {
     data-generation={generation}
     class.silent={not player.heard.has(generation)}
     class.grown={generation < player.joined}
-    stroke-width={1.5 / F64(generation)}
-    fill-opacity={min(0.16 + 0.14 * F64(generation), 0.8)}
+    stroke-width={stroke_width(generation)}
+    fill-opacity={fill_opacity(generation)}
   >
     for index, ornament in workshop.design.ornaments key index {
       outline = @sprouts.filter(it => it.ornament == index).map(it => it.outline()).join("")

@@ -4,6 +4,7 @@ import icons { Icon }
 import widgets/toasts
 import ../music/link
 import ../state/workshop
+import ./downloads { Downloads }
 
 pub view Toolbar() {
   <div class="row toolbar">
@@ -26,6 +27,7 @@ pub view Toolbar() {
       <Icon name={icons.redo_2}/>
     </button>
     <button class="ghost" on.click={await copy_link()}><Icon name={icons.link}/>"Copy link"</button>
+    <Downloads/>
   </div>
 }
 

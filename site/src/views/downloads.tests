@@ -1,0 +1,43 @@
+import test_tabs { BrowserTab, TestFile, becomes_true, open_tab }
+
+with test_tabs
+
+fn saved(tab: BrowserTab, item: Str) -> TestFile {
+  tab.click("Save")
+  tab.click(item)
+  expect becomes_true(5s, () => tab.downloads().size == 1)
+  tab.downloads()[0]
+}
+
+test "the notes are those of the generations that are heard" {
+  tab = open_tab("/")
+  tab.click("Hear generation 2")
+  file = saved(tab, "Notes (MIDI)")
+
+  // There's a track for the tempo, and one for each of the other four generations.
+  expect file.name == "snowflake.mid" and file.body.be16(10) == 5
+}
+
+test "the picture has the crystals that are on the page" {
+  tab = open_tab("/")
+  tab.type("Shortest note", "3")
+  lines = saved(tab, "Picture (SVG)").text().lines().map(it => "{it}")
+  expect ["#86a5ff", "#c4b5fd", "#7dd3fc"].map(color => lines.count(it => it.contains(color)))
+    == [3, 2, 1]
+  expect lines[2].contains("L0.0 -309.1") and lines.last() == "</svg>"
+}
+
+test "the sound is recorded at the chosen speed" {
+  set_time_limit(120s)
+  tab = open_tab("/")
+  tab.type("Slow note", "15")
+  file = saved(tab, "Sound (WAV)")
+  expect file.name == "snowflake.wav" and (F64(file.body.size) / 176_400.0).is_near(21.0, 0.01)
+}
+
+test "with every generation muted, there's no sound to save" {
+  tab = open_tab("/")
+  for generation in 0..5 { tab.click("Hear generation {generation}") }
+  tab.click("Save")
+  expect tab.is_disabled("Sound (WAV)") and tab.is_disabled("Notes (MIDI)")
+}
