@@ -11,12 +11,18 @@
   --font-size: 14px;
   --font-heading: "Iowan Old Style", "Palatino Linotype", Palatino, Georgia, "Liberation Serif", serif;
   --radius: 10px;
+  --popover: #142247;
+  --card: #142247;
+  --secondary: #1e2f5c;
+  --muted: #1e2f5c;
+  --accent: #1e2f5c;
   color-scheme: dark;
 }
 
 html, body { background: var(--night) }
 
 .machine {
+  outline: none;
   min-height: 100dvh;
   padding: 0.75rem 1.25rem 1rem;
   background: radial-gradient(120% 90% at 50% 0, #101f47, var(--night) 75%);
@@ -31,6 +37,8 @@ html, body { background: var(--night) }
   margin-bottom: 0.75rem;
 }
 
+.toolbar { --gap: 0 }
+
 h1 { font-size: 1.6rem; font-weight: 400; line-height: 1.1; letter-spacing: 0.01em }
 h2 { margin: 0; font-family: var(--font-heading); font-size: 1.25rem; font-weight: 400 }
 
@@ -41,7 +49,7 @@ main {
   align-items: start;
 }
 
-.stage { grid-area: stage }
+.stage { position: sticky; top: 0; grid-area: stage }
 .listening { display: grid; grid-area: listening; gap: 0.6rem }
 
 .panel {
@@ -58,3 +66,22 @@ main {
 
 select, input:not([type]) { background-color: var(--well) }
 small, hgroup p { color: #a3b4d6 }
+
+@media (width >= 1700px) {
+  :root { --font-size: 16px }
+  main { grid-template-columns: 26rem minmax(0, 1fr) 23rem }
+}
+
+@media (width < 1150px) {
+  main {
+    grid-template: "stage stage" "ornaments listening" / minmax(0, 26rem) minmax(0, 26rem);
+    justify-content: center;
+  }
+
+  .stage { position: relative }
+}
+
+@media (width < 680px) {
+  .machine { padding-inline: 0.6rem }
+  main { grid-template: "stage" "ornaments" "listening" / minmax(0, 28rem) }
+}

@@ -4,6 +4,7 @@ import widgets/tooltips { Tooltips }
 import ./audio/output { BrowserOutput, Output }
 import ./views/flake { Flake }
 import ./views/gallery { Gallery }
+import ./views/help
 import ./views/lanes { Lanes }
 import ./views/ornament_list { OrnamentList }
 import ./views/settings { Settings }
@@ -16,7 +17,7 @@ const config = site.Config { base: "./" }
 with Output = BrowserOutput {}
 
 view Page() {
-  <div class="machine dark">
+  <div class="machine dark" on.keydown={help.handle_key(event)}>
     <header>
       <hgroup>
         <h1>"Snowflake Ornament Machine"</h1>

@@ -22,6 +22,10 @@ g { clip-path: circle(80px at 0 0) view-box; opacity: 0; transition: clip-path 0
 g.grown { clip-path: circle(340px at 0 0) view-box; opacity: 1; transition: clip-path 1.8s, opacity 0.3s }
 g.grown.silent { opacity: 0.25 }
 
+@media (prefers-reduced-motion: reduce) {
+  g, g.grown { transition: none }
+}
+
 .facets { fill: #ffffffa8 }
 .hexagon { fill: #16295a; stroke: var(--gold); stroke-width: 1.8 }
 .etching { fill: #0d1a3d; stroke: #7dd3fc55; stroke-width: 1 }

@@ -5,6 +5,7 @@ import widgets/toasts
 import ../music/link
 import ../state/workshop
 import ./downloads { Downloads }
+import ./help { Help }
 
 pub view Toolbar() {
   <div class="row toolbar">
@@ -28,6 +29,7 @@ pub view Toolbar() {
     </button>
     <button class="ghost" on.click={await copy_link()}><Icon name={icons.link}/>"Copy link"</button>
     <Downloads/>
+    <Help/>
   </div>
 }
 

@@ -1,0 +1,67 @@
+// The explanation of the page, and the keyboard shortcuts that it lists.
+import icons { Icon }
+import widgets/dialog { Dialog }
+import widgets/shortcuts { Command, Listener }
+import ../state/player
+import ../state/workshop
+
+type Shortcut = play | grow | undo | redo | help
+
+const commands: List<Command<Shortcut>> = [
+  Command { id: :play, label: "Play or pause", keys: "p" },
+  Command { id: :grow, label: "Hear it grow", keys: "g" },
+  Command { id: :undo, label: "Undo", keys: "mod+z" },
+  Command { id: :redo, label: "Redo", keys: "mod+shift+z" },
+  Command { id: :help, label: "Show this help", keys: "?" },
+]
+
+var listener = Listener()
+var is_open = false
+
+pub fn handle_key(event: KeyEvent) {
+  shortcut = @listener.press(event, commands) else return
+  if event.repeat and shortcut is :play | :grow { return }
+  match shortcut {
+    :play => player.toggle()
+    :grow => player.grow_from_seed()
+    :undo => workshop.undo()
+    :redo => workshop.redo()
+    :help => @is_open = true
+  }
+}
+
+pub view Help() {
+  <button class="ghost" on.click={@is_open = true}><Icon name={icons.info}/>"Help"</button>
+  if @is_open {
+    <Dialog aria-label="How it works" on.close={@is_open = false}>
+      <h2 tabindex="-1" autofocus>"How it works"</h2>
+      <ol>
+        <li>
+          <strong>"Tune the six gold notes. "</strong>
+          "Drag one up or down. The melody goes clockwise from the top left, and round again."
+        </li>
+        <li>
+          <strong>"Draw ornaments. "</strong>
+          "Each is for a kind of interval: a step is 1 note of the scale, a skip 2, a leap 3 or "
+          "more, and a wide leap 5 or more. Your drawing is stretched to fit, and turned over "
+          "when the tune falls. If several match, the one that fits the fewest intervals wins."
+        </li>
+        <li>
+          <strong>"Let it grow. "</strong>
+          "The new notes make new intervals, which are decorated in turn, down to the shortest "
+          "note. No note ever moves: it only gives up some of its time."
+        </li>
+        <li>
+          <strong>"Read the snowflake. "</strong>
+          "Each crystal is an ornament and its mirror image. Time runs from root to tip, and "
+          "pitch sets the width. Its branches are the next generation."
+        </li>
+      </ol>
+      <shortcuts.Sheet commands={commands}/>
+      <small>
+        "The up and down arrows move a note that has the focus, and Delete rubs out a drawn one."
+      </small>
+      <footer><button class="primary" on.click={@is_open = false}>"Close"</button></footer>
+    </Dialog>
+  }
+}
