@@ -91,3 +91,10 @@ task advance {
     last_frame = now
   }
 }
+
+// Someone who pauses partway through the growing, and then edits, wants to see the whole result.
+task finish_growing_on_edit {
+  restart on workshop.design
+
+  if not @is_playing and @position < lap { jump_to(@position + lap) }
+}

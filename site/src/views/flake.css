@@ -29,3 +29,13 @@ g.grown.silent { opacity: 0.25 }
 .facets { fill: #ffffffa8 }
 .hexagon { fill: #16295a; stroke: var(--gold); stroke-width: 1.8 }
 .etching { fill: #0d1a3d; stroke: #7dd3fc55; stroke-width: 1 }
+
+.caption {
+  position: absolute;
+  top: 2%;
+  left: 1.5%;
+  width: 27%;
+  margin: 0;
+  color: var(--gold);
+  font: italic max(2.8cqw, 0.75rem) / 1.25 var(--font-heading);
+}

@@ -25,6 +25,7 @@ pub view Flake() {
       <path class="etching" d={hexagon_outline()} transform="scale(0.86)"/>
     </svg>
     if player.is_playing { <Glow/> }
+    <p class="caption">{caption()}</p>
     <PlayButton/>
     for corner in 0..corners {
       <Bead corner={corner}/>
@@ -51,4 +52,14 @@ view Generation(generation: Int) {
     }
     <path class="facets" d={@sprouts.map(it => it.facets()).join("")}/>
   </g>
+}
+
+fn caption() -> Text {
+  if player.joined == workshop.generations.size { return "Drag a gold note to change the tune." }
+  match player.joined {
+    1 => "First, the plain melody…"
+    2 => "Each interval grows an ornament…"
+    3 => "The ornaments grow their own…"
+    else => "And so on, down to the shortest note."
+  }
 }

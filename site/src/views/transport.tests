@@ -65,3 +65,13 @@ test "a browser that won't make sound is owned up to" {
   tab.click("Play")
   expect tab.has_text(css(".alert"), "wouldn't start the sound")
 }
+
+test "an edit shows the whole snowflake if the growing is paused, and otherwise lets it go on" {
+  tab = open_tab("/")
+  tab.click("Hear it grow")
+  tab.click("Music Box")
+  expect tab.count(grown) == 0 and tab.is_visible("First, the plain melody…")
+  tab.click("Pause")
+  tab.click("Fern")
+  expect tab.count(grown) == 3 and tab.is_visible("Drag a gold note to change the tune.")
+}
