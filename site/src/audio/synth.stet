@@ -27,6 +27,9 @@ pub data Orders {
 // Notes start between slices of this many samples, which is well under a millisecond.
 const slice_size = 64
 
+// This brings the loudest moments of a typical snowflake to about three quarters of full scale.
+const gain = 1.5
+
 // What one generation is sounding. `held` is the start and the frequency of its current note.
 type Voice { held: (Int, F64)? = none, partials: List<Partial> = [] }
 
@@ -82,9 +85,15 @@ pub fn Synth.fill(edit self, edit block: [F32]) {
   }
 
   @hall.add_to(edit block)
+  for edit sample in block { sample = F32(round_off(gain * F64(sample)) * @volume) }
+}
 
-  // The curve rounds off any peak that would otherwise clip.
-  for edit sample in block { sample = F32((1.6 * F64(sample)).tanh() * @volume) }
+// Bends a peak that might clip. The rest is left alone, since any bend roughens pure tones.
+fn round_off(sample: F64) -> F64 {
+  knee = 0.55
+  room = 0.33
+  if sample.abs() <= knee { return sample }
+  (knee + room * ((sample.abs() - knee) / room).tanh()).copysign(sample)
 }
 
 // Makes each voice hold the note that the score has at this position. Nothing is scheduled ahead,

@@ -86,3 +86,8 @@ test "any design is heard at a corner, where every voice strikes, and stays clea
   var synth = playing(design, _ => true, 6.0)
   expect 0.05 < peak(listen(edit synth, 0.05)) < 0.9
 }
+
+test "only peaks are bent" {
+  expect round_off(-0.5) == -0.5
+  expect 0.7 < round_off(0.8) < 0.8 and -0.9 < round_off(-50.0) < -0.8
+}

@@ -64,7 +64,7 @@ test "only the generations that are ticked are played" {
   expect heard() == [0, 1, 2, 3, 4]
 }
 
-test "a solo stays alone as generations are added, and ends if its own goes" {
+test "a solo stays alone as generations are added, and lapses while its own is gone" {
   tab = open_tab("/")
   tab.click("Play")
   tab.type("Shortest note", "3")
