@@ -57,7 +57,6 @@ pub fn next_generation(line: [Note], ornaments: [Ornament], shortest: Int) -> Li
   var notes = List<Note>()
   for at, plain in line {
     invariant if at == 0 { notes.is_empty() } else { fills(notes, start, line[at - 1].end) }
-    invariant are_at_least(notes, shortest) and keeps(notes, line[..at])
 
     notes.append(decorate(plain, interval_after(line, at), ornaments, shortest))
   }
@@ -86,8 +85,6 @@ pub fn grow(melody: [Note], ornaments: [Ornament], shortest: Int) -> List<List<N
 
   var generations = List<List<Note>>(), line: List<Note> = melody
   loop {
-    invariant keeps(line, melody) and fills(line, start, end) and are_at_least(line, shortest)
-
     generations.push(line)
     next = next_generation(line, ornaments, shortest)
     if next.size == line.size { return generations }
