@@ -11,17 +11,18 @@
   --font-size: 14px;
   --font-heading: "Iowan Old Style", "Palatino Linotype", Palatino, Georgia, "Liberation Serif", serif;
   --radius: 10px;
-  --popover: #142247;
-  --card: #142247;
-  --secondary: #1e2f5c;
-  --muted: #1e2f5c;
-  --accent: #1e2f5c;
   color-scheme: dark;
 }
 
 html, body { background: var(--night) }
 
+/* The machine is always dark, so these colors have no light versions. */
 .machine {
+  --popover: #142247;
+  --card: #142247;
+  --secondary: #1e2f5c;
+  --muted: #1e2f5c;
+  --accent: #1e2f5c;
   outline: none;
   min-height: 100dvh;
   padding: 0.75rem 1.25rem 1rem;
