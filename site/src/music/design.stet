@@ -48,6 +48,7 @@ pub fn Design.generations(self) -> List<List<Note>> {
   // Generations that play together never drift apart, fall silent or overlap themselves.
   claim every generation in result { fills(generation, 0, corners * slow_note_ticks) }
   claim every generation in result { are_at_least(generation, slow_note_ticks / @division) }
+
   // This gives it the rest of what `grow` claims, for the design's own ornaments and shortest note.
   claim result == grow(result[0], @ornaments, slow_note_ticks / @division)
 

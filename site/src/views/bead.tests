@@ -1,4 +1,4 @@
-import test_tabs { open_tab }
+import test_tabs { css, open_tab }
 import ../audio/output { Output }
 import ./helpers { QuietOutput, melody }
 
@@ -37,4 +37,16 @@ test "an interrupted touch lets go of the note" {
   tab.cancel_touch()
   tab.point_at("Note 3", 15.0, 15.0)
   expect melody(tab) == "C4 C4 C4 G4 A4 A4"
+}
+
+test "the notes go clockwise from the top left corner" {
+  tab = open_tab("/")
+  flake = tab.bounding_box(css(".flake"))
+  bearings = tab.bounding_boxes(css(".bead")).map(box => {
+    right = box.x + box.width / 2.0 - flake.x - flake.width / 2.0
+    up = flake.y + flake.height / 2.0 - box.y - box.height / 2.0
+    right.atan2(up).to_degrees().round()
+  })
+
+  expect bearings == [-30.0, 30.0, 90.0, 150.0, -150.0, -90.0]
 }

@@ -31,6 +31,7 @@ test "a lane shows each note's time and pitch" {
   tab.click("Go to note 6")
   expect tab.is_visible("Down 4 steps: Run decorates it.")
   expect lane(tab, 1, "y") == "3 11 19 27"
+  expect tab.attribute(css("li:first-child circle.original"), "cy") == "37"
   expect lane(tab, 1, "fill") == "#c4b5fd #c4b5fd #c4b5fd #c4b5fd"
 
   tab.click("Go to note 4")
@@ -42,13 +43,17 @@ test "a lane shows each note's time and pitch" {
 
 test "the lanes follow the music round the hexagon" {
   tab = open_tab("/")
-  tab.set_frame_rate(4)
   tab.type("Slow note", "20")
   tab.click("Go to note 6")
   tab.click("Play")
   expect Output.send.calls[0].args.orders.jump == 11.0
   wait(5s)
   expect tab.attribute("Go to note 2", "aria-pressed") == "true"
+  expect tab.name_of(css(".bead.sounding")) == "Note 2"
+
+  // It's halfway along a lane of 240, less the frame or two that it took to start.
+  line = tab.attribute(css("li:first-child .playhead"), "d") else panic("There's no playhead.")
+  expect line.replace("M", "").cut(' ').0.to_float() is some(x) and 115.0 < x <= 120.0
 }
 
 test "only the generations that are ticked are played" {

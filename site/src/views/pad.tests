@@ -26,6 +26,8 @@ test "one quick stroke draws every beat that it crosses, and is one step to undo
   expect drawn(tab) == "D4 C4 A3"
   stroke(tab, [(60.0, 130.0), (240.0, 10.0)])
   expect drawn(tab) == "E4 A4 D5"
+  expect tab.attribute(css("[aria-label='Beat 3'] .drawn"), "x") == "152"
+  expect tab.attribute(css("[aria-label='Beat 3'] .drawn"), "y") == "43"
   expect tab.attribute(css(".contour"), "d")
     == "M60.0 130.0L120.0 90.0L180.0 50.0L240.0 10.0L285.0 130.0"
   tab.click("Undo")
