@@ -33,10 +33,13 @@ pub fn decorate(plain: Note, interval: Int, ornaments: [Ornament], shortest: Int
     made.ornament is some(index) and wins(ornaments, index, interval)
   }
 
-  // The winner is always used if there's room for it.
+  // The winner is always used if there's room for it, and in every other case the note stays plain.
   claim if choose(ornaments, interval) is some(index) {
     figure = spell_out(plain, interval, ornaments, index)
-    if figure.size > 1 and are_at_least(figure, shortest) { result == figure }
+    is_used = figure.size > 1 and are_at_least(figure, shortest)
+    if is_used { result == figure } else { result == [plain] }
+  } else {
+    result == [plain]
   }
 
   winner = choose(ornaments, interval) else return [plain]
