@@ -56,6 +56,7 @@ pub fn next_generation(line: [Note], ornaments: [Ornament], shortest: Int) -> Li
     .flat_map(at => decorate(line[at], interval_after(line, at), ornaments, shortest))
   claim fills(result, start, end) and are_at_least(result, shortest)
   claim keeps(result, line)
+  claim result.size > line.size or result == line
 
   var notes = List<Note>()
   for at, plain in line {
@@ -82,9 +83,9 @@ pub fn grow(melody: [Note], ornaments: [Ornament], shortest: Int) -> List<List<N
     result[at] == next_generation(result[at - 1], ornaments, shortest)
   }
 
-  claim if result.last() is some(finest) {
-    next_generation(finest, ornaments, shortest).size == finest.size
-  }
+  // No generation only repeats the one before it, and the last has nothing left to decorate.
+  claim every at in 1..result.size { result[at].size > result[at - 1].size }
+  claim if result.last() is some(finest) { next_generation(finest, ornaments, shortest) == finest }
 
   var generations = List<List<Note>>(), line: List<Note> = melody
   loop {
