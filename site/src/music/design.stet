@@ -1,7 +1,7 @@
 // All that a person chooses about a snowflake. It's what is saved, shared and undone.
 import json { Json }
 import ./growth { grow }
-import ./note { Note, are_at_least, fills, slow_note_ticks }
+import ./note { Note, are_at_least, fills, room_is_limited, slow_note_ticks }
 import ./ornament { Ornament, Tint }
 import ./pattern { Direction, Kind, Pattern }
 import ./scale { Scale }
@@ -34,6 +34,7 @@ pub fn Design.slow_note_seconds(self) -> F64 { F64(@slow_note) / 10.0 }
 
 // The plain melody, and then each generation of it.
 pub fn Design.generations(self) -> List<List<Note>> {
+  claim terminates
   claim result.size > 0 and result[0].size == corners
 
   // Every original note keeps its pitch and starting time in all generations.
@@ -48,6 +49,12 @@ pub fn Design.generations(self) -> List<List<Note>> {
   // Generations that play together never drift apart, fall silent or overlap themselves.
   claim every generation in result { fills(generation, 0, corners * slow_note_ticks) }
   claim every generation in result { are_at_least(generation, slow_note_ticks / @division) }
+
+  // No design, even one from a stranger's link, swamps the page with notes.
+  claim every generation in result { generation.size <= 768 } by {
+    prove slow_note_ticks / @division >= slow_note_ticks / 128
+    room_is_limited(generation, 0, corners * slow_note_ticks, slow_note_ticks / 128)
+  }
 
   // This gives it the rest of what `grow` claims, for the design's own ornaments and shortest note.
   claim result == grow(result[0], @ornaments, slow_note_ticks / @division)

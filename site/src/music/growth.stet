@@ -1,5 +1,5 @@
 // Decorating a line of notes, and then decorating the decorations.
-import ./note { Note, are_at_least, fills, interval_after, keeps, notes_between }
+import ./note { Note, are_at_least, fills, interval_after, keeps, notes_between, room_is_limited }
 import ./ornament { Ornament, choose, wins }
 
 // The notes that an ornament puts in the place of `plain`, which is `interval` from the next note.
@@ -75,6 +75,7 @@ pub fn grow(melody: [Note], ornaments: [Ornament], shortest: Int) -> List<List<N
   spec start = melody[0].start
   spec end = melody[melody.size - 1].end
   proved require fills(melody, start, end) and are_at_least(melody, shortest)
+  claim terminates
   claim result.size > 0 and result[0] == melody
   claim every generation in result { keeps(generation, melody) }
   claim every generation in result { fills(generation, start, end) }
@@ -89,9 +90,12 @@ pub fn grow(melody: [Note], ornaments: [Ornament], shortest: Int) -> List<List<N
 
   var generations = List<List<Note>>(), line: List<Note> = melody
   loop {
+    decreases end - start - line.size
+
     generations.push(line)
     next = next_generation(line, ornaments, shortest)
     if next.size == line.size { return generations }
+    proof room_is_limited(next, start, end, shortest)
     line = next
   }
 }

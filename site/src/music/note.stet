@@ -29,6 +29,14 @@ pub spec fn are_at_least(notes: [Note], shortest: Int) -> Bool {
   every note in notes { note.end - note.start >= shortest }
 }
 
+// A span has room for only so many notes.
+pub proof fn room_is_limited(notes: [Note], start: Int, end: Int, shortest: Int) {
+  require fills(notes, start, end) and are_at_least(notes, shortest)
+  claim notes.size * shortest <= end - start
+
+  if notes.size > 1 { room_is_limited(notes[1..], notes[1].start, end, shortest) }
+}
+
 // Each of the earlier notes is among the later ones, with its pitch and its starting time.
 pub spec fn keeps(later: [Note], earlier: [Note]) -> Bool {
   every note in earlier {
