@@ -12,6 +12,7 @@ pub fn Note.length(self) -> Int { @end - @start }
 // The interval from a note to the next. A line is a loop, so its last note leads to its first.
 pub fn interval_after(line: [Note], index: Int) -> Int {
   require 0 <= index < line.size
+  claim line[index].pitch + result == line[(index + 1) % line.size].pitch
 
   next = if index + 1 < line.size { line[index + 1] } else { line[0] }
   next.pitch - line[index].pitch

@@ -69,6 +69,18 @@ pub fn choose(ornaments: [Ornament], interval: Int) -> Int? {
   claim (result is none) == (every ornament in ornaments { not ornament.matches(interval) })
   claim if result is some(index) { wins(ornaments, index, interval) }
 
+  // Nobody hears an ornament that they switched off, or one that's for other intervals.
+  claim if result is some(index) {
+    ornaments[index].is_on and ornaments[index].pattern.fits(interval)
+  }
+
+  // One that's on and fits is never passed over for nothing, or for a broader one.
+  claim every rival in ornaments {
+    if rival.is_on and rival.pattern.fits(interval) {
+      result is some(index) and ornaments[index].pattern.breadth() <= rival.pattern.breadth()
+    }
+  }
+
   var best: Int? = none
   for index, ornament in ornaments {
     if not ornament.matches(interval) { continue }

@@ -46,6 +46,19 @@ pub fn Pattern.heading(self) -> Direction {
 }
 
 pub fn Pattern.fits(self, interval: Int) -> Bool {
+  // These are the sizes that the page's help gives.
+  spec is_right_size = match @kind {
+    :anything => true
+    :repeat => interval == 0
+    :step => interval == 1 or interval == -1
+    :skip => interval == 2 or interval == -2
+    :leap => interval >= 3 or interval <= -3
+    :wide_leap => interval >= 5 or interval <= -5
+  }
+
+  spec is_wrong_way = (@direction == :up and interval <= 0) or (@direction == :down and interval >= 0)
+  claim result == (is_right_size and (@kind == :repeat or not is_wrong_way))
+
   has_size(@kind, interval) and match @heading() {
     :either => true
     :up => interval > 0
