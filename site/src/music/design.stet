@@ -50,6 +50,11 @@ pub fn Design.generations(self) -> List<List<Note>> {
   claim every generation in result { fills(generation, 0, corners * slow_note_ticks) }
   claim every generation in result { are_at_least(generation, slow_note_ticks / @division) }
 
+  // Counting in ticks doesn't let a note fall short of the chosen fraction.
+  claim every generation in result {
+    every note in generation { (note.end - note.start) * @division >= slow_note_ticks }
+  }
+
   // No design, even one from a stranger's link, swamps the page with notes.
   claim every generation in result { generation.size <= 768 } by {
     prove slow_note_ticks / @division >= slow_note_ticks / 128

@@ -2,6 +2,14 @@
 import ./note { Note, are_at_least, fills, interval_after, keeps, notes_between, room_is_limited }
 import ./ornament { Ornament, choose, wins }
 
+// The pitch and the starting time of the note on one of an ornament's beats, unless that's held.
+spec fn struck(plain: Note, interval: Int, ornament: Ornament, beat: Int) -> [(Int, Int)] {
+  beats = ornament.drawing.size + 1
+  if not (0 <= beat < beats) { return [] }
+  steps = ornament.steps_at(beat, interval) else return []
+  [(plain.pitch + steps, plain.start + (plain.end - plain.start) * beat / beats)]
+}
+
 // The notes that an ornament puts in the place of `plain`, which is `interval` from the next note.
 pub fn spell_out(plain: Note, interval: Int, ornaments: [Ornament], index: Int) -> List<Note> {
   require 0 <= index < ornaments.size
@@ -9,9 +17,17 @@ pub fn spell_out(plain: Note, interval: Int, ornaments: [Ornament], index: Int) 
   claim result[0].pitch == plain.pitch
   claim every made in result { made.ornament == index }
 
+  // The beats divide the span evenly, and just those that aren't held start a note.
+  claim result.map(made => (made.pitch, made.start))
+    == range_list(0, ornaments[index].drawing.size + 1)
+      .flat_map(it => struck(plain, interval, ornaments[index], it))
+
   chosen = ornaments[index]
   var notes = List<Note>(), pitch = plain.pitch, start = plain.start
   for beat in 1..chosen.beats() {
+    invariant notes.map(made => (made.pitch, made.start)) + [(pitch, start)]
+      == range_list(0, beat).flat_map(it => struck(plain, interval, chosen, it))
+
     steps = chosen.steps_at(beat, interval) else continue
     end = plain.start + plain.length() * beat / chosen.beats()
     notes.push(Note { pitch, start, end, ornament: index })

@@ -45,6 +45,15 @@ pub fn Ornament.matches(self, interval: Int) -> Bool { @is_on and @pattern.fits(
 // drawing is stretched to reach across the interval, and turned upside down if that falls.
 pub fn Ornament.steps_at(self, beat: Int, interval: Int) -> Int? {
   require 0 <= beat < @beats()
+  claim if beat == 0 { result == 0 } else { (result is none) == (@drawing[beat - 1] is none) }
+
+  // A drawn note moves by its share of the extra interval, to within less than a step. So on the
+  // interval that it was drawn for, it doesn't move at all.
+  claim if beat > 0 and @drawing[beat - 1] is some(height) and result is some(steps) {
+    moved = (if interval < 0 { -steps } else { steps }) - height
+    extra = max(interval, -interval) - @pattern.kind.sample
+    -@beats() < moved * @beats() - extra * beat < @beats()
+  }
 
   if beat == 0 { return 0 }
   drawn = try @drawing[beat - 1]

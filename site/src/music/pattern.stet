@@ -56,7 +56,8 @@ pub fn Pattern.fits(self, interval: Int) -> Bool {
     :wide_leap => interval >= 5 or interval <= -5
   }
 
-  spec is_wrong_way = (@direction == :up and interval <= 0) or (@direction == :down and interval >= 0)
+  spec is_wrong_way =
+    (@direction == :up and interval <= 0) or (@direction == :down and interval >= 0)
   claim result == (is_right_size and (@kind == :repeat or not is_wrong_way))
 
   has_size(@kind, interval) and match @heading() {
