@@ -46,7 +46,17 @@ pub spec fn keeps(later: [Note], earlier: [Note]) -> Bool {
 }
 
 // The position of the note that's sounding at this tick.
-pub fn index_at(line: [Note], tick: Int) -> Int { line.partition_point(it => it.end <= tick) }
+pub fn index_at(line: [Note], tick: Int) -> Int {
+  claim every start: Int {
+    every end: Int {
+      if fills(line, start, end) and start <= tick < end {
+        0 <= result < line.size and line[result].start <= tick < line[result].end
+      }
+    }
+  }
+
+  line.partition_point(it => it.end <= tick)
+}
 
 // The notes that lie between two ticks, each of which is where some note starts or ends.
 pub fn notes_between(line: [Note], start: Int, end: Int) -> [Note] {

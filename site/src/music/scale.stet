@@ -19,6 +19,13 @@ pub fn Scale.key(self, pitch: Int) -> Int {
   middle_c + 12 * pitch.floor_div(size) + @semitones[pitch.floor_mod(size)]
 }
 
+// No two steps sound alike or out of order, and a scale comes round again at the octave.
+pub proof fn scale_rises(scale: Scale, pitch: i32) {
+  claim scale.key(0) == 60
+  claim scale.key(pitch) < scale.key(Int(pitch) + 1)
+  claim scale.key(pitch + scale.semitones.size) == scale.key(pitch) + 12
+}
+
 pub fn Scale.note_name(self, pitch: Int) -> Text {
   key = @key(pitch)
   "{letters[key.floor_mod(12)]}{key.floor_div(12) - 1}"
