@@ -1,6 +1,6 @@
 // Plays the generations together. The same code feeds the speakers and makes a recording.
 import ../music/note { Note, index_at }
-import ../music/scale { Scale }
+import ../music/scale { Scale, hertz_of }
 import ../music/timeline { has_joined, tick_at }
 import ./hall { Hall }
 import ./instrument { Instrument, Partial, instrument_for }
@@ -30,10 +30,12 @@ const slice_size = 64
 // This brings the loudest moments of a typical snowflake to about three quarters of full scale.
 const gain = 1.5
 
-// What one generation is sounding. `held` is the start and the frequency of its current note.
-type Voice { held: (Int, F64)? = none, partials: List<Partial> = [] }
+// What one generation is sounding. `held` is the start and the piano key of its current note.
+type Voice { held: (Int, Int)? = none, partials: List<Partial> = [] }
 
 fn Voice.release(edit self) {
+  claim @held is none
+
   @held = none
   for edit partial in @partials { partial.damp() }
 }
@@ -96,10 +98,40 @@ fn round_off(sample: F64) -> F64 {
   (knee + room * ((sample.abs() - knee) / room).tanh()).copysign(sample)
 }
 
+// Whether `held` is the note that a part has at this position, in the score's scale.
+spec fn Score.is_due(self, part: Part, position: F64, held: (Int, Int)) -> Bool {
+  part.notes.get(index_at(part.notes, tick_at(position))) is some(note)
+    and held == (note.start, @scale.key(note.pitch))
+}
+
 // Makes each voice hold the note that the score has at this position. Nothing is scheduled ahead,
 // so an edit, a jump or a mute is heard at once.
 fn Synth.follow_score(edit self) {
+  // No generation that should be heard is left out.
+  claim every part in @score.parts {
+    if @is_playing and has_joined(part.generation, @position) {
+      @voices.get(part.generation)?.held is not none
+    }
+  }
+
+  // No voice holds a wrong note, or hangs on after a pause, a mute or a jump.
+  claim every generation, voice in @voices {
+    if voice.held is some(held) {
+      @is_playing and has_joined(generation, @position) and any part in @score.parts {
+        part.generation == generation and @score.is_due(part, @position, held)
+      }
+    }
+  }
+
   for generation, edit voice in @voices {
+    invariant every earlier, kept in @voices {
+      if not _rest.has(earlier) and kept.held is not none {
+        @is_playing
+          and has_joined(earlier, @position)
+          and any part in @score.parts { part.generation == earlier }
+      }
+    }
+
     is_wanted = @is_playing
       and has_joined(generation, @position)
       and @score.parts.any(it => it.generation == generation)
@@ -107,16 +139,29 @@ fn Synth.follow_score(edit self) {
   }
 
   if not @is_playing { return }
-  for part in @score.parts {
+  for at, part in @score.parts {
+    invariant every done in @score.parts[..at] {
+      if has_joined(done.generation, @position) { @voices.get(done.generation)?.held is not none }
+    }
+
+    // A voice that's sounding has the right note, unless its part is still to come.
+    invariant every generation, voice in @voices {
+      if voice.held is some(held) {
+        has_joined(generation, @position) and any index, own in @score.parts {
+          own.generation == generation and (index >= at or @score.is_due(own, @position, held))
+        }
+      }
+    }
+
     if not has_joined(part.generation, @position) { continue }
     current = part.notes[index_at(part.notes, tick_at(@position))]
-    hertz = @score.scale.hertz(current.pitch)
+    key = @score.scale.key(current.pitch)
     edit voice = @voices.get_or_insert(part.generation, Voice {})
-    if voice.held == some((current.start, hertz)) { continue }
+    if voice.held == some((current.start, key)) { continue }
 
     voice.release()
-    voice.held = (current.start, hertz)
-    voice.partials.append(@score.strike(part.generation, hertz, @rate))
+    voice.held = (current.start, key)
+    voice.partials.append(@score.strike(part.generation, hertz_of(key), @rate))
   }
 }
 

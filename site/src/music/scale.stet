@@ -31,7 +31,9 @@ pub fn Scale.note_name(self, pitch: Int) -> Text {
   "{letters[key.floor_mod(12)]}{key.floor_div(12) - 1}"
 }
 
-pub fn Scale.hertz(self, pitch: Int) -> F64 { 440.0 * (F64(@key(pitch) - 69) / 12.0).exp2() }
+pub fn hertz_of(key: Int) -> F64 { 440.0 * (F64(key - 69) / 12.0).exp2() }
+
+pub fn Scale.hertz(self, pitch: Int) -> F64 { hertz_of(@key(pitch)) }
 
 expect [-1, 0, 3, 5].map(it => Scale.pentatonic.note_name(it)) == ["A3", "C4", "G4", "C5"]
 expect [-7, 2, 6].map(it => Scale.minor.note_name(it)) == ["C3", "E♭4", "B♭4"]
