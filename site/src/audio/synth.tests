@@ -1,10 +1,14 @@
 import ../music/design { Design }
+import ../music/note { slow_note_ticks }
 import ../music/presets { little_star }
 import ./listening { peak, rate, silence, strength }
 
-// G3, A3, C4, D4, E4, G4, A4 and C5, from a table of a piano's frequencies.
-const names: List<Text> = ["G3", "A3", "C4", "D4", "E4", "G4", "A4", "C5"]
-const frequencies = [196.0, 220.0, 261.6, 293.7, 329.6, 392.0, 440.0, 523.3]
+// Every key from G3 to C5, from a table of a piano's frequencies.
+const piano: List<(Text, F64)> = [
+  ("G3", 196.0), ("A♭3", 207.7), ("A3", 220.0), ("B♭3", 233.1), ("B3", 246.9), ("C4", 261.6),
+  ("D♭4", 277.2), ("D4", 293.7), ("E♭4", 311.1), ("E4", 329.6), ("F4", 349.2), ("F♯4", 370.0),
+  ("G4", 392.0), ("A♭4", 415.3), ("A4", 440.0), ("B♭4", 466.2), ("B4", 493.9), ("C5", 523.3),
+]
 
 fn playing(design: Design, heard: fn(Int) -> Bool, position: F64) -> Synth {
   lines = design.generations()
@@ -21,6 +25,25 @@ fn playing(design: Design, heard: fn(Int) -> Bool, position: F64) -> Synth {
   synth
 }
 
+// A part whose notes share the lap equally.
+fn part_of(generation: Int, pitches: [Int]) -> Part {
+  length = 6 * slow_note_ticks / pitches.size
+  notes = List.filled_by(pitches.size, at => Note {
+    pitch: pitches[at],
+    start: at * length,
+    end: (at + 1) * length,
+  })
+
+  Part { generation, notes }
+}
+
+// It starts after the growing lap, on the orders that the page would give.
+fn performing(score: Score) -> Synth {
+  var synth = Synth(rate)
+  synth.obey(Orders { is_playing: true, score, jump: 6.0 })
+  synth
+}
+
 fn listen(edit synth: Synth, seconds: F64) -> List<F32> {
   var samples = silence(seconds)
   synth.fill(edit samples)
@@ -32,8 +55,8 @@ fn transcribe(edit synth: Synth, count: Int, seconds: F64) -> Text {
   var heard = List<Text>()
   for _ in 0..count {
     samples = listen(edit synth, seconds)
-    loudest = List.filled_by(names.size, at => at).max_by(at => strength(samples, frequencies[at]))
-    heard.push(names[loudest else panic("There are names.")])
+    (name, _) = piano.max_by(((_, hertz)) => strength(samples, hertz)) else panic("There are keys.")
+    heard.push(name)
   }
 
   heard.join(" ")
@@ -48,6 +71,41 @@ test "the bass plays the melody, and comes round again" {
 test "the first generation plays the turn and then the run, in time" {
   var synth = playing(little_star, it => it == 1, 6.0)
   expect transcribe(edit synth, 9, 0.5) == "C4 D4 C4 A3 C4 C4 D4 E4 G4"
+}
+
+test "the score is played in its own scale" (scale: Scale) {
+  pitches = List.filled_by(scale.semitones.size + 2, at => at - 1)
+  var synth = performing(Score {
+    parts: [part_of(2, pitches)],
+    scale,
+    slow_note_seconds: 0.3 * F64(pitches.size) / 6.0,
+  })
+
+  expect transcribe(edit synth, pitches.size, 0.3)
+    == pitches.map(it => scale.note_name(it)).join(" ")
+}
+
+test "a change of scale retunes the note that's sounding, and a chime" {
+  score = Score { parts: [part_of(2, [3])] }
+  var synth = performing(score)
+  expect transcribe(edit synth, 1, 0.5) == "G4"
+  synth.obey(Orders { is_playing: true, score: Score { ..score, scale: :major } })
+  expect transcribe(edit synth, 1, 0.5) == "F4"
+  synth.obey(Orders { is_playing: false, score: Score { ..score, scale: :minor }, chime: 2 })
+  expect transcribe(edit synth, 1, 0.5) == "E♭4"
+}
+
+test "Octaves spreads the generations from bass to top line, and the written pitch still sounds" {
+  (generation, doubling) =
+    each((0, 110.0), (1, 220.0), (2, 440.0), (3, 880.0), (4, 1760.0), (5, 1760.0), (17, 1760.0))
+  is_doubled = each(true, false)
+
+  // The written note is A4, at 440 Hz.
+  var synth = performing(Score { parts: [part_of(generation, [4])], is_doubled })
+  samples = listen(edit synth, 0.2)
+  loudest = [55.0, 110.0, 220.0, 440.0, 880.0, 1760.0, 3520.0].max_by(it => strength(samples, it))
+  expect loudest == if is_doubled { doubling } else { 440.0 }
+  expect strength(samples, 440.0) > 0.008
 }
 
 test "on the growing lap, a generation waits for its corner" {
