@@ -114,6 +114,68 @@ test "on the growing lap, a generation waits for its corner" {
   expect peak(listen(edit synth, 0.05)) > 0.05
 }
 
+// Seven generations, which hold the white keys from D4 to C5. Their harmonics are all higher.
+fn chord() -> Score {
+  parts = List.filled_by(7, generation => part_of(generation, List.filled(6, generation + 1)))
+  Score { parts, scale: :major, slow_note_seconds: 4.0, is_doubled: false }
+}
+
+// Names every note that sounds as the next slow note begins, and then waits that one out.
+fn next_chord(edit synth: Synth) -> Text {
+  samples = listen(edit synth, 0.25)
+  _ = listen(edit synth, 3.75)
+  piano.filter(((_, hertz)) => strength(samples, hertz) > 0.01).map(it => it.0).join(" ")
+}
+
+test "a generation joins at each corner, and the rest at the last, and they play together" {
+  var synth = performing(chord())
+  synth.obey(Orders { is_playing: true, jump: 0.0 })
+  for expected in ["D4", "D4 E4", "D4 E4 F4", "D4 E4 F4 G4", "D4 E4 F4 G4 A4"] {
+    expect next_chord(edit synth) == expected
+  }
+
+  for _ in 0..2 { expect next_chord(edit synth) == "D4 E4 F4 G4 A4 B4 C5" }
+}
+
+test "muting some generations leaves the others playing" {
+  var score = chord(), synth = performing(chord())
+  expect next_chord(edit synth) == "D4 E4 F4 G4 A4 B4 C5"
+  score.parts.retain(it => it.generation is 1 | 3 | 6)
+  synth.obey(Orders { is_playing: true, score })
+  _ = next_chord(edit synth)  // The muted notes take a moment to die away.
+  expect next_chord(edit synth) == "E4 G4 C5"
+}
+
+test "a repeated note is struck again" {
+  var synth = performing(Score { parts: [part_of(4, [4, 4, 4])] })
+  _ = listen(edit synth, 1.9)
+  expect peak(listen(edit synth, 0.1)) < 0.001
+  expect peak(listen(edit synth, 0.02)) > 0.03
+}
+
+test "the quickest notes are each struck within a millisecond of their time" {
+  seconds_each = 1.5 / 128.0
+  part = part_of(7, List.filled(768, 0))
+  var synth = Synth(44_100.0)
+  synth.obey(Orders {
+    is_playing: true,
+    score: Score { parts: [part], slow_note_seconds: 1.5 },
+    jump: 6.0,
+  })
+
+  // It stops a millisecond before each note, and a millisecond after.
+  var frames = 0
+  for at in 1..part.notes.size {
+    for (offset, due) in [(-0.001, part.notes[at - 1]), (0.001, part.notes[at])] {
+      target = ((F64(at) * seconds_each + offset) * 44_100.0).to_int_clamped()
+      var block = List.filled(2 * (target - frames), F32(0.0))
+      synth.fill(edit block)
+      frames = target
+      expect synth.voices.get(7)?.held == some((due.start, 60))
+    }
+  }
+}
+
 test "pausing or muting lets the sound die away" (is_paused: Bool) {
   var synth = playing(little_star, _ => true, 6.0)
   expect peak(listen(edit synth, 0.5)) > 0.1
