@@ -7,8 +7,8 @@ import ../music/scale { Scale }
 const pulses_in_beat = 21_600
 const ticks_in_pulse = slow_note_ticks / (4 * pulses_in_beat)
 
-// The tenth channel is for drums.
-const channels = 9
+const drum_channel = 9
+const last_channel = 15
 const note_on = 0x90
 const note_off = 0x80
 const velocity = 80
@@ -41,9 +41,23 @@ fn tempo_events(score: Score) -> List<u8> {
   events
 }
 
+// On a shared channel, a quick note's end would cut short a slow one on the same key. So only the
+// finest generations share, and only once the channels have run out.
+fn channel_for(generation: Size) -> u8 {
+  // It's one of MIDI's sixteen, and never the tenth, which plays drums.
+  claim result < 16 and result != 9
+
+  u8(min(if generation < drum_channel { generation } else { generation + 1 }, last_channel))
+}
+
+pub proof fn first_fourteen_have_their_own_channels(generation: Size, other: Size) {
+  require generation < 14 and other != generation
+  claim channel_for(generation) != channel_for(other)
+}
+
 // A note that's beyond MIDI's range becomes a rest.
 fn note_events(part: Part, scale: Scale) -> List<u8> {
-  channel = u8(part.generation % channels)
+  channel = channel_for(part.generation)
   var events = List<u8>(), now = 0
   for note in part.notes {
     key = scale.key(note.pitch)

@@ -89,3 +89,17 @@ test "no generation is on the drums' channel" {
     expect not track.is_empty() and track.all(it => it.channel != 9)
   }
 }
+
+// Every generation strikes the melody's key at each corner. On a shared channel, the first to let
+// go of it would silence the other.
+test "no generation cuts short a note of the first fourteen" {
+  tracks = song_of(deep).tracks[1..]
+  endings = tracks.flat_map(it => it)
+  for track in tracks[..14] {
+    for note in track {
+      expect endings.filter(
+        it => it.channel == note.channel and it.key == note.key and note.start < it.end < note.end
+      ) == []
+    }
+  }
+}
