@@ -47,6 +47,9 @@ async function listen() {
   control("Play").click();
   await until("the bass's C2 at the second corner", () => hears(65.4) && shows(2));
   await until("the bass's G2 at the third corner", () => hears(98.0) && shows(3));
+  control("Scale").value = "major";
+  control("Scale").dispatchEvent(new Event("change", { bubbles: true }));
+  await until("the bass's F2 once the scale is major", () => hears(87.3));
   control("Pause").click();
   await until("silence", () => loudest().decibels < -90);
   return "ok";

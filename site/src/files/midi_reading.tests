@@ -3,7 +3,11 @@
 // Its times are in pulses.
 pub data Played { channel: Int, key: Int, start: Int, end: Int }
 
-pub data Song { pulses_in_beat: Int, microseconds_in_beat: Int? = none, tracks: List<List<Played>> = [] }
+pub data Song {
+  pulses_in_beat: Int,
+  microseconds_in_beat: Int? = none,
+  tracks: List<List<Played>> = [],
+}
 
 type Reader { rest: [u8] }
 

@@ -1,6 +1,15 @@
-import ../audio/listening { peak, strength }
+import codec
+import ../audio/listening { peak, samples_in, strength }
 import ../audio/synth { Part }
 import ../music/presets { little_star }
+
+test "the header is the one that Python's wave module writes for a second of CD sound" {
+  expect codec.hex(header(44_100, 176_400))
+    == [
+      "5249464634b1020057415645666d742010000000",
+      "0100020044ac000010b10200040010006461746110b10200",
+    ].join("")
+}
 
 test "a recording has two laps of the music, and fades out" {
   bass = Part { generation: 0, notes: little_star.generations()[0] }
@@ -9,9 +18,24 @@ test "a recording has two laps of the music, and fades out" {
   // Six seconds of music less 2 ms, and three of echoes, are 71,984 frames of four bytes.
   expect file.size == 44 + 287_936 and file.le32(4) == 287_972 and file.le32(40) == 287_936
   expect file.starts_with("RIFF") and file.le16(22) == 2 and file.le32(24) == 8000
-  samples = List.filled_by(143_968, at => F32(i16.wrap(file.le16(44 + 2 * at) else 0)) / 32_768.0)
+  samples = samples_in(file)
 
   // The second lap's A4 lasts from five seconds to six.
   expect strength(samples[80_000..88_000], 440.0) > 0.1
   expect peak(samples[140_000..]) < 0.002
+}
+
+test "a recording grows from the plain melody, in the score's scale and with its doubling" (
+  is_doubled: Bool,
+) {
+  harp = Part { generation: 1, notes: little_star.generations()[0] }
+  score = Score { parts: [harp], scale: :whole_tone, slow_note_seconds: 0.5, is_doubled }
+  samples = samples_in(record(score, rate: 8000))
+
+  // Each slow note has 8000 samples. The harp joins at the second, and the last is A♭4, not A4.
+  expect peak(samples[..8000]) == 0.0 and peak(samples[8000..9000]) > 0.05
+  last = samples[40_000..48_000]
+  expect [392.0, 415.3, 440.0].max_by(it => strength(last, it)) == 415.3
+  expect strength(last, 415.3) > 0.05
+  expect if is_doubled { strength(last, 207.7) > 0.05 } else { strength(last, 207.7) < 0.001 }
 }

@@ -1,4 +1,6 @@
 import test_tabs { BrowserTab, TestFile, becomes_true, open_tab }
+import ../audio/listening { samples_in, strength }
+import ../files/midi_reading { read_song }
 
 with test_tabs
 
@@ -18,6 +20,19 @@ test "the notes are those of the generations that are heard" {
   expect file.name == "snowflake.mid" and file.body.be16(10) == 5
 }
 
+test "the notes are in the chosen scale and at the chosen speed, with or without Octaves" {
+  tab = open_tab("/")
+  tab.type("Scale", "Lydian")
+  tab.type("Slow note", "20")
+  if each(true, false) { tab.click("Octaves") }
+  song = read_song(saved(tab, "Notes (MIDI)").body)
+
+  // The melody is C4, F♯4 and G4, twice each, and the first turn is C4 D4 C4 B3.
+  expect song.tracks[1].map(it => it.key) == [60, 60, 66, 66, 67, 67]
+  expect song.tracks[2][..4].map(it => it.key) == [60, 62, 60, 59]
+  expect song.microseconds_in_beat == 500_000
+}
+
 test "the picture has the crystals that are on the page" {
   tab = open_tab("/")
   tab.type("Shortest note", "3")
@@ -27,12 +42,20 @@ test "the picture has the crystals that are on the page" {
   expect lines[2].contains("L0.0 -309.1") and lines.last() == "</svg>"
 }
 
-test "the sound is recorded at the chosen speed" {
+test "the sound is recorded at the chosen speed, and as it's heard" {
   set_time_limit(120s)
   tab = open_tab("/")
+  tab.type("Scale", "Major")
+  tab.click("Octaves")
+  tab.click("Solo generation 0")
   tab.type("Slow note", "15")
   file = saved(tab, "Sound (WAV)")
   expect file.name == "snowflake.wav" and (F64(file.body.size) / 176_400.0).is_near(21.0, 0.01)
+
+  // The sixth second has just the bass's F4. There's no F2 below it, nor the harp's E4.
+  sixth = samples_in(file.body)[441_000..529_200]
+  expect [87.3, 329.6, 349.2].filter(it => strength(sixth, it, sampled_at: 44_100.0) > 0.005)
+    == [349.2]
 }
 
 test "with every generation muted, there's no sound to save" {
