@@ -1,0 +1,81 @@
+import sim
+import test_tabs { css, open_tab, wait }
+import ../music/design { Design }
+import ../music/presets { Preset, little_star }
+import ../views/helpers { QuietOutput, score_sent }
+
+with test_tabs, Output = QuietOutput {}
+
+fn is_being_played(design: Design) -> Bool {
+  score = score_sent()
+  score.parts.map(it => it.notes) == design.generations() and score.scale == design.scale
+}
+
+test "the synthesizer gets the very notes that the rules are proved of, after each change" {
+  tab = open_tab("/")
+  tab.click("Play")
+  expect is_being_played(little_star)
+  tab.press_in("Note 6", "up")
+  expect is_being_played(Design { ..little_star, melody: [0, 0, 3, 3, 4, 5] })
+  tab.click("Undo")
+  expect is_being_played(little_star)
+  for preset in Preset.all {
+    tab.click(preset.title)
+    expect is_being_played(preset.design)
+  }
+}
+
+test "a generation keeps its own notes when an earlier one is muted" {
+  tab = open_tab("/")
+  tab.click("Play")
+  tab.click("Hear generation 0")
+  expect score_sent().parts.map(it => it.notes) == little_star.generations()[1..]
+}
+
+test "a jump is sent at once, even to where the music has only just been" {
+  tab = open_tab("/")
+  tab.click("Hear it grow")
+  wait(300ms)
+  tab.click("Hear it grow")
+  expect Output.send.calls.filter_map(it => it.args.orders.jump) == [0.0, 0.0]
+}
+
+test "just after a jump, the picture doesn't fall back to where the ear still is" {
+  tab = open_tab("/")
+  tab.click("Play")
+  Output.send.answer_next(:reached(8.0, 0.2))
+  tab.click("Go to note 3")
+  expect tab.name_of(css(".bead.sounding")) == "Note 3"
+}
+
+test "a picture that has drifted catches up with the sound, with no control touched" {
+  tab = open_tab("/")
+  tab.click("Play")
+  Output.send.answer_next(:reached(10.2, 0.0))
+  wait(1s)
+  expect tab.name_of(css(".bead.sounding")) == "Note 5"
+}
+
+// It takes a second to answer, and has always just begun the lap.
+data SlowOutput {}
+
+SlowOutput is Output {
+  fn unlock(self) {}
+
+  fn send(self, _orders: Orders) -> Output.send {
+    Sim.delay(1000)
+    :reached(lap, 0.0)
+  }
+}
+
+test "an answer that was on its way doesn't undo a jump, or lose an edit"
+    with Output = SlowOutput {} {
+  tab = open_tab("/")
+  tab.click("Play")
+  tab.click("Go to note 4")
+  tab.click("Fern")
+  wait(1500ms)
+  expect tab.name_of(css(".bead.sounding")) == "Note 4"
+  wait(1s)
+  expect Output.send.calls[1].args.orders.jump == 9.0 and is_being_played(Preset.frond.design)
+}
