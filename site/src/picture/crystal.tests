@@ -23,6 +23,45 @@ test "an ornament has the same shape whether the tune rises or falls" {
   expect sprouts.size == 6 and sprouts[0].profile == sprouts[1].profile
 }
 
+test "in any snowflake, time runs from root to tip, and pitch sets the width" (design: Design) {
+  generations = design.generations()
+  for sprout in sprouts_of(generations) {
+    line = generations[sprout.generation]
+    first = sprout.notes[0]
+    next = line.first_where(it => it.start == sprout.end()) else line[0]
+    for at, note in sprout.notes {
+      share = F64(note.start - first.start) / F64(sprout.end() - first.start)
+      expect sprout.profile[at].x.is_near(share, 0.0001)
+
+      // A crystal is wider where its ornament has gone the way that the tune is going.
+      is_ahead = if next.pitch < first.pitch {
+        note.pitch < first.pitch
+      } else {
+        note.pitch > first.pitch
+      }
+
+      expect (sprout.profile[at].y > sprout.profile[0].y) == is_ahead
+    }
+  }
+}
+
+test "in any snowflake, a branch stands on the edges of the note that it decorates" (
+  design: Design,
+) {
+  sprouts = sprouts_of(design.generations())
+  for branch in sprouts.filter(it => it.generation > 1) {
+    stem = sprouts.first_where(
+      it => it.generation == branch.generation - 1 and it.start() <= branch.start() < it.end()
+    ) else panic("It has no stem.")
+    expect stem.notes.any(it => it.start == branch.start() and it.end == branch.end())
+
+    // That's where the stem's sparks are, halfway through the note.
+    sparks = stem.sparks((branch.start() + branch.end()) / 2)
+    expect sparks.size == branch.buds.size
+    for at, bud in branch.buds { expect (bud.root - sparks[at]).length() < 0.01 }
+  }
+}
+
 test "each generation has twice the mirror images of the last" {
   expect sprouts_of(little_star.generations()).all(it => it.buds.size == 2.pow(it.generation - 1))
 }

@@ -1,4 +1,4 @@
-import test_tabs { BrowserTab, TestFile, becomes_true, open_tab }
+import test_tabs { BrowserTab, TestFile, becomes_true, css, open_tab }
 import ../audio/listening { samples_in, strength }
 import ../files/midi_reading { read_song }
 
@@ -40,6 +40,16 @@ test "the picture has the crystals that are on the page" {
   expect ["#86a5ff", "#c4b5fd", "#7dd3fc"].map(color => lines.count(it => it.contains(color)))
     == [3, 2, 1]
   expect lines[2].contains("L0.0 -309.1") and lines.last() == "</svg>"
+}
+
+test "the picture has every facet of every generation on the page" {
+  tab = open_tab("/")
+  picture = saved(tab, "Picture (SVG)").text()
+  for generation in 1..=4 {
+    facets = tab.attribute(css(".crystals [data-generation='{generation}'] .facets"), "d") else ""
+    expect not facets.is_empty()
+    for facet in facets.split('M') { expect picture.contains(facet) }
+  }
 }
 
 test "the sound is recorded at the chosen speed, and as it's heard" {

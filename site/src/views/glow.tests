@@ -21,3 +21,13 @@ test "the sparks are where the music is, in the generations that are heard" {
   tab.click("Pause")
   expect tab.count(css(".glow")) == 0
 }
+
+test "while it grows, only the generations that have joined are lit" {
+  tab = open_tab("/")
+  tab.set_frame_rate(4)
+  tab.click("Hear it grow")
+  wait(6s)
+  expect [1, 2, 3].map(it => tab.count(css(".glow [data-generation='{it}']:not(.past)")))
+    == [1, 0, 0]
+  expect tab.count(css("[aria-label=Generations] .quiet")) == 3
+}
