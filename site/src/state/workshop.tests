@@ -21,6 +21,13 @@ test "the design is kept over a reload, as it was after the last Undo" {
   expect melody(tab) == fern
 }
 
+test "a Redo is kept over a reload too" {
+  tab = open_tab("/")
+  for button in ["Fern", "Undo", "Redo"] { tab.click(button) }
+  tab.reload()
+  expect melody(tab) == fern
+}
+
 test "a damaged save gives way to the first preset" {
   tab = open_blank_tab()
   tab.store(:local, "snowflake", `{"melody":[1,2],"ornaments":[]}`)

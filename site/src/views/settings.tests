@@ -17,6 +17,26 @@ test "the shortest note decides how far decoration goes" {
   expect tab.is_visible("Repeated note: Turn wins, but adds no notes.")
 }
 
+test "the slider shows the design's shortest note, and reaches both ends" {
+  tab = open_tab("/")
+  expect tab.value("Shortest note") == "12" and tab.is_visible("1/96 · 50 ms")
+  tab.type("Shortest note", "13")
+  expect tab.is_visible("1/128 · 38 ms")
+  tab.type("Shortest note", "0")
+  expect tab.is_visible("1/1 · 4800 ms") and tab.texts(css(".size")) == ["6 notes"]
+}
+
+test "the lanes and the pad name their notes in the chosen scale" {
+  tab = open_tab("/")
+  tab.type("Scale", "Major")
+  expect tab.texts(css(".sides button")).join(" ") == "C4 C4 F4 F4 G4 G4"
+  expect tab.texts(css(".pad text")).join(" ") == "G3 A3 B3 C4 D4 E4 F4 G4 A4 B4"
+  tab.click("Edit Run")
+  tab.type("Direction", "down")
+  expect tab.texts(css(".pad text")).join(" ") == "F4 E4 D4 C4 B3 A3 G3 F3 E3 D3"
+  expect tab.attribute("Beat 2", "aria-valuetext") == "B3"
+}
+
 test "the scale, the speed and the doubling reach the synthesizer" {
   tab = open_tab("/")
   tab.click("Play")
