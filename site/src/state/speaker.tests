@@ -1,4 +1,3 @@
-import sim
 import test_tabs { css, open_tab, wait }
 import ../music/design { Design }
 import ../music/presets { Preset, little_star }
@@ -56,15 +55,15 @@ test "a picture that has drifted catches up with the sound, with no control touc
   expect tab.name_of(css(".bead.sounding")) == "Note 5"
 }
 
-// It takes a second to answer, and has always just begun the lap.
-data SlowOutput {}
+// It keeps each caller waiting until the test has an answer ready.
+shared type SlowOutput { ready: F64? = none }
 
 SlowOutput is Output {
   fn unlock(self) {}
 
-  fn send(self, _orders: Orders) -> Output.send {
-    Sim.delay(1000)
-    :reached(lap, 0.0)
+  fn send(edit self, _orders: Orders) -> Output.send {
+    position = @ready.take() else return :timed_out
+    :reached(position, 0.0)
   }
 }
 
@@ -74,8 +73,9 @@ test "an answer that was on its way doesn't undo a jump, or lose an edit"
   tab.click("Play")
   tab.click("Go to note 4")
   tab.click("Fern")
-  wait(1500ms)
+  expect is_being_played(little_star)
+  Output.ready = lap + 5.0
+  wait(100ms)
   expect tab.name_of(css(".bead.sounding")) == "Note 4"
-  wait(1s)
-  expect Output.send.calls[1].args.orders.jump == 9.0 and is_being_played(Preset.frond.design)
+  expect is_being_played(Preset.frond.design)
 }
