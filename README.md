@@ -20,20 +20,33 @@ It's written in Stet, whose pages are experimental, and it has been tried only i
 
 ## The rules, and what's proved
 
-These are proved of the notes that the page works out, for any melody and any ornaments.
+These are proved of the notes that the page works out, for any melody and any ornaments. Time is counted in ticks, of which a slow note has 60⁶.
 
 1. **Every original note keeps its pitch and starting time in all generations.** Each generation keeps those of the one before it, too.
-2. **An ornament fills exactly the span that it replaces,** so every generation fills the whole loop, with no gap or overlap.
-3. **The most specific matching rule wins.** That's the one that fits the fewest of the intervals from seven steps down to seven up, and a tie goes to the first in the list. A rule that's a special case of another always counts as more specific.
-4. **Decoration stops at the chosen shortest note.** No note is shorter. It doesn't stop early, either: the winner is used whenever there's room for it, and generations go on until another would add no note. If there's no room for the winner, the note stays plain, and no other rule stands in.
+2. **An ornament fills exactly the span that it replaces,** so every generation fills the whole loop, with no gap or overlap. Its beats divide that span evenly, to within a tick, and each beat that isn't held starts a note. On the interval that it was drawn for, its pitches are as drawn. On any other, each moves by its share of the difference, to within less than a step, and they're turned over for a fall.
+3. **The most specific matching rule wins.** A rule matches if it's switched on and the interval has its size and direction: a step is 1 note of the scale, a skip 2, a leap 3 or more, and a wide leap 5 or more. The winner fits the fewest of the intervals from seven steps down to seven up, and a tie goes to the first in the list. A rule that's a special case of another always counts as more specific.
+4. **Decoration stops at the chosen shortest note.** No note is shorter. It doesn't stop early, either: the winner is used whenever there's room for it. If there's no winner, or no room for it, the note stays plain, and no other rule stands in.
+5. **Growing always ends.** Each generation has more notes than the one before, and none has more than 768. Another round would leave the last one unchanged.
 
 So that there's a bass and a top line without breaking the first rule, **Octaves** doubles a generation one or two octaves away, as an organ stop does. The doubling is the louder part, and the written pitch still sounds. Switch it off to hear only the written pitches, which are also what the MIDI file has.
 
+### Where the proofs stop
+
+On the way from those notes to the ear, three more things are proved.
+
+- **The synthesizer holds the right notes.** Each time that it consults its score, every generation that should be playing holds the note that's due, in the score's scale, and no other holds any. Which generations have joined by then, what time it is, and turning a held note into sound are only tested.
+- **Every scale starts on middle C, rises with each step, and repeats at the octave.** Which notes it has is only tested.
+- **The MIDI channel that's chosen for a generation is never the drums',** and generations 0 to 13 each get their own. Writing that channel to the file is only tested. MIDI has no more channels, so any later generations share the last one, where they can cut each other's notes short.
+
+The proofs are about calls that return. That nothing panics on the way is only tested. They also rely on a design's limits, such as six notes and at most six beats, which are checked at run time as a link or a save is read.
+
 ## What's only tested
 
-- Which intervals "a step" or "a leap up" fits, the pitches and rhythm inside an ornament, and that growing comes to an end. Whole snowflakes are compared with a slow model that keeps time in exact fractions.
-- The sound, by measuring the frequencies in the synthesizer's samples. One script does the same for the built page's audio thread. Nobody has judged it by ear.
-- The picture, the lanes, the controls, Undo, saving, links and the three kinds of file.
+- Which way a stretched pitch is rounded. Whole snowflakes are compared with a slow model that keeps time in exact fractions.
+- That the page sends the synthesizer those very notes, after an edit, an Undo or a mute, and that the picture keeps in step with the sound.
+- The sound, by measuring the frequencies in the synthesizer's samples: every scale, each instrument's octave with Octaves on and off, and generations that join, play together and are muted. One script does the same for a few notes from the built page's audio thread. Nobody has judged it by ear.
+- The three kinds of file. MIDI files of generated designs are read back note by note, by a reader that shares no code with the writer. A note beyond MIDI's range becomes a rest.
+- The picture, the lanes, the controls, Undo, saving and links.
 
 ## The code
 
