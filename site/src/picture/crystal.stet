@@ -152,8 +152,10 @@ pub fn Sprout.sparks(self, tick: Int) -> List<Point> {
   if not (@start() <= tick < @end()) { return [] }
   at = index_at(@notes, tick)
   share = F64(tick - @notes[at].start) / F64(@notes[at].length())
-  reached = between(@profile[at], @profile[at + 1], share)
-  @buds.flat_map(bud => [bud.place(reached, -1.0), bud.place(reached, 1.0)])
+  (from, to) = (@profile[at], @profile[at + 1])
+  @buds.flat_map(
+    bud => [-1.0, 1.0].map(flank => between(bud.place(from, flank), bud.place(to, flank), share))
+  )
 }
 
 // Where the plain melody has got to on the hexagon.

@@ -1,4 +1,5 @@
 import ../music/design { Design }
+import ../music/pattern { Pattern }
 import ../music/presets { little_star }
 
 fn arms() -> List<Sprout> {
@@ -75,4 +76,12 @@ test "any snowflake fits its frame, and has few enough crystals to draw" (design
 test "sparks climb both flanks of a crystal while its notes play" {
   expect path_through(arms()[0].sparks(slow_note_ticks / 8)) == "M-19.4 -111.4L19.4 -111.4"
   expect arms()[0].sparks(slow_note_ticks).is_empty()
+}
+
+test "a spark sets out from a branch's slanted foot without a jump" {
+  halving = Ornament { name: "", pattern: Pattern { kind: :repeat }, drawing: [0] }
+  design = Design { melody: [0, 0, 0, 0, 0, 0], ornaments: [halving], division: 8 }
+  branch = sprouts_of(design.generations())[1]
+  expect branch.generation == 2
+  expect path_through(branch.sparks(1)) == path_through(branch.sparks(0))
 }
