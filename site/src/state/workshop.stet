@@ -75,7 +75,10 @@ pub fn load(next: Design) {
 // An edited design is no longer the one in the link, which would otherwise come back at a reload.
 fn save() {
   @saved.set(@design)
-  if not router.fragment().is_empty() { router.replace("/") }
+  if router.fragment().is_empty() { return }
+
+  // The page may be in any folder. A path that begins with two slashes can't be named in a link.
+  router.replace(Href.on_this_site(router.url.cut('#').0) else "#")
 }
 
 // Only looking at someone else's snowflake doesn't replace the saved one.
