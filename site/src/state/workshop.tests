@@ -66,3 +66,23 @@ test "a link that's cut short, or asks for endless notes, is refused" {
   tab = open_tab("/#" + each("eyJtZWxvZHki", endless))
   expect melody(tab) == little_star and tab.has_text(css(".toast"), "couldn't be read")
 }
+
+// The first ornament's name in each snowflake that a later visit can get at.
+fn names_at_next_visit() -> List<Text> {
+  tab = open_tab("/")
+  var names: List<Text> = [tab.value("Name")]
+  if tab.is_visible("Yours") {
+    tab.click("Yours")
+    for label in tab.texts(css("[role=menuitem] small")) { names.push(label.cut(',').0) }
+  }
+
+  names
+}
+
+test "listening to a preset doesn't cost a person their own snowflake" {
+  tab = open_tab("/")
+  tab.type("Name", "Mine")
+  tab.click("Fern")
+  tab.close()
+  expect names_at_next_visit() == ["Frond", "Mine"]
+}
