@@ -86,3 +86,52 @@ test "listening to a preset doesn't cost a person their own snowflake" {
   tab.close()
   expect names_at_next_visit() == ["Frond", "Mine"]
 }
+
+type Source = preset | surprise | friend
+type Afterward = stay | undo | undo_and_redo
+type Move = rename | rename_and_undo | look_at(Source, Afterward) | reload
+
+// Each says whether it's made in the first tab.
+type Moves = List<(Bool, Move)> where it.size <= 8
+
+fn look_at(tab: BrowserTab, source: Source, afterward: Afterward) {
+  match source {
+    :preset => tab.click("Fern")
+    :surprise => tab.click("Surprise me")
+    :friend => tab.visit("/#{link.encode(presets.Preset.box.design)}")
+  }
+
+  if afterward == :stay or tab.is_disabled("Undo") { return }
+  tab.click("Undo")
+  if afterward == :undo_and_redo { tab.click("Redo") }
+}
+
+test "whatever is done in two tabs, only an edit to a person's snowflake takes its place" (
+  moves: Moves,
+) {
+  set_time_limit(120s)
+  (first, second) = (open_tab("/"), open_tab("/"))
+  first.type("Name", "Mine")
+  var made: List<Text> = ["Mine"]
+  for number, (is_first, move) in moves {
+    tab = if is_first { first } else { second }
+    match move {
+      :rename => {
+        edited = tab.value("Name")
+        made.retain(it => it != edited)
+        made.push("Mine {number}")
+        tab.type("Name", "Mine {number}")
+      }
+      :rename_and_undo => {
+        tab.focus("Play")  // This ends any earlier typing, which would be undone with it.
+        tab.type("Name", "Slip")
+        tab.click("Undo")
+      }
+      :look_at(source, afterward) => look_at(tab, source, afterward)
+      :reload => tab.reload()
+    }
+  }
+
+  found = names_at_next_visit()
+  expect made.filter(it => not found.has(it)) == []
+}
