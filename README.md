@@ -16,7 +16,8 @@ It's written in Stet, whose pages are experimental, and it has been tried only i
 - **Pick an ornament, say what it's for, and draw it.** Tap a note to rub it out, and the one before it is held. A drawing is stretched to fit the interval, and turned over if that falls. The strip below it shows who wins each interval.
 - **Shortest note** sets how far the decoration goes, as a fraction of a slow note. Each generation can be muted or heard solo.
 - **A crystal** is an ornament and its mirror image: time runs from root to tip, and pitch sets the width. Crystals that are too small to see aren't drawn, but are played.
-- **Copy link** shares a snowflake, and **Save** gives it as WAV, MIDI or SVG. The browser keeps the one that you edited last.
+- **Copy link** shares a snowflake, and **Save** gives it as WAV, MIDI or SVG.
+- **Yours** has the last 50 snowflakes that you edited in this browser, each as you left it. Opening a preset or a link takes none of them away. The page opens on the one that you edited or picked last.
 
 ## The rules, and what's proved
 

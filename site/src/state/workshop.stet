@@ -7,10 +7,19 @@ import ../music/design { Design }
 import ../music/link
 import ../music/presets
 import ../picture/crystal
+import ./shelf { Shelf }
 
-// Each tab has its own design, and a new one starts from whichever was edited last.
+// `opening` counts the snowflakes that have been opened in this tab. Two drafts that share it are
+// versions of one snowflake.
+data Draft { design: Design, opening: Int = 0 }
+
+// Each tab has its own design, and a new one starts from whichever was edited or picked last.
 live saved = storage.slot("snowflake", presets.little_star)
-pub var design = @saved.value
+var draft = Draft { design: @saved.value }
+pub live design = @draft.design
+
+live kept = storage.slot("shelf", Shelf {})
+pub live own_designs = @kept.value.designs
 
 pub live generations = @design.generations()
 pub live sprouts = crystal.sprouts_of(@generations)
@@ -20,7 +29,7 @@ var picked = 0
 // The ornament that's being edited. If the one that was picked has gone, it's the last.
 pub live selected = min(@picked, @design.ornaments.size - 1)
 
-var history = History<Design>.new(max_steps: 200)
+var history = History<Draft>.new(max_steps: 200)
 var is_mid_gesture = false
 
 pub live can_undo = @history.can_undo()
@@ -36,25 +45,26 @@ pub fn change(make_change: fn(edit Design)) {
 // Makes a change that's part of a drag or of some typing. All that happens before `end_gesture` is
 // one step for Undo.
 pub fn adjust(make_change: fn(edit Design)) {
-  var next = @design
-  make_change(edit next)
-  if next == @design { return }
-  if not @is_mid_gesture { @history.record(@design) }
+  var next = copy @draft
+  make_change(edit next.design)
+  if next == @draft { return }
+  if not @is_mid_gesture { @history.record(@draft) }
   @is_mid_gesture = true
-  @design = next
-  save()
+  move_to(next)
 }
 
 pub fn end_gesture() { @is_mid_gesture = false }
 
 pub fn undo() {
   end_gesture()
-  if @history.undo(edit @design) { save() }
+  var next = copy @draft
+  if @history.undo(edit next) { move_to(next) }
 }
 
 pub fn redo() {
   end_gesture()
-  if @history.redo(edit @design) { save() }
+  var next = copy @draft
+  if @history.redo(edit next) { move_to(next) }
 }
 
 pub fn select(index: Int) {
@@ -68,13 +78,38 @@ pub fn add_ornament() {
 }
 
 pub fn load(next: Design) {
-  change(it => it = next)
+  if open(next) { save() }
   select(0)
 }
 
-// An edited design is no longer the one in the link, which would otherwise come back at a reload.
+// Returns false if that snowflake is already open.
+fn open(next: Design) -> ignorable Bool {
+  end_gesture()
+  if next == @design { return false }
+  @history.record(@draft)
+  @draft = Draft { design: next, opening: @draft.opening + 1 }
+  true
+}
+
+// An edit changes the shelf, and so does undoing one. Going to another snowflake doesn't.
+fn move_to(next: Draft) {
+  earlier = replace(edit @draft, next)
+  save()
+  if next.opening == earlier.opening { @kept.change(it => it.revise(earlier.design, next.design)) }
+}
+
 fn save() {
+  // A snowflake that was saved before the page had a shelf may be someone's own.
+  if @kept.found is none {
+    @kept.set(Shelf { designs: if @saved.found is some(only) { [only] } else { [] } })
+  }
+
   @saved.set(@design)
+  drop_link()
+}
+
+// An edited design is no longer the one in the link, which would otherwise come back at a reload.
+fn drop_link() {
   if router.fragment().is_empty() { return }
 
   // The page may be in any folder. A path that begins with two slashes can't be named in a link.
@@ -91,6 +126,5 @@ task open_link {
     return
   }
 
-  end_gesture()
-  @history.change(edit @design, it => it = shared)
+  open(shared)
 }

@@ -71,11 +71,8 @@ test "a link that's cut short, or asks for endless notes, is refused" {
 fn names_at_next_visit() -> List<Text> {
   tab = open_tab("/")
   var names: List<Text> = [tab.value("Name")]
-  if tab.is_visible("Yours") {
-    tab.click("Yours")
-    for label in tab.texts(css("[role=menuitem] small")) { names.push(label.cut(',').0) }
-  }
-
+  tab.click("Yours")
+  for label in tab.texts(css("[role=menuitem] small")) { names.push(label.cut(',').0) }
   names
 }
 
@@ -85,6 +82,15 @@ test "listening to a preset doesn't cost a person their own snowflake" {
   tab.click("Fern")
   tab.close()
   expect names_at_next_visit() == ["Frond", "Mine"]
+}
+
+test "a snowflake that was saved before there was a shelf is kept too" {
+  tab = open_blank_tab()
+  ornament = `{"name":"Old","pattern":{"kind":"step"},"drawing":[1]}`
+  tab.store(:local, "snowflake", `{"melody":[1,2,3,4,5,6],"ornaments":[` + ornament + "]}")
+  tab.visit("/")
+  for preset in ["Music Box", "Fern"] { tab.click(preset) }
+  expect names_at_next_visit() == ["Frond", "Old"]
 }
 
 type Source = preset | surprise | friend

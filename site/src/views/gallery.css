@@ -14,8 +14,7 @@ button {
 button:hover { background: #ffffff0d }
 button[aria-pressed="true"] { background: #7dd3fc1c; color: #fff }
 
-svg, .dice { width: 2.7rem; height: 2.7rem; transition: rotate 0.5s }
+.emblem { display: grid; place-items: center; width: 2.7rem; height: 2.7rem; transition: rotate 0.5s }
 button:hover > * { rotate: 60deg }
 
-.dice { display: grid; place-items: center; color: var(--gold); font-size: 1.5rem }
-.hexagon { fill: none; stroke: var(--gold); stroke-width: 14 }
+.dice { color: var(--gold); font-size: 1.5rem }

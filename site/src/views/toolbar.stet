@@ -6,6 +6,7 @@ import ../music/link
 import ../state/workshop
 import ./downloads { Downloads }
 import ./help { Help }
+import ./yours { Yours }
 
 pub view Toolbar() {
   <div class="row toolbar">
@@ -27,6 +28,7 @@ pub view Toolbar() {
     >
       <Icon name={icons.redo_2}/>
     </button>
+    <Yours/>
     <button class="ghost" on.click={await copy_link()}><Icon name={icons.link}/>"Copy link"</button>
     <Downloads/>
     <Help/>

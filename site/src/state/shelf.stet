@@ -1,0 +1,36 @@
+// The snowflakes that a person has made, each as they left it.
+import json { Json }
+import ../music/design { Design }
+
+const room = 50
+
+// The one that was edited last comes last.
+pub data Shelf is Json { designs: List<Design> = [] }
+
+// Keeps an edit. If it began from something that isn't here, such as a preset, or a snowflake that
+// another tab has changed since, it makes a new one.
+pub fn Shelf.revise(edit self, earlier: Design, edited: Design) {
+  claim @designs.last() == edited
+  claim @designs.size <= max(old @designs.size, 50)
+
+  // No other snowflake is lost, except the oldest when a full shelf gets a new one.
+  claim every at, other in old @designs {
+    @designs.has(other)
+      or other == earlier
+      or (at == 0 and old @designs.size >= 50 and not old @designs.has(earlier))
+  }
+
+  // An edit can pass through a copy of another snowflake, and then takes away only the copy.
+  claim @designs.size >= old @designs.size
+
+  // A drag doesn't crowd out the rest with its steps.
+  claim if old @designs.has(earlier) { @designs.size == old @designs.size }
+
+  if @designs.find_last_where(it => it == earlier) is some(at) {
+    _ = @designs.remove(at)
+  } else if @designs.size >= room {
+    _ = @designs.remove(0)
+  }
+
+  @designs.push(edited)
+}
