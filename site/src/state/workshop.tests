@@ -1,4 +1,5 @@
 import codec
+import random
 import test_tabs { BrowserTab, css, open_blank_tab, open_tab }
 import ../views/helpers { melody }
 
@@ -97,8 +98,17 @@ type Source = preset | surprise | friend
 type Afterward = stay | undo | undo_and_redo
 type Move = rename | rename_and_undo | look_at(Source, Afterward) | reload
 
-// Each says whether it's made in the first tab.
-type Moves = List<(Bool, Move)> where it.size <= 8
+// Every kind of move in each tab, with some more edits. The Bool is true for the first tab.
+fn shuffled_moves(seed: Int) -> List<(Bool, Move)> {
+  var kinds: List<Move> = [:rename, :rename, :rename, :rename, :rename_and_undo, :reload]
+  for source in Source.all {
+    for afterward in Afterward.all { kinds.push(:look_at(source, afterward)) }
+  }
+
+  var moves = kinds.flat_map(it => [(true, it), (false, it)]), rng = random.new(seed)
+  rng.shuffle(edit moves)
+  moves
+}
 
 fn look_at(tab: BrowserTab, source: Source, afterward: Afterward) {
   match source {
@@ -112,14 +122,12 @@ fn look_at(tab: BrowserTab, source: Source, afterward: Afterward) {
   if afterward == :undo_and_redo { tab.click("Redo") }
 }
 
-test "whatever is done in two tabs, only an edit to a person's snowflake takes its place" (
-  moves: Moves,
-) {
+test "whatever is done in two tabs, only an edit to a person's snowflake takes its place" {
   set_time_limit(120s)
   (first, second) = (open_tab("/"), open_tab("/"))
   first.type("Name", "Mine")
   var made: List<Text> = ["Mine"]
-  for number, (is_first, move) in moves {
+  for number, (is_first, move) in shuffled_moves(each(0..6)) {
     tab = if is_first { first } else { second }
     match move {
       :rename => {
