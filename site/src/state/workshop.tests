@@ -140,12 +140,15 @@ test "whatever is done in two tabs, only an edit to a person's snowflake takes i
         tab.focus("Play")  // This ends any earlier typing, which would be undone with it.
         tab.type("Name", "Slip")
         tab.click("Undo")
+
+        // That brings back a snowflake that the other tab had changed.
+        if not made.has(tab.value("Name")) { made.push(tab.value("Name")) }
       }
       :look_at(source, afterward) => look_at(tab, source, afterward)
       :reload => tab.reload()
     }
   }
 
-  found = names_at_next_visit()
-  expect made.filter(it => not found.has(it)) == []
+  expect names_at_next_visit()[1..].filter(it => it.starts_with("Mine")).sorted()
+    == made.filter(it => it.starts_with("Mine")).sorted()
 }
