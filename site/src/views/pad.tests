@@ -84,3 +84,11 @@ test "the keys draw too, and an ornament has from two to six beats" {
   for _ in 0..4 { tab.click("Fewer beats") }
   expect drawn(tab) == "E4" and tab.is_disabled("Fewer beats") and tab.is_visible("2 beats")
 }
+
+test "a stroke is one step to undo, even if it takes the focus from the name" {
+  tab = open_tab("/")
+  tab.type("Name", "Twirl")
+  stroke(tab, [(120.0, 10.0), (240.0, 10.0)])
+  tab.click("Undo")
+  expect drawn(tab) == "D4 C4 A3" and tab.value("Name") == "Twirl"
+}
