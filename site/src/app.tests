@@ -1,4 +1,4 @@
-import test_tabs { css, open_tab, role }
+import test_tabs { BrowserTab, css, open_tab, role }
 import ./views/helpers { QuietOutput, melody }
 
 with test_tabs, Output = QuietOutput {}
@@ -48,4 +48,44 @@ test "the page fits a phone, a tablet and a laptop" {
 test "nothing panics under random use" {
   set_time_limit(120s)
   open_tab("/").run_random_steps(60)
+}
+
+type Drag = name | note | pad | shortest_note | slow_note
+
+// It changes the design more than once. Each `turn` ends somewhere else.
+fn perform(tab: BrowserTab, drag: Drag, turn: F64) {
+  (target, from, to) = match drag {
+    :name => return tab.type("Name", "Take {turn}")
+    :note => ("Note 1", (15.0, 15.0), (15.0, -27.0))
+    :pad => (css(".pad"), (120.0, 10.0 + 20.0 * turn), (240.0, 10.0 + 20.0 * turn))
+    :shortest_note => ("Shortest note", (20.0, 8.0), (60.0 + 40.0 * turn, 8.0))
+    :slow_note => ("Slow note", (20.0, 8.0), (60.0 + 40.0 * turn, 8.0))
+  }
+
+  tab.point_at(target, from.0, from.1)
+  tab.pointer_down()
+  tab.point_at(target, (from.0 + to.0) / 2.0, (from.1 + to.1) / 2.0)
+  tab.point_at(target, to.0, to.1)
+  tab.pointer_up()
+}
+
+test "a drag or a burst of typing is one step for Undo, whichever came before it" {
+  set_time_limit(120s)
+  tab = open_tab("/")
+  tab.click("Raise note 2")
+  first = Drag.all[each(0..Drag.all.size)]
+  for second in Drag.all {
+    // That would be a single burst.
+    if first == :name and second == :name { continue }
+    var earlier = List<Text?>()
+    for turn, drag in [first, second] {
+      earlier.push(tab.stored(:local, "snowflake"))
+      perform(tab, drag, F64(turn))
+    }
+
+    for design in earlier.reversed() {
+      tab.click("Undo")
+      expect tab.stored(:local, "snowflake") == design
+    }
+  }
 }
