@@ -13,6 +13,8 @@ import ./shelf { Shelf }
 // versions of one snowflake.
 data Draft { design: Design, opening: Int = 0 }
 
+pub type Gesture = press | drag | typing
+
 // Each tab has its own design, and a new one starts from whichever was edited or picked last.
 live saved = storage.slot("snowflake", presets.little_star)
 var draft = Draft { design: @saved.value }
@@ -30,45 +32,47 @@ var picked = 0
 pub live selected = min(@picked, @design.ornaments.size - 1)
 
 var history = History<Draft>.new(max_steps: 200)
-var is_mid_gesture = false
+var under_way: Gesture? = none
 
 pub live can_undo = @history.can_undo()
 pub live can_redo = @history.can_redo()
 
 // Makes a change that's one step for Undo.
 pub fn change(make_change: fn(edit Design)) {
-  end_gesture()
-  adjust(make_change)
-  end_gesture()
+  adjust(:press, make_change)
+  end_gesture(:press)
 }
 
-// Makes a change that's part of a drag or of some typing. All that happens before `end_gesture` is
-// one step for Undo.
-pub fn adjust(make_change: fn(edit Design)) {
+// Makes a change that's part of a gesture. All of its changes are one step for Undo, until it ends
+// or another kind begins.
+pub fn adjust(gesture: Gesture, make_change: fn(edit Design)) {
   var next = copy @draft
   make_change(edit next.design)
   if next == @draft { return }
-  if not @is_mid_gesture { @history.record(@draft) }
-  @is_mid_gesture = true
+  if @under_way != gesture { @history.record(@draft) }
+  @under_way = gesture
   move_to(next)
 }
 
-pub fn end_gesture() { @is_mid_gesture = false }
+// It leaves any other kind alone, since a field loses the focus only after a drag has begun.
+pub fn end_gesture(gesture: Gesture) {
+  if @under_way == gesture { @under_way = none }
+}
 
 pub fn undo() {
-  end_gesture()
+  @under_way = none
   var next = copy @draft
   if @history.undo(edit next) { move_to(next) }
 }
 
 pub fn redo() {
-  end_gesture()
+  @under_way = none
   var next = copy @draft
   if @history.redo(edit next) { move_to(next) }
 }
 
 pub fn select(index: Int) {
-  end_gesture()
+  @under_way = none
   @picked = index
 }
 
@@ -84,7 +88,7 @@ pub fn load(next: Design) {
 
 // Returns false if that snowflake is already open.
 fn open(next: Design) -> ignorable Bool {
-  end_gesture()
+  @under_way = none
   if next == @design { return false }
   @history.record(@draft)
   @draft = Draft { design: next, opening: @draft.opening + 1 }

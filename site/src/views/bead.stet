@@ -20,18 +20,18 @@ pub view Bead(corner: Int) {
   fn tune(wanted: Int) {
     allowed = wanted.clamp(lowest_pitch, highest_pitch)
     if allowed != @pitch { audition.note(allowed) }
-    workshop.adjust(it => it.melody[corner] = allowed)
+    workshop.adjust(:drag, it => it.melody[corner] = allowed)
   }
 
   fn nudge(steps: Int) {
-    workshop.end_gesture()
+    workshop.end_gesture(:drag)
     tune(@pitch + steps)
-    workshop.end_gesture()
+    workshop.end_gesture(:drag)
   }
 
   fn grab(event: PointerEvent) {
     if event.button != 0 { return }
-    workshop.end_gesture()
+    workshop.end_gesture(:drag)
     @grip = Grip { y: event.client_y, pitch: @pitch }
   }
 
@@ -42,7 +42,7 @@ pub view Bead(corner: Int) {
 
   fn let_go() {
     @grip = none
-    workshop.end_gesture()
+    workshop.end_gesture(:drag)
   }
 
   <div class="corner" style.left="{50.0 + @percent.x}%" style.top="{50.0 + @percent.y}%">

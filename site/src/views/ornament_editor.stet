@@ -14,8 +14,8 @@ pub view OrnamentEditor(index: Int, ornament: Ornament) {
         aria-label="Name"
         maxlength="20"
         value={ornament.name}
-        on.input={workshop.adjust(it => it.ornaments[index].name = copy value)}
-        on.blur={workshop.end_gesture()}
+        on.input={workshop.adjust(:typing, it => it.ornaments[index].name = copy value)}
+        on.blur={workshop.end_gesture(:typing)}
       />
       <button class="ghost" aria-label="Hear this ornament" on.click={audition.ornament(ornament)}>
         <Icon name={icons.volume_2}/>"Hear"

@@ -17,7 +17,7 @@ pub view Pad(index: Int, ornament: Ornament) {
   }
 
   fn draw(from: Cell, to: Cell) {
-    workshop.adjust(it => draw_stroke(edit it.ornaments[index].drawing, from, to))
+    workshop.adjust(:drag, it => draw_stroke(edit it.ornaments[index].drawing, from, to))
     if 0 < to.beat < ornament.beats() { audition.note(@layout.pitch_of(to.height)) }
   }
 
@@ -27,7 +27,7 @@ pub view Pad(index: Int, ornament: Ornament) {
     is_tap_on_note =
       0 < cell.beat < ornament.beats() and ornament.drawing[cell.beat - 1] == cell.height
     @stroke = Stroke { last: cell, is_tap_on_note }
-    workshop.end_gesture()
+    workshop.end_gesture(:drag)
     draw(cell, cell)
   }
 
@@ -46,7 +46,7 @@ pub view Pad(index: Int, ornament: Ornament) {
 
   fn end_stroke() {
     @stroke = none
-    workshop.end_gesture()
+    workshop.end_gesture(:drag)
   }
 
   <svg

@@ -21,8 +21,8 @@ pub view Settings() {
         min="0"
         max={divisions.size - 1}
         value={divisions.partition_point(it => it < @chosen.division)}
-        on.input={workshop.adjust(it => it.division = divisions[value])}
-        on.change={workshop.end_gesture()}
+        on.input={workshop.adjust(:drag, it => it.division = divisions[value])}
+        on.change={workshop.end_gesture(:drag)}
       />
     </label>
     <label>
@@ -35,8 +35,8 @@ pub view Settings() {
         min="15"
         max="80"
         value={@chosen.slow_note}
-        on.input={workshop.adjust(it => it.slow_note = value)}
-        on.change={workshop.end_gesture()}
+        on.input={workshop.adjust(:drag, it => it.slow_note = value)}
+        on.change={workshop.end_gesture(:drag)}
       />
     </label>
     <div class="pair">
