@@ -92,3 +92,11 @@ test "a stroke is one step to undo, even if it takes the focus from the name" {
   tab.click("Undo")
   expect drawn(tab) == "D4 C4 A3" and tab.value("Name") == "Twirl"
 }
+
+test "two fingers on the pad draw no line between them" {
+  tab = open_tab("/")
+  tab.finger_down(css(".pad"), 120.0, 10.0)
+  tab.finger_down(css(".pad"), 240.0, 10.0, finger: 2)
+  tab.finger_move(css(".pad"), 120.0, 50.0)
+  expect tab.attribute("Beat 3", "aria-valuetext") == "C4"
+}
