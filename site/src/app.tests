@@ -89,3 +89,21 @@ test "a drag or a burst of typing is one step for Undo, whichever came before it
     }
   }
 }
+
+test "a second finger makes no difference to a drag, whatever it does" {
+  (target, x, other_x) = each(("Note 1", 10.0, 20.0), (css(".pad"), 120.0, 240.0))
+  tab = open_tab("/")
+  var results = List<Text?>()
+  for meddling in 0..=3 {
+    tab.finger_down(target, x, 10.0)
+    if meddling >= 1 { tab.finger_down(target, other_x, 24.0, finger: 2) }
+    if meddling >= 2 { tab.finger_move(target, other_x, 90.0, finger: 2) }
+    if meddling >= 3 { tab.finger_up(finger: 2) }
+    tab.finger_move(target, x, 52.0)
+    tab.cancel_touch()
+    results.push(tab.stored(:local, "snowflake"))
+    tab.click("Undo")
+  }
+
+  expect results.map(it => it == results[0]) == [true, true, true, true]
+}
