@@ -8,8 +8,8 @@ import ../state/workshop
 
 const pixels_per_step = 14.0
 
-// Where a drag began.
-data Grip { y: F64, pitch: Int }
+// Where a drag began, and with which pointer. Any other is ignored until it ends.
+data Grip { pointer: Int, y: F64, pitch: Int }
 
 pub view Bead(corner: Int) {
   var grip: Grip? = none
@@ -29,18 +29,22 @@ pub view Bead(corner: Int) {
     workshop.end_gesture(:drag)
   }
 
+  fn is_stray(event: PointerEvent) -> Bool { @grip is some(grip) and grip.pointer != event.id }
+
   fn grab(event: PointerEvent) {
-    if event.button != 0 { return }
+    if event.button != 0 or is_stray(event) { return }
     workshop.end_gesture(:drag)
-    @grip = Grip { y: event.client_y, pitch: @pitch }
+    @grip = Grip { pointer: event.id, y: event.client_y, pitch: @pitch }
   }
 
   fn drag(event: PointerEvent) {
+    if is_stray(event) { return }
     start = @grip else return
     tune(start.pitch + ((start.y - event.client_y) / pixels_per_step).round().to_int_clamped())
   }
 
-  fn let_go() {
+  fn let_go(event: PointerEvent) {
+    if is_stray(event) { return }
     @grip = none
     workshop.end_gesture(:drag)
   }
@@ -68,8 +72,8 @@ pub view Bead(corner: Int) {
       aria-valuetext={@name}
       on.pointerdown={grab(event)}
       on.pointermove={drag(event)}
-      on.pointerup={let_go()}
-      on.pointercancel={let_go()}
+      on.pointerup={let_go(event)}
+      on.pointercancel={let_go(event)}
       on.keydown.up.prevent={nudge(1)}
       on.keydown.down.prevent={nudge(-1)}
     >

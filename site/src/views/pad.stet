@@ -5,8 +5,9 @@ import ../picture/point { Point, path_through }
 import ../state/audition
 import ../state/workshop
 
-// `is_tap_on_note` stays true while a press that began on a note hasn't left it.
-data Stroke { last: Cell, is_tap_on_note: Bool }
+// `is_tap_on_note` stays true while a press that began on a note hasn't left it. Any pointer but
+// the stroke's own is ignored until it ends.
+data Stroke { pointer: Int, last: Cell, is_tap_on_note: Bool }
 
 pub view Pad(index: Int, ornament: Ornament) {
   var stroke: Stroke? = none
@@ -21,25 +22,31 @@ pub view Pad(index: Int, ornament: Ornament) {
     if 0 < to.beat < ornament.beats() { audition.note(@layout.pitch_of(to.height)) }
   }
 
+  fn is_stray(event: PointerEvent) -> Bool {
+    @stroke is some(stroke) and stroke.pointer != event.id
+  }
+
   fn press(event: PointerEvent) {
-    if event.button != 0 { return }
+    if event.button != 0 or is_stray(event) { return }
     cell = cell_under(event)
     is_tap_on_note =
       0 < cell.beat < ornament.beats() and ornament.drawing[cell.beat - 1] == cell.height
-    @stroke = Stroke { last: cell, is_tap_on_note }
+    @stroke = Stroke { pointer: event.id, last: cell, is_tap_on_note }
     workshop.end_gesture(:drag)
     draw(cell, cell)
   }
 
   fn follow(event: PointerEvent) {
+    if is_stray(event) { return }
     last = @stroke?.last else return
     cell = cell_under(event)
     if cell == last { return }
-    @stroke = Stroke { last: cell, is_tap_on_note: false }
+    @stroke = Stroke { pointer: event.id, last: cell, is_tap_on_note: false }
     draw(last, cell)
   }
 
-  fn lift() {
+  fn lift(event: PointerEvent) {
+    if is_stray(event) { return }
     if @stroke is some(stroke) and stroke.is_tap_on_note { set_beat(index, stroke.last.beat, none) }
     end_stroke()
   }
@@ -57,8 +64,8 @@ pub view Pad(index: Int, ornament: Ornament) {
     style.color={ornament.tint.color}
     on.pointerdown={press(event)}
     on.pointermove={follow(event)}
-    on.pointerup={lift()}
-    on.pointercancel={end_stroke()}
+    on.pointerup={lift(event)}
+    on.pointercancel={if not is_stray(event) { end_stroke() }}
   >
     <Ruling layout={@layout}/>
     <path class="contour" d={contour(ornament)}/>
