@@ -192,6 +192,23 @@ test "a note that's retuned while it sounds is heard at once" {
   expect transcribe(edit synth, 1, 0.5) == "E4"
 }
 
+test "starting again during the first note strikes it again" {
+  var synth = performing(Score { parts: [part_of(1, [4, 4, 4, 4, 4, 4])], slow_note_seconds: 8.0 })
+  fresh = peak(listen(edit synth, 0.2))
+  _ = listen(edit synth, 7.0)
+  synth.obey(Orders { is_playing: true, jump: 6.0 })
+  expect peak(listen(edit synth, 0.2)).is_near(fresh, 0.01)
+}
+
+test "switching Octaves off stops the doubling of the note that's sounding" {
+  score = Score { parts: [part_of(0, [4, 4, 4, 4, 4, 4])], slow_note_seconds: 8.0 }
+  var synth = performing(score)
+  expect strength(listen(edit synth, 0.2), 110.0) > 0.1
+  synth.obey(Orders { is_playing: true, score: Score { ..score, is_doubled: false } })
+  _ = listen(edit synth, 3.0)
+  expect strength(listen(edit synth, 0.2), 110.0) < 0.001
+}
+
 test "a chime sounds while the score is paused, unless the volume is off" {
   var synth = Synth(rate)
   synth.chime(4)
