@@ -60,6 +60,14 @@ pub fn Synth.new(rate: F64) -> Synth { Synth { rate, hall: Hall(rate) } }
 
 // Returns the position that it has reached.
 pub fn Synth.obey(edit self, orders: Orders) -> ignorable F64 {
+  claim @is_playing == orders.is_playing
+  claim identical(@score, orders.score else old @score)
+
+  // No note is carried over a jump, so the one that it lands on is always struck.
+  claim if orders.jump is not none {
+    every _, voice in @voices { voice.held is none }
+  }
+
   if orders.score is some(score) { @score = score }
   if orders.jump is some(position) { @position = position }
   if orders.chime is some(pitch) { @chime(pitch) }

@@ -1,4 +1,4 @@
-import ../music/design { Design }
+import ../music/design { Design, Pitch }
 import ../music/note { slow_note_ticks }
 import ../music/presets { little_star }
 import ./listening { peak, rate, silence, strength }
@@ -207,6 +207,40 @@ test "switching Octaves off stops the doubling of the note that's sounding" {
   synth.obey(Orders { is_playing: true, score: Score { ..score, is_doubled: false } })
   _ = listen(edit synth, 3.0)
   expect strength(listen(edit synth, 0.2), 110.0) < 0.001
+}
+
+type Change = retune(Pitch) | rescale(Scale) | switch_octaves | jump(Bool)
+
+test "after any change, the bass soon sounds as it would have if it had started that way" (
+  is_doubled: Bool,
+  change: Change,
+) {
+  var score = Score { parts: [part_of(0, List.filled(6, 4))], slow_note_seconds: 8.0, is_doubled }
+  var changed = performing(score)
+  var jump: F64? = none
+  _ = listen(edit changed, 1.0)
+  match change {
+    :retune(pitch) => score.parts[0].notes[0].pitch = pitch
+    :rescale(scale) => score.scale = scale
+    :switch_octaves => score.is_doubled = not is_doubled
+    :jump(is_to_same_note) => jump = if is_to_same_note { 6.0 } else { 7.0 }
+  }
+
+  changed.obey(Orders { is_playing: true, score, jump })
+  var fresh = performing(score)
+
+  // The old note's echoes take about two seconds to die away.
+  (heard, right) = (listen(edit changed, 3.0), listen(edit fresh, 3.0))
+  written = score.scale.hertz(score.parts[0].notes[0].pitch)
+  is_undisturbed = written == 440.0 and jump is none and score.is_doubled == is_doubled
+
+  // A note that nothing has touched rings on, and has had a second longer to fade.
+  share = if is_undisturbed { (-1.0 / Instrument.bass.sustain).exp() } else { 1.0 }
+  lowest = if score.is_doubled { written / 4.0 } else { written }
+  expect strength(heard[40_000..], lowest).is_near(share * strength(right[40_000..], lowest), 0.005)
+  if not is_undisturbed {
+    expect peak(List.filled_by(8000, at => heard[40_000 + at] - right[40_000 + at])) < 0.005
+  }
 }
 
 test "a chime sounds while the score is paused, unless the volume is off" {
