@@ -30,8 +30,11 @@ const slice_size = 64
 // This brings the loudest moments of a typical snowflake to about three quarters of full scale.
 const gain = 1.5
 
-// What one generation is sounding. `held` is the start and the piano key of its current note.
-type Voice { held: (Int, Int)? = none, partials: List<Partial> = [] }
+// A note as it was struck. If any of this changes, it's struck again.
+data Held { start: Int, piano_key: Int, is_doubled: Bool }
+
+// What one generation is sounding.
+type Voice { held: Held? = none, partials: List<Partial> = [] }
 
 fn Voice.release(edit self) {
   claim @held is none
@@ -69,7 +72,11 @@ pub fn Synth.obey(edit self, orders: Orders) -> ignorable F64 {
   }
 
   if orders.score is some(score) { @score = score }
-  if orders.jump is some(position) { @position = position }
+  if orders.jump is some(position) {
+    @position = position
+    for _, edit voice in @voices { voice.release() }
+  }
+
   if orders.chime is some(pitch) { @chime(pitch) }
   @is_playing = orders.is_playing
   @volume = orders.volume
@@ -106,10 +113,12 @@ fn round_off(sample: F64) -> F64 {
   (knee + room * ((sample.abs() - knee) / room).tanh()).copysign(sample)
 }
 
-// Whether `held` is the note that a part has at this position, in the score's scale.
-spec fn Score.is_due(self, part: Part, position: F64, held: (Int, Int)) -> Bool {
+// Whether `held` is the note that a part has at this position, in the score's scale and octaves.
+spec fn Score.is_due(self, part: Part, position: F64, held: Held) -> Bool {
   part.notes.get(index_at(part.notes, tick_at(position))) is some(note)
-    and held == (note.start, @scale.key(note.pitch))
+    and held.start == note.start
+    and held.piano_key == @scale.key(note.pitch)
+    and held.is_doubled == @is_doubled
 }
 
 // Makes each voice hold the note that the score has at this position. Nothing is scheduled ahead,
@@ -164,11 +173,12 @@ fn Synth.follow_score(edit self) {
     if not has_joined(part.generation, @position) { continue }
     current = part.notes[index_at(part.notes, tick_at(@position))]
     key = @score.scale.key(current.pitch)
+    due = Held { start: current.start, piano_key: key, is_doubled: @score.is_doubled }
     edit voice = @voices.get_or_insert(part.generation, Voice {})
-    if voice.held == some((current.start, key)) { continue }
+    if voice.held == due { continue }
 
     voice.release()
-    voice.held = (current.start, key)
+    voice.held = due
     voice.partials.append(@score.strike(part.generation, hertz_of(key), @rate))
   }
 }

@@ -171,7 +171,7 @@ test "the quickest notes are each struck within a millisecond of their time" {
       var block = List.filled(2 * (target - frames), F32(0.0))
       synth.fill(edit block)
       frames = target
-      expect synth.voices.get(7)?.held == some((due.start, 60))
+      expect synth.voices.get(7)?.held == Held { start: due.start, piano_key: 60, is_doubled: true }
     }
   }
 }
