@@ -92,13 +92,14 @@ test "no generation is on the drums' channel" {
 
 // Every generation strikes the melody's key at each corner. On a shared channel, the first to let
 // go of it would silence the other.
-test "no generation cuts short a note of the first fourteen" {
+test "no generation cuts short another's note" {
   tracks = song_of(deep).tracks[1..]
   endings = tracks.flat_map(it => it)
-  for track in tracks[..14] {
+  for track in tracks {
     for note in track {
       expect endings.filter(
-        it => it.channel == note.channel and it.key == note.key and note.start < it.end < note.end
+        it => (it.device, it.channel, it.key) == (note.device, note.channel, note.key)
+          and note.start < it.end < note.end
       ) == []
     }
   }

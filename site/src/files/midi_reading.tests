@@ -1,7 +1,7 @@
 // Reads a MIDI file back. It's written from the standard, and shares no code with the writer.
 
-// Its times are in pulses.
-pub data Played { channel: Int, key: Int, start: Int, end: Int }
+// Its times are in pulses. `device` is the MIDI port, and each of those has its own channels.
+pub data Played { device: Int, channel: Int, key: Int, start: Int, end: Int }
 
 pub data Song {
   pulses_in_beat: Int,
@@ -50,7 +50,7 @@ pub fn read_song(file: [u8]) -> Song {
 
 // A track has to play one note at a time, and end each one.
 fn Song.read_track(edit self, events: [u8]) {
-  var reader = Reader { rest: events }, notes = List<Played>(), now = 0
+  var reader = Reader { rest: events }, notes = List<Played>(), now = 0, device = 0
   var held: Played? = none
   loop {
     now += reader.variable_number()
@@ -60,7 +60,7 @@ fn Song.read_track(edit self, events: [u8]) {
     match status {
       0x90..=0x9F => {
         expect held is none and second > 0
-        held = Played { channel: status % 16, key: first, start: now, end: now }
+        held = Played { device, channel: status % 16, key: first, start: now, end: now }
       }
       0x80..=0x8F => {
         note = held.take() else panic("No note is held.")
@@ -68,6 +68,7 @@ fn Song.read_track(edit self, events: [u8]) {
         notes.push(Played { ..note, end: now })
       }
       0xFF if first == 0x51 => @microseconds_in_beat = reader.number(second)
+      0xFF if first == 0x21 => device = reader.number(second)
       0xFF if first == 0x2F => break
       else => panic("That event isn't expected.")
     }
