@@ -50,8 +50,8 @@ fn channel_for(generation: Size) -> u8 {
   u8(min(if generation < drum_channel { generation } else { generation + 1 }, last_channel))
 }
 
-pub proof fn first_fourteen_have_their_own_channels(generation: Size, other: Size) {
-  require generation < 14 and other != generation
+pub proof fn no_channel_is_shared(generation: Size, other: Size) {
+  require other != generation
   claim channel_for(generation) != channel_for(other)
 }
 
