@@ -13,6 +13,7 @@ const note_on = 0x90
 const note_off = 0x80
 const velocity = 80
 const set_tempo: [u8] = [0xFF, 0x51, 3]
+const set_port: [u8] = [0xFF, 0x21, 1]
 const end_of_track: [u8] = [0xFF, 0x2F, 0]
 
 pub fn write(score: Score) -> List<u8> {
@@ -41,30 +42,40 @@ fn tempo_events(score: Score) -> List<u8> {
   events
 }
 
-// On a shared channel, a quick note's end would cut short a slow one on the same key. So only the
-// finest generations share, and only once the channels have run out.
-fn channel_for(generation: Size) -> u8 {
-  // It's one of MIDI's sixteen, and never the tenth, which plays drums.
-  claim result < 16 and result != 9
+// Each MIDI port, or `device`, has sixteen channels.
+data Channel { device: Int, number: u8 }
 
-  u8(min(if generation < drum_channel { generation } else { generation + 1 }, last_channel))
+// On a shared channel, a quick note's end would cut short a slow one on the same key. So once the
+// channels have run out, each generation gets a port of its own. It takes the last channel there,
+// so that a player that ignores ports still leaves the slower generations alone.
+fn channel_for(generation: Size) -> Channel {
+  // It's one of MIDI's sixteen, and never the tenth, which plays drums.
+  claim result.number < 16 and result.number != 9
+
+  wanted = if generation < drum_channel { generation } else { generation + 1 }
+  Channel { device: max(wanted - last_channel, 0), number: u8(min(wanted, last_channel)) }
 }
 
 pub proof fn no_channel_is_shared(generation: Size, other: Size) {
   require other != generation
   claim channel_for(generation) != channel_for(other)
+  claim if generation < 14 { channel_for(generation).number != channel_for(other).number }
 }
 
 // A note that's beyond MIDI's range becomes a rest.
 fn note_events(part: Part, scale: Scale) -> List<u8> {
   channel = channel_for(part.generation)
   var events = List<u8>(), now = 0
+  if channel.device > 0 {
+    put_event(edit events, 0, concat([set_port, [u8(channel.device)]]))
+  }
+
   for note in part.notes {
     key = scale.key(note.pitch)
     if not (0 <= key <= 127) { continue }
     (start, end) = (note.start / ticks_in_pulse, note.end / ticks_in_pulse)
-    put_event(edit events, start - now, [note_on + channel, u8(key), velocity])
-    put_event(edit events, end - start, [note_off + channel, u8(key), 0])
+    put_event(edit events, start - now, [note_on + channel.number, u8(key), velocity])
+    put_event(edit events, end - start, [note_off + channel.number, u8(key), 0])
     now = end
   }
 
