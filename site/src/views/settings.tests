@@ -1,4 +1,4 @@
-import test_tabs { css, open_tab }
+import test_tabs { css, open_tab, wait }
 import ../audio/output { Output }
 import ./helpers { QuietOutput, melody, score_sent }
 
@@ -47,4 +47,11 @@ test "the scale, the speed and the doubling reach the synthesizer" {
   expect melody(tab) == "C4 C4 F♯4 F♯4 G4 G4"
   score = score_sent()
   expect score.scale == :lydian and score.slow_note_seconds == 2.5 and not score.is_doubled
+}
+
+test "the keyboard can find out what Octaves does" {
+  tab = open_tab("/")
+  tab.press_in("Scale", "tab")
+  wait(1s)
+  expect tab.is_visible("Doubles the slow generations lower, and the quick ones higher")
 }
