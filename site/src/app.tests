@@ -107,3 +107,12 @@ test "a second finger makes no difference to a drag, whatever it does" {
 
   expect results.map(it => it == results[0]) == [true, true, true, true]
 }
+
+// A label may repeat its control's tooltip. The strip of winners says the same by its colors, which
+// are those of the ornaments' cards.
+test "every tooltip is on something that the keyboard can reach" {
+  tab = open_tab("/")
+  reachable = ":is(button, input, select, [tabindex]):not([tabindex='-1'])"
+  expect tab.count(css("[data-tip]{reachable}")) > 0
+  expect tab.texts(css("[data-tip]:not({reachable}, :has([data-tip]), .winners li)")) == []
+}
