@@ -48,6 +48,7 @@ view Card(index: Int, ornament: Ornament) {
       class="plain"
       aria-label="Edit {ornament.title()}"
       aria-pressed={index == workshop.selected}
+      data-tip="Used {@uses.with_noun("time", "times")}"
       on.click={workshop.select(index)}
     >
       <svg viewBox="-2 -14 104 28" preserveAspectRatio="none" aria-hidden="true">
@@ -57,7 +58,7 @@ view Card(index: Int, ornament: Ornament) {
         <strong>{ornament.title()}</strong>
         <small>" for {ornament.pattern.describe()}"</small>
       </span>
-      <small class="uses" data-tip="Used {@uses.with_noun("time", "times")}">"×{@uses}"</small>
+      <small class="uses">"×{@uses}"</small>
     </button>
     <input
       type="checkbox"

@@ -4,6 +4,8 @@ import ../music/scale { Scale }
 import ../state/player
 import ../state/workshop
 
+const octaves_tip = "Doubles the slow generations lower, and the quick ones higher"
+
 pub view Settings() {
   live chosen = workshop.design
   live milliseconds = (@chosen.slow_note_seconds() * 1000.0 / F64(@chosen.division)).to_fixed(0)
@@ -49,10 +51,11 @@ pub view Settings() {
           <option value={scale.name}>{scale.label}</option>
         }
       </select>
-      <label data-tip="Doubles the slow generations lower, and the quick ones higher">
+      <label data-tip={octaves_tip}>
         <input
           type="checkbox"
           role="switch"
+          data-tip={octaves_tip}
           checked={player.is_doubled}
           on.change={player.set_doubled(checked)}
         />
