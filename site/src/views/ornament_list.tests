@@ -72,3 +72,19 @@ test "there's room for eight ornaments, and undoing the last selects another" {
   tab.click("Undo")
   expect tab.value("Name") == "Ornament 7"
 }
+
+test "a new ornament doesn't take another's name" {
+  tab = open_tab("/")
+  for button in ["New ornament", "Edit Turn", "Delete this ornament", "New ornament"] {
+    tab.click(button)
+  }
+
+  expect tab.texts(css(".words strong")) == ["Run", "Lilt", "Flick", "Ornament 5", "Ornament 6"]
+}
+
+test "the sixth new ornament isn't beaten by the first five" {
+  tab = open_tab("/")
+  for _ in 0..4 { tab.click("Delete this ornament") }
+  for _ in 0..6 { tab.click("New ornament") }
+  expect not tab.is_visible("Other ornaments win every interval that it fits.")
+}
