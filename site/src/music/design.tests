@@ -1,4 +1,5 @@
 import json
+import ./ornament { choose }
 import ./presets { little_star }
 
 // A slow model of the rules, which shares no code with them. It keeps time as exact fractions of a
@@ -78,4 +79,24 @@ test "the first generation of Little Star" {
 
 test "a design reads back from JSON" (design: Design) {
   expect json.try_decode<Design>(json.encode(design)) == design
+}
+
+// A step is the position of an ornament to delete. If there's none there, one is added.
+test "however ornaments come and go, a new one has its own name and color, and wins an interval" (
+  start: Design,
+  steps: List<u8>,
+) {
+  var design = copy start
+  for step in steps {
+    at = Int(step % 16)
+    if at < design.ornaments.size {
+      _ = design.ornaments.remove(at)
+    } else if design.ornaments.size < 8 {
+      others = copy design.ornaments
+      design.add_ornament()
+      added = design.ornaments[others.size]
+      expect others.all(it => it.name != added.name and it.tint != added.tint)
+      expect List.filled_by(21, n => n - 10).any(it => choose(design.ornaments, it) == others.size)
+    }
+  }
 }
