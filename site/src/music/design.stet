@@ -2,8 +2,8 @@
 import json { Json }
 import ./growth { grow }
 import ./note { Note, are_at_least, fills, room_is_limited, slow_note_ticks }
-import ./ornament { Ornament, Tint }
-import ./pattern { Direction, Kind, Pattern }
+import ./ornament { Ornament, Tint, choose }
+import ./pattern { Direction, Kind, Pattern, compared_intervals }
 import ./scale { Scale }
 
 pub const corners = 6
@@ -73,20 +73,26 @@ pub fn Design.generations(self) -> List<List<Note>> {
   grow(plain, @ornaments, slow_note_ticks / @division)
 }
 
-// Adds a simple ornament, with a color of its own and a pattern that no other has, so that it has a
-// chance to be heard. Does nothing if there's no room.
+// Adds a simple ornament with a name, a color and a pattern of its own, which wins some interval so
+// that it has a chance to be heard. Does nothing if there's no room.
 pub fn Design.add_ornament(edit self) {
   if @ornaments.size == most_ornaments { return }
-  tint = Tint.all.first_where(free => @ornaments.all(it => it.tint != free)) else :ice
+  var number = @ornaments.size + 1
+  while @ornaments.any(it => it.name == "Ornament {number}") { number += 1 }
+  tint = Tint.all.first_where(free => @ornaments.all(it => it.tint != free))
+    else panic("There's a tint for each ornament.")
+
   patterns = Direction.all.flat_map(direction => Kind.all.map(kind => Pattern { kind, direction }))
-  pattern = patterns
+  added = patterns
       .filter(free => @ornaments.all(it => it.pattern.describe() != free.describe()))
-      .min_by(it => it.breadth())
-    else panic("There are more patterns than ornaments.")
-  @ornaments.push(Ornament {
-    name: "Ornament {@ornaments.size + 1}",
-    pattern,
-    drawing: [3, 2],
-    tint,
-  })
+      .map(pattern => Ornament { name: "Ornament {number}", pattern, drawing: [3, 2], tint })
+      .filter(it => would_win(it, @ornaments))
+      .min_by(it => it.pattern.breadth())
+    else panic("Nine patterns are each the narrowest for some interval, so one of them is free.")
+  @ornaments.push(added)
+}
+
+fn would_win(added: Ornament, rivals: List<Ornament>) -> Bool {
+  together = rivals + [added]
+  compared_intervals.any(interval => choose(together, interval) == rivals.size)
 }
