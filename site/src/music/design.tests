@@ -1,5 +1,5 @@
 import json
-import ./ornament { choose }
+import ./ornament { Drawing }
 import ./presets { little_star }
 
 // A slow model of the rules, which shares no code with them. It keeps time as exact fractions of a
@@ -43,7 +43,7 @@ fn model_decorate(design: Design, plain: ModelNote, interval: Int) -> List<Model
   if notes.any(it => it.above * design.division < it.below) { [plain] } else { notes }
 }
 
-test "the generations are those of a slow model" (design: Design) {
+fn expect_model(design: Design) {
   var model = design.melody.map(pitch => ModelNote { pitch, above: 1, below: 1 })
   generations = design.generations()
   for generation in generations {
@@ -66,6 +66,29 @@ test "the generations are those of a slow model" (design: Design) {
   }
 
   expect model.size == generations[generations.size - 1].size
+}
+
+test "the generations are those of a slow model" (design: Design) { expect_model(design) }
+
+fn rule(kind: Kind, direction: Direction, drawing: Drawing) -> Ornament {
+  Ornament { name: "", pattern: Pattern { kind, direction }, drawing }
+}
+
+// Twelve rounds of quarters, sixths and fifths leave a note of just 3/128, which has room for
+// three.
+test "an ornament that only just fits is used, however its note was arrived at" {
+  expect_model(Design {
+    melody: [-4, 6, -4, 6, -4, 6],
+    ornaments: [
+      rule(:anything, :up, [none, none, 0]),
+      rule(:step, :up, [-3, none, none, none, none]),
+      rule(:repeat, :either, [none, none, none, none, -1]),
+      rule(:step, :down, [none, none, none, none, 6]),
+      rule(:leap, :down, [none, none, none, 3]),
+      rule(:skip, :down, [2, -1]),
+    ],
+    division: 128,
+  })
 }
 
 test "every choice of shortest note is a whole number of ticks" {
