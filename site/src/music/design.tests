@@ -1,5 +1,6 @@
 import json
-import ./ornament { Drawing }
+import ./growth { spell_out }
+import ./ornament { Drawing, Height, most_beats }
 import ./presets { little_star }
 
 // A slow model of the rules, which shares no code with them. It keeps time as exact fractions of a
@@ -89,6 +90,55 @@ test "an ornament that only just fits is used, however its note was arrived at" 
     ],
     division: 128,
   })
+}
+
+// A note's length as an exact fraction of a slow note, in its lowest terms, and in ticks.
+data Length { above: Int, below: Int, ticks: Int }
+
+// The notes that an ornament makes if it strikes at `from` and `to`, which may be the same beat.
+fn Length.divide(self, beats: Int, from: Int, to: Int) -> List<Length> {
+  var drawing = List<Height?>()
+  for beat in 1..beats {
+    drawing.push(if beat == from or beat == to { 0 } else { none })
+  }
+
+  plain = Note { pitch: 0, start: 0, end: @ticks }
+  notes = spell_out(plain, 0, [rule(:anything, :either, drawing)], 0)
+  shares = [from, to - from, beats - to].filter(it => it > 0)
+  List.filled_by(shares.size, at => {
+    (above, below) = (@above * shares[at], @below * beats)
+    common = above.gcd(below)
+    Length { above: above / common, below: below / common, ticks: notes[at].length() }
+  })
+}
+
+// This visits every length that any design can reach. An ornament of more than three notes makes no
+// others, since joining those on either side of a note only leaves more room.
+test "counting in ticks never changes whether a note is too short" {
+  set_time_limit(120s)
+  var seen = Set<Length>()
+  var waiting: List<Length> = [Length { above: 1, below: 1, ticks: slow_note_ticks }]
+  while waiting.pop() is some(whole) {
+    for beats in 2..=most_beats {
+      for from in 1..beats {
+        for to in from..beats {
+          parts = whole.divide(beats, from, to)
+          for part in parts { expect_same_verdicts(part) }
+          if parts.any(part => divisions.all(it => part.above * it < part.below)) { continue }
+          for part in parts {
+            if seen.add(part) { waiting.push(part) }
+          }
+        }
+      }
+    }
+  }
+
+  expect seen.size > 1000
+}
+
+fn expect_same_verdicts(length: Length) {
+  expect divisions.filter(it => length.ticks >= slow_note_ticks / it)
+    == divisions.filter(it => length.above * it >= length.below)
 }
 
 test "every choice of shortest note is a whole number of ticks" {
