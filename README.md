@@ -21,7 +21,7 @@ It's written in Stet, whose pages are experimental, and it has been tried only i
 
 ## The rules, and what's proved
 
-These are proved of the notes that the page works out, for any melody and any ornaments. Time is counted in ticks, of which a slow note has 60⁶.
+These are proved of the notes that the page works out, for any melody and any ornaments. Time is counted in ticks, of which a slow note has 96 × 60⁶.
 
 1. **Every original note keeps its pitch and starting time in all generations.** Each generation keeps those of the one before it, too.
 2. **An ornament fills exactly the span that it replaces,** so every generation fills the whole loop, with no gap or overlap. Its beats divide that span evenly, to within a tick, and each beat that isn't held starts a note. On the interval that it was drawn for, its pitches are as drawn. On any other, each moves by its share of the difference, to within less than a step, and they're turned over for a fall.

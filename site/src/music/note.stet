@@ -1,7 +1,8 @@
 // Notes in time. Time is counted in whole ticks, so that spans meet exactly.
 
-// It can be divided by 2, 3, 4, 5 or 6 many times over.
-pub const slow_note_ticks = 60.pow(6)
+// It can be divided by 2, 3, 4, 5 or 6 many times over. That's enough that rounding never decides
+// whether a note is too short, which design.tests checks for every length.
+pub const slow_note_ticks = 96 * 60.pow(6)
 
 // `pitch` is in steps of the scale. `ornament` is the position of the ornament that last shaped the
 // note, and is none for a note of the plain melody.
