@@ -78,8 +78,9 @@ fn add_sprouts(
 // A falling ornament is turned the right way up, so that it has the same shape as a rising one.
 fn profile_of(notes: [Note], is_falling: Bool) -> List<Point> {
   heights = notes.map(it => if is_falling { -it.pitch } else { it.pitch })
-  lowest = heights.min() else return []
-  range = max((heights.max() else lowest) - lowest, 2)
+  lowest = heights.min() else panic("An ornament has notes.")
+  highest = heights.max() else panic("An ornament has notes.")
+  range = max(highest - lowest, 2)
   span = F64(notes.sum(it => it.length()))
   sides = List.filled_by(notes.size, at => Point {
     x: F64(notes[at].start - notes[0].start) / span,

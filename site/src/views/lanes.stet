@@ -27,7 +27,11 @@ live excerpts: List<List<Note>> = workshop.generations.map(
 )
 
 live pitches = @excerpts.flat_map(notes => notes.map(it => it.pitch)) + [@next_pitch]
-live range = Range { lowest: @pitches.min() else @pitch, highest: @pitches.max() else @pitch }
+
+live range = Range {
+  lowest: @pitches.min() else panic("There's always the next pitch."),
+  highest: @pitches.max() else panic("There's always the next pitch."),
+}
 
 pub view Lanes() {
   <section class="panel" aria-label="Generations">
