@@ -35,19 +35,31 @@ So that there's a bass and a top line without breaking the first rule, **Octaves
 
 On the way from those notes to the ear, three more things are proved.
 
-- **The synthesizer holds the right notes.** Each time that it consults its score, every generation that should be playing holds the note that's due, in the score's scale, and no other holds any. Which generations have joined by then, what time it is, and turning a held note into sound are only tested.
+- **The synthesizer holds the right notes.** Each time that it consults its score, every generation that should be playing holds the note that's due, in the score's scale and with its Octaves setting, and no other holds any. No note is held over a jump. That it consults the score often enough, which generations have joined by then, what time it is, and turning a held note into sound are only tested.
 - **Every scale starts on middle C, rises with each step, and repeats at the octave.** Which notes it has is only tested.
-- **The MIDI channel that's chosen for a generation is never the drums',** and generations 0 to 13 each get their own. Writing that channel to the file is only tested. MIDI has no more channels, so any later generations share the last one, where they can cut each other's notes short.
+- **The MIDI channel that's chosen for a generation is never the drums',** and no other generation has it on the same MIDI port. Generations 15 and up each have a port of their own. In a player that ignores ports, 0 to 13 still have their own channels, but the rest can cut each other's notes short. Writing the channel and the port to the file is only tested.
+
+Of the list behind **Yours**, it's proved that an edit takes away no other snowflake, except the oldest when a new one joins 50. That the page tells it of each edit, and stores it, is only tested.
 
 The proofs are about calls that return. That nothing panics on the way is only tested. They also rely on a design's limits, such as six notes and at most six beats, which are checked at run time as a link or a save is read.
 
 ## What's only tested
 
+- That rounding to ticks never changes whether there's room for an ornament. The test goes through every length that a note can have.
 - Which way a stretched pitch is rounded. Whole snowflakes are compared with a slow model that keeps time in exact fractions.
 - That the page sends the synthesizer those very notes, after an edit, an Undo or a mute, and that the picture keeps in step with the sound.
 - The sound, by measuring the frequencies in the synthesizer's samples: every scale, each instrument's octave with Octaves on and off, and generations that join, play together and are muted. One script does the same for a few notes from the built page's audio thread. Nobody has judged it by ear.
 - The three kinds of file. MIDI files of generated designs are read back note by note, by a reader that shares no code with the writer. A note beyond MIDI's range becomes a rest.
-- The picture, the lanes, the controls, Undo, saving and links.
+- The picture, the lanes, the controls, Undo, saving and links. One script edits a link on the built page in a folder.
+
+## Questions for the owner
+
+- **Which is more specific, when neither rule is a special case of the other?** Intervals are counted, so for a rising leap, "any interval up" (7) beats "a leap" (10). The alternative is for size to count before direction.
+- **May a doubled note be louder than its written pitch?** It is while Octaves is on, as it is at first. The alternative is to start with it off, with no deep bass.
+- **What should a note beyond hearing do?** Ornaments that climb can reach 65 steps above middle C. Such a note is drawn, but is silent, and is a rest in MIDI. No preset has one. The alternative is to fold it back by octaves.
+- **Are 50 snowflakes enough for Yours?** The oldest goes without a warning, and none can be deleted by hand.
+- **Should Back, after opening a link, bring back one's own snowflake?** The link's stays on show, and Undo or Yours goes back.
+- **Should a link be refused if a name in it is long?** The field takes 20 characters, but a link that's made by hand can have any number, and a few huge ones would fill the browser's storage if they were edited.
 
 ## The code
 
