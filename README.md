@@ -25,11 +25,9 @@ These are proved of the notes that the page works out, for any melody and any or
 
 1. **Every original note keeps its pitch and starting time in all generations.** Each generation keeps those of the one before it, too.
 2. **An ornament fills exactly the span that it replaces,** so every generation fills the whole loop, with no gap or overlap. Its beats divide that span evenly, to within a tick, and each beat that isn't held starts a note. On the interval that it was drawn for, its pitches are as drawn. On any other, each moves by its share of the difference, to within less than a step, and they're turned over for a fall.
-3. **The most specific matching rule wins.** A rule matches if it's switched on and the interval has its size and direction: a step is 1 note of the scale, a skip 2, a leap 3 or more, and a wide leap 5 or more. The winner fits the fewest of the intervals from seven steps down to seven up, and a tie goes to the first in the list. A rule that's a special case of another always counts as more specific.
+3. **The most specific matching rule wins.** A rule matches if it's switched on and the interval has its size and direction: a step is 1 note of the scale, a skip 2, a leap 3 or more, and a wide leap 5 or more. Size counts before direction. A repeated note, a step, a skip and a wide leap are the most specific sizes, then a leap, and last any interval. For the same size, up or down alone beats "up or down". A tie goes to the first in the list, and a rule that's a special case of another always beats it.
 4. **Decoration stops at the chosen shortest note.** No note is shorter. It doesn't stop early, either: the winner is used whenever there's room for it. If there's no winner, or no room for it, the note stays plain, and no other rule stands in.
 5. **Growing always ends.** Each generation has more notes than the one before, and none has more than 768. Another round would leave the last one unchanged.
-
-So that there's a bass and a top line without breaking the first rule, **Octaves** doubles a generation one or two octaves away, as an organ stop does. The doubling is the louder part, and the written pitch still sounds. Switch it off to hear only the written pitches, which are also what the MIDI file has.
 
 ### Where the proofs stop
 
@@ -37,11 +35,18 @@ On the way from those notes to the ear, three more things are proved.
 
 - **The synthesizer holds the right notes.** Each time that it consults its score, every generation that should be playing holds the note that's due, in the score's scale and with its Octaves setting, and no other holds any. No note is held over a jump. That it consults the score often enough, which generations have joined by then, what time it is, and turning a held note into sound are only tested.
 - **Every scale starts on middle C, rises with each step, and repeats at the octave.** Which notes it has is only tested.
-- **The MIDI channel that's chosen for a generation is never the drums',** and no other generation has it on the same MIDI port. Generations 15 and up each have a port of their own. In a player that ignores ports, 0 to 13 still have their own channels, but the rest can cut each other's notes short. Writing the channel and the port to the file is only tested.
+- **The MIDI channel that's chosen for a generation is never the drums',** and no other generation has it on the same MIDI port. Writing the channel and the port to the file is only tested.
 
 Of the list behind **Yours**, it's proved that an edit takes away no other snowflake, except the oldest when a new one joins 50. That the page tells it of each edit, and stores it, is only tested.
 
 The proofs are about calls that return. That nothing panics on the way is only tested. They also rely on a design's limits, such as six notes and at most six beats, which are checked at run time as a link or a save is read.
+
+## Other rules
+
+- **Octaves starts on, and the doubling may be louder than the written pitch.** It doubles a generation one or two octaves away, as an organ stop does, so that there's a bass and a top line though no note moves. The written pitch still sounds. Switch it off to hear only the written pitches, which are also what the MIDI file has.
+- **A note beyond hearing is silent, and one beyond MIDI's range is a rest.** Neither is folded back. Ornaments that climb can reach 65 steps above middle C, though no preset does.
+- **Back leaves a link's snowflake on show.** Undo or Yours goes back to your own.
+- **In a MIDI file, generations 15 and up each have a port of their own.** In a player that ignores ports, 0 to 13 still have their own channels, but the rest can cut each other's notes short.
 
 ## What's only tested
 
@@ -49,17 +54,8 @@ The proofs are about calls that return. That nothing panics on the way is only t
 - Which way a stretched pitch is rounded. Whole snowflakes are compared with a slow model that keeps time in exact fractions.
 - That the page sends the synthesizer those very notes, after an edit, an Undo or a mute, and that the picture keeps in step with the sound.
 - The sound, by measuring the frequencies in the synthesizer's samples: every scale, each instrument's octave with Octaves on and off, and generations that join, play together and are muted. One script does the same for a few notes from the built page's audio thread. Nobody has judged it by ear.
-- The three kinds of file. MIDI files of generated designs are read back note by note, by a reader that shares no code with the writer. A note beyond MIDI's range becomes a rest.
+- The three kinds of file. MIDI files of generated designs are read back note by note, by a reader that shares no code with the writer.
 - The picture, the lanes, the controls, Undo, saving and links. One script edits a link on the built page in a folder.
-
-## Questions for the owner
-
-- **Which is more specific, when neither rule is a special case of the other?** Intervals are counted, so for a rising leap, "any interval up" (7) beats "a leap" (10). The alternative is for size to count before direction.
-- **May a doubled note be louder than its written pitch?** It is while Octaves is on, as it is at first. The alternative is to start with it off, with no deep bass.
-- **What should a note beyond hearing do?** Ornaments that climb can reach 65 steps above middle C. Such a note is drawn, but is silent, and is a rest in MIDI. No preset has one. The alternative is to fold it back by octaves.
-- **Are 50 snowflakes enough for Yours?** The oldest goes without a warning, and none can be deleted by hand.
-- **Should Back, after opening a link, bring back one's own snowflake?** The link's stays on show, and Undo or Yours goes back.
-- **Should a link be refused if a name in it is long?** The field takes 20 characters, but a link that's made by hand can have any number, and a few huge ones would fill the browser's storage if they were edited.
 
 ## The code
 
