@@ -1,3 +1,5 @@
+import codec
+import sha256 { sha256 }
 import ./growth { times_used }
 
 test "a preset uses all of its ornaments, and grows at least three times" {
@@ -5,4 +7,14 @@ test "a preset uses all of its ornaments, and grows at least three times" {
   generations = chosen.generations()
   expect generations.size > 3
   for index in 0..chosen.ornaments.size { expect times_used(generations, index) > 0 }
+}
+
+fn fingerprint(design: Design) -> Text {
+  notes = design.generations().flat_map(line => line.map(it => "{it.pitch}@{it.start}"))
+  codec.hex(sha256(notes.join(" "))[..4])
+}
+
+test "the presets have the notes that they've always had" {
+  expect Preset.all.map(it => fingerprint(it.design))
+    == ["93ca84a4", "1330a362", "3416d830", "7897f2b4", "8e3867af", "bf22252a"]
 }
