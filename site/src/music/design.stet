@@ -74,7 +74,8 @@ pub fn Design.generations(self) -> List<List<Note>> {
 }
 
 // Adds a simple ornament with a name, a color and a pattern of its own, which wins some interval so
-// that it has a chance to be heard. Does nothing if there's no room.
+// that it has a chance to be heard. Of those patterns it gets the one that fits the fewest
+// intervals, to leave the most to the others. Does nothing if there's no room.
 pub fn Design.add_ornament(edit self) {
   if @ornaments.size == most_ornaments { return }
   var number = @ornaments.size + 1
@@ -88,7 +89,7 @@ pub fn Design.add_ornament(edit self) {
       .map(pattern => Ornament { name: "Ornament {number}", pattern, drawing: [3, 2], tint })
       .filter(it => would_win(it, @ornaments))
       .min_by(it => it.pattern.breadth())
-    else panic("Nine patterns are each the narrowest for some interval, so one of them is free.")
+    else panic("Nine patterns each outrank all others on some interval, so one of them is free.")
   @ornaments.push(added)
 }
 

@@ -20,11 +20,21 @@ fn model_fits(ornament: Ornament, interval: Int) -> Bool {
   }
 }
 
+// The ornaments are asked by size, then by direction, and then in the order of the list.
+fn model_winner(ornaments: [Ornament], interval: Int) -> Ornament? {
+  sizes: List<List<Kind>> = [[:repeat, :step, :skip, :wide_leap], [:leap], [:anything]]
+  for kinds in sizes {
+    rivals =
+      ornaments.filter(it => it.is_on and kinds.has(it.pattern.kind) and model_fits(it, interval))
+    one_way = rivals.filter(it => not model_fits(it, -interval))
+    if (one_way + rivals).first() is some(winner) { return winner }
+  }
+
+  none
+}
+
 fn model_decorate(design: Design, plain: ModelNote, interval: Int) -> List<ModelNote> {
-  winner = design.ornaments
-      .filter(it => it.is_on and model_fits(it, interval))
-      .min_by(it => List.filled_by(15, n => n - 7).count(other => model_fits(it, other)))
-    else return [plain]
+  winner = model_winner(design.ornaments, interval) else return [plain]
 
   beats = winner.drawing.size + 1
   one_beat = ModelNote { ..plain, below: plain.below * beats }

@@ -67,8 +67,8 @@ pub spec fn wins(ornaments: [Ornament], index: Int, interval: Int) -> Bool {
     and ornaments[index].matches(interval)
     and every at, rival in ornaments {
       if rival.matches(interval) {
-        own = ornaments[index].pattern.breadth()
-        own < rival.pattern.breadth() or (own == rival.pattern.breadth() and index <= at)
+        own = ornaments[index].pattern
+        own.outranks(rival.pattern) or (not rival.pattern.outranks(own) and index <= at)
       }
     }
 }
@@ -83,17 +83,24 @@ pub fn choose(ornaments: [Ornament], interval: Int) -> Int? {
     ornaments[index].is_on and ornaments[index].pattern.fits(interval)
   }
 
-  // One that's on and fits is never passed over for nothing, or for a broader one.
+  // One that's on and fits is never passed over for nothing, or for a less specific one.
   claim every rival in ornaments {
     if rival.is_on and rival.pattern.fits(interval) {
-      result is some(index) and ornaments[index].pattern.breadth() <= rival.pattern.breadth()
+      result is some(index) and not rival.pattern.outranks(ornaments[index].pattern)
+    }
+  }
+
+  // A catch-all, whichever way it goes, gets only what no ornament of a named size wants.
+  claim if result is some(index) and ornaments[index].pattern.kind == :anything {
+    every rival in ornaments {
+      rival.pattern.kind == :anything or not rival.matches(interval)
     }
   }
 
   var best: Int? = none
   for index, ornament in ornaments {
     if not ornament.matches(interval) { continue }
-    if best is some(leader) and ornaments[leader].pattern.breadth() <= ornament.pattern.breadth() {
+    if best is some(leader) and ornaments[leader].pattern.rank() <= ornament.pattern.rank() {
       continue
     }
 

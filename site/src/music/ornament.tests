@@ -18,6 +18,17 @@ test "the most specific match wins, wherever it is in the list" {
   expect [0, 3, -3, 9, -9].map(it => choose(ornaments, it)) == [0, 1, 2, 3, 2]
 }
 
+test "size counts before direction" {
+  catch_alls = [ornament_for(:anything, :up), ornament_for(:anything, :down), ornament_for(:leap)]
+  expect [-9, -3, -2, 2, 3, 9].map(it => choose(catch_alls, it)) == [2, 2, 1, 0, 2, 2]
+  leaps = [ornament_for(:leap, :up), ornament_for(:leap, :down), ornament_for(:wide_leap)]
+  expect [-5, -4, 4, 5].map(it => choose(leaps, it)) == [2, 1, 0, 2]
+}
+
+test "a direction that's left over doesn't help a repeated note to win" {
+  expect choose([ornament_for(:repeat), ornament_for(:repeat, :up)], 0) == 0
+}
+
 test "a tie goes to the first ornament that's switched on" {
   step = ornament_for(:step)
   expect choose([step, step], 1) == 0

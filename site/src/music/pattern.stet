@@ -20,7 +20,7 @@ pub table Direction | label: Str {
 
 pub data Pattern is Json { kind: Kind, direction: Direction = :either }
 
-// Patterns are compared on the intervals of up to seven steps. A wider one fits just as those do.
+// The intervals of up to seven steps. A wider one fits just the same patterns as those do.
 pub const compared_intervals: List<Int> = [-7, -6, -5, -4, -3, -2, -1, 0, 1, 2, 3, 4, 5, 6, 7]
 
 pub fn describe_interval(interval: Int) -> Text {
@@ -67,7 +67,27 @@ pub fn Pattern.fits(self, interval: Int) -> Bool {
   }
 }
 
-// How many of the compared intervals it fits. The fewer, the more specific it is.
+// Whether it's more specific than a rival for the same interval. Size counts before direction.
+pub spec fn Pattern.outranks(self, rival: Pattern) -> Bool {
+  if @kind == rival.kind {
+    @kind != :repeat and @direction != :either and rival.direction == :either
+  } else {
+    rival.kind == :anything or (rival.kind == :leap and @kind != :anything)
+  }
+}
+
+table size_rank(kind: Kind) -> Int {
+  :repeat or :step or :skip or :wide_leap => 0
+  :leap                                   => 1
+  :anything                               => 2
+}
+
+// The lower its rank, the more specific it is.
+pub fn Pattern.rank(self) -> Int {
+  2 * size_rank(@kind) + (if @heading() == :either { 1 } else { 0 })
+}
+
+// How many of the compared intervals it fits.
 pub fn Pattern.breadth(self) -> Int {
   claim result == range_list(-7, 8).count(interval => @fits(interval))
 
@@ -90,13 +110,13 @@ pub fn Pattern.describe(self) -> Text {
   if @heading() == :either { @kind.label } else { "{@kind.label} {@direction.label}" }
 }
 
-// Counting agrees with the plain meaning of "more specific": a pattern that fits only some of what
-// another fits is the narrower one, even if `extra`, which tells them apart, is huge.
-pub proof fn special_case_is_narrower(special: Pattern, general: Pattern, extra: Int) {
+// The order agrees with the plain meaning of "more specific": a pattern that fits only some of what
+// another fits outranks it, even if `extra`, which tells them apart, is huge.
+pub proof fn special_case_outranks(special: Pattern, general: Pattern, extra: Int) {
   require every interval in -7..8 {
     if special.fits(interval) { general.fits(interval) }
   }
 
   require general.fits(extra) and not special.fits(extra)
-  claim special.breadth() < general.breadth()
+  claim special.outranks(general) and not general.outranks(special)
 }

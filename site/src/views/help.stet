@@ -44,7 +44,13 @@ pub view Help() {
           <strong>"Draw ornaments. "</strong>
           "Each is for a kind of interval: a step is 1 note of the scale, a skip 2, a leap 3 or "
           "more, and a wide leap 5 or more. Your drawing is stretched to fit, and turned over "
-          "when the tune falls. If several match, the one that fits the fewest intervals wins."
+          "when the tune falls."
+        </li>
+        <li>
+          <strong>"The most specific match wins. "</strong>
+          "Size counts first: a repeated note, a step, a skip or a wide leap, then a leap, and "
+          "last any interval. For the same size, up or down alone beats “up or down”. A tie goes "
+          "to the first in the list."
         </li>
         <li>
           <strong>"Let it grow. "</strong>

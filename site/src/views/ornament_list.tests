@@ -1,6 +1,9 @@
+import codec
 import test_tabs { BrowserTab, css, open_tab, role }
+import ../audio/output { Output }
+import ./helpers { QuietOutput, score_sent }
 
-with test_tabs
+with test_tabs, Output = QuietOutput {}
 
 fn verdict(tab: BrowserTab, interval: Int) -> Text {
   tab.name_of(css(".winners li:nth-child({interval + 8})"))
@@ -20,6 +23,42 @@ test "a new, more specific ornament takes its intervals from the old one" {
   expect [-5, -4, 5].map(it => verdict(tab, it))
     == ["Down 5 steps: Wisp", "Down 4 steps: Run", "Up 5 steps: Run"]
   expect tab.texts(css(".winners .fits")) == ["7", "6", "5"]
+}
+
+// It's in the major scale, with a shortest note of 1/2.
+fn open_link(melody: Str, ornaments: [Str]) -> BrowserTab {
+  design = `{"scale":"major","division":2,"melody":` + melody + `,"ornaments":[`
+  open_tab("/#" + codec.base64_url(design + ornaments.join(",") + "]}"))
+}
+
+// The winners from seven steps down to seven up, with a dash for each interval that stays plain.
+fn strip(tab: BrowserTab) -> Text {
+  verdicts = List.filled_by(15, at => verdict(tab, at - 7))
+  verdicts.map(it => it.cut(':').1?.trim() else "").join(" ").replace("stays plain", "-")
+}
+
+fn first_generation(tab: BrowserTab) -> Text {
+  tab.click("Play")
+  score = score_sent()
+  score.parts[1].notes.map(it => score.scale.note_name(it.pitch)).join(" ")
+}
+
+test "a run for a leap beats a catch-all for any interval up" {
+  tab = open_link("[0,4,5,5,5,0]", [
+    `{"name":"Rise","pattern":{"kind":"anything","direction":"up"},"drawing":[3]}`,
+    `{"name":"Run","pattern":{"kind":"leap"},"drawing":[2]}`,
+  ])
+  expect first_generation(tab) == "C4 E4 G4 B4 A4 A4 A4 F4 C4"
+  expect strip(tab) == "Run Run Run Run Run - - - Rise Rise Run Run Run Run Run"
+}
+
+test "a wide leap either way beats a leap up" {
+  tab = open_link("[0,5,5,2,2,2]", [
+    `{"name":"Climb","pattern":{"kind":"leap","direction":"up"},"drawing":[2]}`,
+    `{"name":"Vault","pattern":{"kind":"wide_leap"},"drawing":[6]}`,
+  ])
+  expect first_generation(tab) == "C4 B4 A4 A4 E4 E4 E4"
+  expect strip(tab) == "Vault Vault Vault - - - - - - - Climb Climb Vault Vault Vault"
 }
 
 test "an ornament that's switched off leaves its intervals to the next best" {
