@@ -41,3 +41,20 @@ test "a full menu fits the window, and the keys reach its oldest, after a new on
   for key in ["end", "enter"] { tab.press(key) }
   expect tab.value("Name") == "Number 1"
 }
+
+test "fifty tries don't push out the snowflake from before them" {
+  set_time_limit(120s)
+  tab = open_tab("/")
+  tab.type("Name", "Mine")
+  for _ in 0..50 {
+    tab.click("Surprise me")
+    tab.type("Slow note", "30")
+  }
+
+  tab.reload()
+  tab.click("Yours")
+  names = tab.texts(css(".summary small"))
+  expect names.size == 51 and names.last() == "Mine, Run, Lilt, Flick"
+  tab.click(css(".summary small", text: "Mine, Run, Lilt, Flick"))
+  expect tab.value("Name") == "Mine"
+}
