@@ -11,13 +11,10 @@ pub data Shelf is Json { designs: List<Design> = [] }
 // another tab has changed since, it makes a new one.
 pub fn Shelf.revise(edit self, earlier: Design, edited: Design) {
   claim @designs.last() == edited
-  claim @designs.size <= max(old @designs.size, 50)
 
-  // No other snowflake is lost, except the oldest when a full shelf gets a new one.
-  claim every at, other in old @designs {
-    @designs.has(other)
-      or other == earlier
-      or (at == 0 and old @designs.size >= 50 and not old @designs.has(earlier))
+  // However many there are, no other snowflake is lost, and nor is any copy of one.
+  claim every other in old @designs {
+    other == earlier or @designs.count(it => it == other) >= old @designs.count(it => it == other)
   }
 
   // An edit can pass through a copy of another snowflake, and then takes away only the copy.
