@@ -2,8 +2,6 @@
 import json { Json }
 import ../music/design { Design }
 
-const room = 50
-
 // The one that was edited last comes last.
 pub data Shelf is Json { designs: List<Design> = [] }
 
@@ -20,14 +18,9 @@ pub fn Shelf.revise(edit self, earlier: Design, edited: Design) {
   // An edit can pass through a copy of another snowflake, and then takes away only the copy.
   claim @designs.size >= old @designs.size
 
-  // A drag doesn't crowd out the rest with its steps.
-  claim if old @designs.has(earlier) { @designs.size == old @designs.size }
+  // Editing one replaces its entry, so a drag doesn't leave its steps behind.
+  claim @designs.size == old @designs.size + (if old @designs.has(earlier) { 0 } else { 1 })
 
-  if @designs.find_last_where(it => it == earlier) is some(at) {
-    _ = @designs.remove(at)
-  } else if @designs.size >= room {
-    _ = @designs.remove(0)
-  }
-
+  if @designs.find_last_where(it => it == earlier) is some(at) { _ = @designs.remove(at) }
   @designs.push(edited)
 }
