@@ -17,7 +17,7 @@ It's written in Stet, whose pages are experimental, and it has been tried only i
 - **Shortest note** sets how far the decoration goes, as a fraction of a slow note. Each generation can be muted or heard solo.
 - **A crystal** is an ornament and its mirror image: time runs from root to tip, and pitch sets the width. Crystals that are too small to see aren't drawn, but are played.
 - **Copy link** shares a snowflake, and **Save** gives it as WAV, MIDI or SVG.
-- **Yours** has every snowflake that you edited in this browser, each as you left it. Editing one replaces its entry. Opening a preset or a link takes none of them away. The page opens on the one that you edited or picked last.
+- **Yours** has every snowflake that you edited in this browser, each as you left it. Editing one replaces its entry. One leaves only when you delete it, by the bin beside it, and confirm. It then goes from every tab. If it's on show it stays there, and comes back to Yours only if you change it, as Undo can. The page opens on the snowflake that you edited or picked last, even if that has been deleted.
 
 ## The rules, and what's proved
 
@@ -37,7 +37,7 @@ On the way from those notes to the ear, three more things are proved.
 - **Every scale starts on middle C, rises with each step, and repeats at the octave.** Which notes it has is only tested.
 - **The MIDI channel that's chosen for a generation is never the drums',** and no other generation has it on the same MIDI port. Writing the channel and the port to the file is only tested.
 
-Of the list behind **Yours**, it's proved that an edit takes away no other snowflake, however many there are. That the page tells it of each edit, and stores it, is only tested.
+Of the list behind **Yours**, it's proved that an edit takes away no other snowflake, however many there are, and that a deletion takes away just one, which is the one that it's given. It's proved too that the page deletes nothing without a yes to its question. That it tells the list of each edit, asks about the right snowflake, and stores the result is only tested.
 
 The proofs are about calls that return. That nothing panics on the way is only tested. They also rely on a design's limits, such as six notes and at most six beats, which are checked at run time as a link or a save is read.
 

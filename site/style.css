@@ -42,6 +42,7 @@ html, body { background: var(--night) }
 
 h1 { font-size: 1.6rem; font-weight: 400; line-height: 1.1; letter-spacing: 0.01em }
 h2 { margin: 0; font-family: var(--font-heading); font-size: 1.25rem; font-weight: 400 }
+dialog.confirm h2 { margin-bottom: 1rem }
 
 main {
   display: grid;

@@ -1,7 +1,10 @@
 import site
+import widgets/dialog { ConfirmDialog }
 import widgets/toasts { ToastList }
 import widgets/tooltips { Tooltips }
 import ./audio/output { BrowserOutput, Output }
+import ./state/shelf { Shelf }
+import ./state/workshop
 import ./views/flake { Flake }
 import ./views/gallery { Gallery }
 import ./views/help
@@ -15,6 +18,10 @@ import ./views/transport { Transport }
 const config = site.Config { base: "./" }
 
 with Output = BrowserOutput {}
+
+// No snowflake is deleted until the person has said yes.
+claim before workshop.delete_own(_, _) { dialog.confirm returned true }
+claim never uses Shelf.discard except [workshop.delete_own]
 
 view Page() {
   <div class="machine dark" on.keydown={help.handle_key(event)}>
@@ -37,6 +44,7 @@ view Page() {
         <Lanes/>
       </div>
     </main>
+    <ConfirmDialog/>
     <ToastList/>
     <Tooltips/>
   </div>

@@ -24,3 +24,18 @@ pub fn Shelf.revise(edit self, earlier: Design, edited: Design) {
   if @designs.find_last_where(it => it == earlier) is some(at) { _ = @designs.remove(at) }
   @designs.push(edited)
 }
+
+// Takes away one snowflake, which was seen at `seen_at`. Another tab may have moved it since, so
+// the position only tells it from its copies.
+pub fn Shelf.discard(edit self, unwanted: Design, seen_at: Int) {
+  claim @designs.count(it => it == unwanted) == max(old @designs.count(it => it == unwanted) - 1, 0)
+  claim if (old @designs).get(seen_at) == unwanted {
+    @designs == (old @designs)[..seen_at] + (old @designs)[seen_at + 1..]
+  }
+
+  // Whatever has happened meanwhile, every other snowflake stays, in its order.
+  claim @designs.filter(it => it != unwanted) == old @designs.filter(it => it != unwanted)
+
+  found = if @designs.get(seen_at) == unwanted { some(seen_at) } else { @designs.find(unwanted) }
+  if found is some(at) { _ = @designs.remove(at) }
+}

@@ -86,6 +86,11 @@ pub fn load(next: Design) {
   select(0)
 }
 
+// If it's on show it stays there, and its next edit makes a new entry.
+pub fn delete_own(unwanted: Design, seen_at: Int) {
+  @kept.change(it => it.discard(unwanted, seen_at))
+}
+
 // Returns false if that snowflake is already open.
 fn open(next: Design) -> ignorable Bool {
   @under_way = none

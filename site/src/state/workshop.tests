@@ -96,11 +96,12 @@ test "a snowflake that was saved before there was a shelf is kept too" {
 
 type Source = preset | surprise | friend
 type Afterward = stay | undo | undo_and_redo
-type Move = rename | rename_and_undo | look_at(Source, Afterward) | reload
+type Move = rename | rename_and_undo | look_at(Source, Afterward) | reload | delete_newest
 
 // Every kind of move in each tab, with some more edits. The Bool is true for the first tab.
 fn shuffled_moves(seed: Int) -> List<(Bool, Move)> {
   var kinds: List<Move> = [:rename, :rename, :rename, :rename, :rename_and_undo, :reload]
+  kinds.push(:delete_newest)
   for source in Source.all {
     for afterward in Afterward.all { kinds.push(:look_at(source, afterward)) }
   }
@@ -122,7 +123,7 @@ fn look_at(tab: BrowserTab, source: Source, afterward: Afterward) {
   if afterward == :undo_and_redo { tab.click("Redo") }
 }
 
-test "whatever is done in two tabs, only an edit to a person's snowflake takes its place" {
+test "whatever is done in two tabs, a person's snowflake goes only if it's edited or deleted" {
   set_time_limit(120s)
   (first, second) = (open_tab("/"), open_tab("/"))
   first.type("Name", "Mine")
@@ -146,6 +147,13 @@ test "whatever is done in two tabs, only an edit to a person's snowflake takes i
       }
       :look_at(source, afterward) => look_at(tab, source, afterward)
       :reload => tab.reload()
+      :delete_newest => {
+        if tab.is_disabled("Yours") { continue }
+        tab.press_in("Yours", "enter")
+        labels = tab.texts(css(".summary small"))
+        made.retain(it => it != labels[0].cut(',').0)
+        for key in ["down", "enter", "tab", "enter"] { tab.press(key) }
+      }
     }
   }
 

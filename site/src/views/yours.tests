@@ -1,5 +1,5 @@
 import json
-import test_tabs { css, open_blank_tab, open_tab, role }
+import test_tabs { BrowserTab, css, open_blank_tab, open_tab, role }
 import ../music/presets { little_star }
 import ../state/shelf { Shelf }
 import ./helpers { melody }
@@ -38,7 +38,7 @@ test "a long menu fits the window, and the keys reach its oldest" {
   menu = tab.bounding_box(role(:menu))
   expect tab.count(css(".summary")) == 51
   expect menu.y >= 0.0 and menu.y + menu.height <= 700.0 and menu.x + menu.width <= 390.0
-  for key in ["end", "enter"] { tab.press(key) }
+  for key in ["end", "up", "enter"] { tab.press(key) }
   expect tab.value("Name") == "Number 0"
 }
 
@@ -57,4 +57,98 @@ test "fifty tries don't push out the snowflake from before them" {
   expect names.size == 51 and names.last() == "Mine, Run, Lilt, Flick"
   tab.click(css(".summary small", text: "Mine, Run, Lilt, Flick"))
   expect tab.value("Name") == "Mine"
+}
+
+// Yours lists them in this order. Each is Little Star, with its first ornament renamed.
+fn open_with(names: [Str]) -> BrowserTab {
+  tab = open_tab("/")
+  for name in names.reversed() {
+    tab.click("Little Star")
+    tab.type("Name", name)
+  }
+
+  tab
+}
+
+fn listed(tab: BrowserTab) -> Text {
+  if tab.is_disabled("Yours") { return "" }
+  tab.click("Yours")
+  labels = tab.texts(css(".summary small"))
+  tab.press("escape")
+  labels.map(it => it.cut(',').0).join(" ")
+}
+
+fn pick(tab: BrowserTab, name: Str) {
+  tab.click("Yours")
+  tab.click(css(".summary small", text: "{name}, Run, Lilt, Flick"))
+}
+
+fn delete_button(name: Str) -> Text { "Delete C4 C4 G4 G4 A4 A4 with {name}, Run, Lilt, Flick" }
+
+fn delete(tab: BrowserTab, name: Str) {
+  for target in ["Yours", delete_button(name), "Delete"] { tab.click(target) }
+}
+
+test "a snowflake is deleted only once that's confirmed, and stays on show until it's changed" {
+  tab = open_with(["A", "B", "C"])
+  pick(tab, "B")
+  for target in ["Yours", delete_button("B")] { tab.click(target) }
+  expect tab.is_visible("C4 C4 G4 G4 A4 A4 with B, Run, Lilt, Flick will leave Yours for good.")
+  if each(true, false) { tab.click("Cancel") } else { tab.press("escape") }
+  expect listed(tab) == "A B C"
+
+  tab.press_in("Yours", "enter")
+  for key in ["down", "down", "down", "enter", "tab", "enter"] { tab.press(key) }
+  expect tab.is_focused("Yours")
+  expect listed(tab) == "A C" and tab.value("Name") == "B"
+  tab.reload()
+  expect listed(tab) == "A C"
+  tab.type("Slow note", "30")
+  expect listed(tab) == "B A C"
+}
+
+test "a finger can delete a snowflake on a phone" {
+  tab = open_with(["A", "W".repeat(20)])
+  tab.resize(340, 700)
+  tab.tap("Yours")
+  button = tab.bounding_box(delete_button("W".repeat(20)))
+  expect button.width >= 40.0 and button.height >= 40.0 and button.x + button.width <= 340.0
+  for target in [delete_button("W".repeat(20)), "Delete"] { tab.tap(target) }
+  expect listed(tab) == "A"
+}
+
+test "an edit in another tab doesn't bring back a deleted snowflake" {
+  (first, second) = (open_with(["A", "B", "C"]), open_tab("/"))
+  delete(first, "A")
+  pick(second, "C")
+  second.type("Name", "Edited")
+  expect listed(first) == "Edited B" and listed(second) == "Edited B"
+}
+
+test "the snowflake that was asked about is deleted, though another tab has moved the rest" {
+  (first, second) = (open_with(["A", "B", "C"]), open_tab("/"))
+  for target in ["Yours", delete_button("B")] { first.click(target) }
+  (edited, left) = each(("C", "Edited A"), ("B", "Edited A C"))
+  pick(second, edited)
+  second.type("Name", "Edited")
+  first.click("Delete")
+  expect listed(first) == left and listed(second) == left
+}
+
+test "of two that are alike, only the one that's picked is deleted" {
+  tab = open_with(["A", "B", "A"])
+  tab.press_in("Yours", "enter")
+  (keys, left) = each(("down", "B A"), ("end", "A B"))
+  for key in [keys, "enter", "tab", "enter"] { tab.press(key) }
+  expect listed(tab) == left
+}
+
+test "the last snowflake can be deleted, and looking at it again doesn't bring it back" {
+  tab = open_with(["A"])
+  delete(tab, "A")
+  for button in ["Fern", "Undo"] { tab.click(button) }
+  expect tab.value("Name") == "A" and listed(tab) == ""
+  tab.reload()
+  tab.click("Fern")
+  expect listed(tab) == ""
 }
