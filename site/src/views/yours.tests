@@ -152,3 +152,18 @@ test "the last snowflake can be deleted, and looking at it again doesn't bring i
   tab.click("Fern")
   expect listed(tab) == ""
 }
+
+fn is_warning(tab: BrowserTab) -> Bool { tab.has_text(css("body"), "couldn't be saved") }
+
+test "a tab that found no room can save again, once another has made some" {
+  (first, second) = (open_with(["A", "B"]), open_tab("/"))
+  first.set_storage_full(true)
+  first.click("Little Star")
+  first.type("Name", "New")
+  expect is_warning(first)
+
+  first.set_storage_full(false)
+  delete(second, "A")
+  first.type("Name", "Newer")
+  expect listed(first) == "Newer B" and listed(second) == "Newer B" and not is_warning(first)
+}
