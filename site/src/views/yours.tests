@@ -1,4 +1,5 @@
 import json
+import random
 import test_tabs { BrowserTab, css, open_blank_tab, open_tab, role }
 import ../music/presets { little_star }
 import ../state/shelf { Shelf }
@@ -166,4 +167,53 @@ test "a tab that found no room can save again, once another has made some" {
   delete(second, "A")
   first.type("Name", "Newer")
   expect listed(first) == "Newer B" and listed(second) == "Newer B" and not is_warning(first)
+}
+
+type Move = start | rename | delete_oldest | fill_or_free
+
+test "as room comes and goes, both tabs list just what's stored, and say if an edit isn't" {
+  set_time_limit(120s)
+  tabs = [open_with(["A", "B", "C"]), open_tab("/")]
+  var moves = [0, 1, 0, 1].flat_map(side => Move.all.map(move => (side, move)))
+  var rng = random.new(each(0..6))
+  rng.shuffle(edit moves)
+
+  // For each tab, the name that its snowflake was last stored under, and any newer one.
+  var bases: List<Text> = ["A", "A"], waiting: List<Text?> = [none, none]
+  var stored: List<Text> = ["A", "B", "C"], is_full = false
+  for number, (side, move) in moves {
+    tab = tabs[side]
+    match move {
+      :start | :rename => {
+        if move == :start {
+          tab.click("Little Star")
+          bases[side] = "Turn"
+        }
+
+        tab.type("Name", "N{number}")
+        waiting[side] = "N{number}"
+      }
+      :delete_oldest => {
+        oldest = copy stored.last() else continue
+        delete(tab, oldest)
+        if not is_full { _ = stored.pop() }
+        if not is_full and oldest == bases[side] { waiting[side] = none }
+      }
+      :fill_or_free => {
+        is_full = not is_full
+        for either in tabs { either.set_storage_full(is_full) }
+        continue
+      }
+    }
+
+    if not is_full and waiting[side].take() is some(name) {
+      stored = [name] + stored.filter(it => it != bases[side])
+      bases[side] = name
+    }
+
+    shelf = json.decode<Shelf>(tab.stored(:local, "shelf") else "")
+    expect shelf.designs.reversed().map(it => it.ornaments[0].name) == stored
+    for either in tabs { expect listed(either) == stored.join(" ") }
+    expect is_warning(tab) == (waiting[side] is not none)
+  }
 }
