@@ -18,6 +18,7 @@ It's written in Stet, whose pages are experimental, and it has been tried only i
 - **A crystal** is an ornament and its mirror image: time runs from root to tip, and pitch sets the width. Crystals that are too small to see aren't drawn, but are played.
 - **Copy link** shares a snowflake, and **Save** gives it as WAV, MIDI or SVG.
 - **Yours** has every snowflake that you edited in this browser, each as you left it. Editing one replaces its entry. One leaves only when you delete it, by the bin beside it, and confirm. It then goes from every tab. If it's on show it stays there, and comes back to Yours only if you change it, as Undo can. The page opens on the snowflake that you edited or picked last, even if that has been deleted.
+- **If the browser can't store any more,** the page says so for as long as the snowflake on show has unsaved changes, and drops nothing. Yours lists only what's stored. The changes are tried again at each edit, and when you delete a snowflake in that tab.
 
 ## The rules, and what's proved
 

@@ -54,6 +54,15 @@ main {
 .stage { position: sticky; top: 0; grid-area: stage }
 .listening { display: grid; grid-area: listening; gap: 0.6rem }
 
+/* It's always in sight, and moves nothing that's being dragged. */
+.no-room {
+  position: sticky;
+  bottom: 0.75rem;
+  max-width: 34rem;
+  margin: 0.75rem auto 0;
+  background: var(--popover);
+}
+
 .panel {
   display: grid;
   grid-template-columns: minmax(0, 1fr);

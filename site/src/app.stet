@@ -44,6 +44,12 @@ view Page() {
         <Lanes/>
       </div>
     </main>
+    if workshop.is_out_of_room {
+      <p class="alert danger no-room" role="alert">
+        "Your changes couldn't be saved, because this browser can't store any more. To make room, "
+        "delete a snowflake from Yours."
+      </p>
+    }
     <ConfirmDialog/>
     <ToastList/>
     <Tooltips/>

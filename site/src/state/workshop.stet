@@ -1,4 +1,5 @@
 // The design that's being worked on, and all that follows from it.
+import json
 import router
 import storage
 import extra/undo { History }
@@ -10,18 +11,23 @@ import ../picture/crystal
 import ./shelf { Shelf }
 
 // `opening` counts the snowflakes that have been opened in this tab. Two drafts that share it are
-// versions of one snowflake.
-data Draft { design: Design, opening: Int = 0 }
+// versions of one snowflake. If the browser had no room for the latest edits, `unsaved_since` is
+// the version from before them.
+data Draft { design: Design, opening: Int = 0, unsaved_since: Design? = none }
 
 pub type Gesture = press | drag | typing
 
 // Each tab has its own design, and a new one starts from whichever was edited or picked last.
-live saved = storage.slot("snowflake", presets.little_star)
+live saved = storage.slot("snowflake", presets.little_star, shows_notice: false)
 var draft = Draft { design: @saved.value }
 pub live design = @draft.design
 
-live kept = storage.slot("shelf", Shelf {})
+// This slot is only read, and `change_shelf` writes its key. After a failed save of its own, a slot
+// holds what isn't stored, and no longer follows other tabs.
+const shelf_key = "shelf"
+live kept = storage.slot(shelf_key, Shelf {})
 pub live own_designs = @kept.value.designs
+pub live is_out_of_room = @draft.unsaved_since is not none or @saved.has_failed
 
 pub live generations = @design.generations()
 pub live sprouts = crystal.sprouts_of(@generations)
@@ -88,7 +94,15 @@ pub fn load(next: Design) {
 
 // If it's on show it stays there, and its next edit makes a new entry.
 pub fn delete_own(unwanted: Design, seen_at: Int) {
-  @kept.change(it => it.discard(unwanted, seen_at))
+  if not change_shelf(it => it.discard(unwanted, seen_at)) {
+    toasts.show("This browser wouldn't delete the snowflake.", kind: :error)
+    return
+  }
+
+  // There may now be room for what didn't fit.
+  if @draft.unsaved_since == unwanted { @draft.unsaved_since = none }
+  if @draft.unsaved_since is some(earlier) { shelve(earlier) }
+  if @saved.has_failed { @saved.set(@saved.value) }
 }
 
 // Returns false if that snowflake is already open.
@@ -104,16 +118,35 @@ fn open(next: Design) -> ignorable Bool {
 fn move_to(next: Draft) {
   earlier = replace(edit @draft, next)
   save()
-  if next.opening == earlier.opening { @kept.change(it => it.revise(earlier.design, next.design)) }
+  if next.opening == earlier.opening { shelve(earlier.unsaved_since else earlier.design) }
+}
+
+// Puts the design in the place of its earlier version.
+fn shelve(earlier: Design) {
+  edited = @design
+  is_stored = change_shelf(it => it.revise(earlier, edited))
+  @draft.unsaved_since = if is_stored { none } else { earlier }
+}
+
+// Changes the newest shelf that's stored. Returns false, and leaves it as it was, if there's no
+// room.
+fn change_shelf(make_change: fn(edit Shelf)) -> Bool {
+  @kept.read_again()
+  if @kept.is_unreadable {
+    damaged = Storage.get(:local, shelf_key)
+    if not Storage.set(:local, "{shelf_key}.unread", damaged) { return false }
+  }
+
+  // A snowflake that was saved before the page had a shelf may be someone's own.
+  var shelf = copy @kept.found
+    else Shelf { designs: if @saved.found is some(only) { [only] } else { [] } }
+  make_change(edit shelf)
+  Storage.set(:local, shelf_key, json.encode(shelf))
 }
 
 fn save() {
-  // A snowflake that was saved before the page had a shelf may be someone's own.
-  if @kept.found is none {
-    @kept.set(Shelf { designs: if @saved.found is some(only) { [only] } else { [] } })
-  }
-
-  @saved.set(@design)
+  // The last save isn't replaced until there's a shelf, which takes it in.
+  if @kept.found is not none or change_shelf(_ => {}) { @saved.set(@design) }
   drop_link()
 }
 

@@ -94,6 +94,28 @@ test "a snowflake that was saved before there was a shelf is kept too" {
   expect names_at_next_visit() == ["Frond", "Old"]
 }
 
+test "an old save isn't replaced while there's no room for a shelf" {
+  tab = open_blank_tab()
+  old_save = `{"melody":[1,2,3,4,5,6],"ornaments":[]}`
+  tab.store(:local, "snowflake", old_save)
+  tab.visit("/")
+  tab.set_storage_full(true)
+  tab.click("Fern")
+  tab.type("Name", "Moss")
+  tab.set_storage_full(false)
+  tab.type("Name", "Lichen")
+  expect names_at_next_visit() == ["Lichen", "Lichen", ""]
+}
+
+test "a damaged shelf is set aside before a new one takes its place" {
+  tab = open_blank_tab()
+  tab.store(:local, "shelf", `{"designs":[`)
+  tab.visit("/")
+  tab.type("Name", "Mine")
+  expect tab.stored(:local, "shelf.unread") == `{"designs":[`
+  expect names_at_next_visit() == ["Mine", "Mine"]
+}
+
 type Source = preset | surprise | friend
 type Afterward = stay | undo | undo_and_redo
 type Move = rename | rename_and_undo | look_at(Source, Afterward) | reload | delete_newest

@@ -154,6 +154,10 @@ test "the last snowflake can be deleted, and looking at it again doesn't bring i
   expect listed(tab) == ""
 }
 
+fn stored_designs(tab: BrowserTab) -> List<Design> {
+  json.decode<Shelf>(tab.stored(:local, "shelf") else "").designs
+}
+
 fn is_warning(tab: BrowserTab) -> Bool { tab.has_text(css("body"), "couldn't be saved") }
 
 test "a tab that found no room can save again, once another has made some" {
@@ -167,6 +171,36 @@ test "a tab that found no room can save again, once another has made some" {
   delete(second, "A")
   first.type("Name", "Newer")
   expect listed(first) == "Newer B" and listed(second) == "Newer B" and not is_warning(first)
+}
+
+test "a drag that finds no room doesn't take the place of a snowflake that it passes" {
+  tab = open_tab("/")
+  tab.type("Slow note", "50")
+  tab.click("Little Star")
+  tab.set_storage_full(true)
+  tab.type("Slow note", "50")
+  tab.set_storage_full(false)
+  tab.type("Slow note", "51")
+  expect stored_designs(tab).map(it => it.slow_note) == [50, 51]
+}
+
+test "a deletion that the browser refuses says so" {
+  tab = open_with(["A"])
+  tab.set_storage_full(true)
+  delete(tab, "A")
+  expect listed(tab) == "A" and tab.has_text(css(".toast"), "wouldn't delete")
+}
+
+test "a tab that missed a deletion doesn't undo it" {
+  tab = open_with(["A", "B", "C"])
+  tab.store(
+    :local,
+    "shelf",
+    json.encode(Shelf { designs: stored_designs(tab)[1..] }),
+    is_heard: false,
+  )
+  tab.type("Name", "Edited")
+  expect listed(tab) == "Edited B"
 }
 
 type Move = start | rename | delete_oldest | fill_or_free
@@ -211,8 +245,7 @@ test "as room comes and goes, both tabs list just what's stored, and say if an e
       bases[side] = name
     }
 
-    shelf = json.decode<Shelf>(tab.stored(:local, "shelf") else "")
-    expect shelf.designs.reversed().map(it => it.ornaments[0].name) == stored
+    expect stored_designs(tab).reversed().map(it => it.ornaments[0].name) == stored
     for either in tabs { expect listed(either) == stored.join(" ") }
     expect is_warning(tab) == (waiting[side] is not none)
   }
