@@ -1,4 +1,5 @@
 // A menu of the snowflakes that this person has made.
+import browser
 import icons { Icon }
 import widgets/dialog
 import widgets/menus { Menu, MenuItem }
@@ -6,26 +7,47 @@ import ../music/design { Design }
 import ../state/workshop
 import ./thumbnail { Thumbnail }
 
+const first_screenful = 16
+
+// The snowflake that's being asked about, and where it was on the shelf.
+var unwanted: (Design, Int)? = none
+
 pub view Yours() {
   <Menu class="ghost" disabled={workshop.own_designs.is_empty()}>
     view label() {
       <Icon name={icons.folder_open}/>"Yours"
     }
     for at, design in reverse workshop.own_designs key at {
-      <div class="entry" role="group">
+      is_far = workshop.own_designs.size - at > first_screenful
+      <div class="entry" class.far={is_far} role="group">
         <MenuItem on.click={workshop.load(design)}>
-          <Thumbnail shown={design}/>
+          if is_far { <LateThumbnail shown={design}/> } else { <Thumbnail shown={design}/> }
           <span class="summary">
             <span>{tune_of(design)}</span>
             <small>{titles_of(design)}</small>
           </span>
         </MenuItem>
-        <MenuItem aria-label="Delete {describe(design)}" on.click={ask_to_delete(design, at)}>
+        <MenuItem aria-label="Delete {describe(design)}" on.click={@unwanted = (design, at)}>
           <span class="bin"><Icon name={icons.trash_2}/></span>
         </MenuItem>
       </div>
     }
   </Menu>
+}
+
+// Hundreds of thumbnails are slow to work out, so this one waits until it's scrolled into sight.
+view LateThumbnail(shown: Design) {
+  var was_seen = false
+
+  fn watch(element: HTMLElement) {
+    IntersectionObserver(changes => {
+      if changes.any(it => it.is_intersecting) { @was_seen = true }
+    }).observe(element)
+  }
+
+  <span class="late" on.mount={watch(element)}>
+    if @was_seen { <Thumbnail shown={shown}/> }
+  </span>
 }
 
 fn tune_of(design: Design) -> Text {
@@ -39,9 +61,11 @@ fn describe(design: Design) -> Text {
   "{tune_of(design)} with {titles_of(design)}"
 }
 
-action ask_to_delete(design: Design, at: Int) {
-  skip if running
+// The menu's row goes as it's picked, and Stet may withdraw a question that came from there.
+task ask_to_delete {
+  restart on @unwanted
 
+  (design, at) = copy @unwanted else return
   is_sure = await dialog.confirm(
     "Delete this snowflake?",
     detail: "{describe(design)} will leave Yours for good.",
@@ -49,4 +73,5 @@ action ask_to_delete(design: Design, at: Int) {
     is_destructive: true,
   )
   if is_sure { workshop.delete_own(design, at) }
+  @unwanted = none
 }
