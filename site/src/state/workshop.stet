@@ -1,5 +1,4 @@
 // The design that's being worked on, and all that follows from it.
-import json
 import router
 import storage
 import extra/undo { History }
@@ -8,6 +7,7 @@ import ../music/design { Design }
 import ../music/link
 import ../music/presets
 import ../picture/crystal
+import ./cabinet
 import ./shelf { Shelf }
 
 // `opening` counts the snowflakes that have been opened in this tab. Two drafts that share it are
@@ -22,11 +22,7 @@ live saved = storage.slot("snowflake", presets.little_star, shows_notice: false)
 var draft = Draft { design: @saved.value }
 pub live design = @draft.design
 
-// This slot is only read, and `change_shelf` writes its key. After a failed save of its own, a slot
-// holds what isn't stored, and no longer follows other tabs.
-const shelf_key = "shelf"
-live kept = storage.slot(shelf_key, Shelf {})
-pub live own_designs = @kept.value.designs
+pub live own_designs: List<Design> = cabinet.found?.designs else []
 pub live is_out_of_room = @draft.unsaved_since is not none or @saved.has_failed
 
 pub live generations = @design.generations()
@@ -128,25 +124,16 @@ fn shelve(earlier: Design) {
   @draft.unsaved_since = if is_stored { none } else { earlier }
 }
 
-// Changes the newest shelf that's stored. Returns false, and leaves it as it was, if there's no
-// room.
+// Returns false if there's no room.
 fn change_shelf(make_change: fn(edit Shelf)) -> Bool {
-  @kept.read_again()
-  if @kept.is_unreadable {
-    damaged = Storage.get(:local, shelf_key)
-    if not Storage.set(:local, "{shelf_key}.unread", damaged) { return false }
-  }
-
   // A snowflake that was saved before the page had a shelf may be someone's own.
-  var shelf = copy @kept.found
-    else Shelf { designs: if @saved.found is some(only) { [only] } else { [] } }
-  make_change(edit shelf)
-  Storage.set(:local, shelf_key, json.encode(shelf))
+  first = Shelf { designs: if @saved.found is some(only) { [only] } else { [] } }
+  cabinet.change(first, make_change)
 }
 
 fn save() {
   // The last save isn't replaced until there's a shelf, which takes it in.
-  if @kept.found is not none or change_shelf(_ => {}) { @saved.set(@design) }
+  if cabinet.found is not none or change_shelf(_ => {}) { @saved.set(@design) }
   drop_link()
 }
 

@@ -184,11 +184,14 @@ test "a drag that finds no room doesn't take the place of a snowflake that it pa
   expect stored_designs(tab).map(it => it.slow_note) == [50, 51]
 }
 
-test "a deletion that the browser refuses says so" {
+test "a deletion that the browser refuses says so, and can be tried again" {
   tab = open_with(["A"])
   tab.set_storage_full(true)
   delete(tab, "A")
   expect listed(tab) == "A" and tab.has_text(css(".toast"), "wouldn't delete")
+  tab.set_storage_full(false)
+  delete(tab, "A")
+  expect listed(tab) == "" and stored_designs(tab).is_empty()
 }
 
 test "a tab that missed a deletion doesn't undo it" {

@@ -1,0 +1,34 @@
+// The shelf as the browser has it stored.
+import json
+import storage
+import ./shelf { Shelf }
+
+const key = "shelf"
+
+live slot = storage.slot(key, Shelf {}, shows_notice: false)
+
+// After a failed save, a slot holds what isn't stored, and no longer follows other tabs. So this
+// stands in for it until a save succeeds.
+var stand_in: Shelf? = none
+live other_tabs = storage.watch(key, on.outside_change: catch_up())
+
+// It's none if there's no shelf that can be read.
+pub live found = if @slot.has_failed { @stand_in } else { @slot.found }
+
+fn catch_up() {
+  if @slot.has_failed { @stand_in = read_stored() } else { @slot.read_again() }
+}
+
+fn read_stored() -> Shelf? { json.try_decode<Shelf>(try Storage.get(:local, key)) }
+
+// Changes the newest shelf, or `first` if there's none. Returns false, and leaves the shelf as it
+// was, if there's no room.
+pub fn change(first: Shelf, make_change: fn(edit Shelf)) -> Bool {
+  catch_up()
+  before = copy @found
+  var changed = copy before else first
+  make_change(edit changed)
+  @slot.set(changed)
+  @stand_in = if @slot.has_failed { before } else { none }
+  not @slot.has_failed
+}
