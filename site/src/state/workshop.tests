@@ -68,6 +68,25 @@ test "a link that's cut short, or asks for endless notes, is refused" {
   expect melody(tab) == little_star and tab.has_text(css(".toast"), "couldn't be read")
 }
 
+fn little_star_named(name: Str) -> Design {
+  var named = copy presets.little_star
+  named.ornaments[0].name = name
+  named
+}
+
+test "a link's names are cut to 20 characters, and all else is as it was sent" {
+  (sent, opened) = each(
+    ("W".repeat(3000), "W".repeat(20)),
+    ("Fröhlich ❄", "Fröhlich ❄"),
+    ("Abcdefghijklmnopqrst", "Abcdefghijklmnopqrst"),
+  )
+  tab = open_tab("/#" + link.encode(little_star_named(sent)))
+  expect tab.value("Name") == opened
+  expect link_from(tab) == "/#" + link.encode(little_star_named(opened))
+  tab.type("Slow note", "30")
+  expect names_at_next_visit() == [opened, opened]
+}
+
 // The first ornament's name in each snowflake that a later visit can get at.
 fn names_at_next_visit() -> List<Text> {
   tab = open_tab("/")
