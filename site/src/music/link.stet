@@ -6,11 +6,30 @@ import ./design { Design }
 pub fn encode(shared: Design) -> Text { codec.base64_url(json.encode(shared)) }
 
 pub fn decode(text: Str) -> Design? {
+  // Names are the only part of a design that its type doesn't limit.
+  claim if result is some(shared) {
+    every ornament in shared.ornaments { ornament.name.char_count() <= 20 }
+  }
+
   bytes = try codec.from_base64_exact(text, codec.base64_url_safe)
   json.try_decode<Design>(try bytes.utf8())
 }
 
-test "a link gives back its design" (shared: Design) { expect decode(encode(shared)) == shared }
+test "a link gives back its design, with the first 20 code points of each name" (
+  shared: Design,
+  ending: Text,
+) {
+  var sent = copy shared, opened = copy shared
+  for at, edit ornament in sent.ornaments {
+    ornament.name.add("{ending}W❄e\u{301}🎄".repeat(at))
+    opened.ornaments[at].name.clear()
+    for count, letter in ornament.name.char_list() {
+      if count < 20 { opened.ornaments[at].name.push_char(letter) }
+    }
+  }
+
+  expect decode(encode(sent)) == opened
+}
 
 // The proofs take a design's limits for granted, so a link mustn't get round them.
 test "a link is refused if any part of it is out of range" {
