@@ -16,7 +16,7 @@ It's written in Stet, whose pages are experimental, and it has been tried only i
 - **Pick an ornament, say what it's for, and draw it.** Tap a note to rub it out, and the one before it is held. A drawing is stretched to fit the interval, and turned over if that falls. The strip below it shows who wins each interval.
 - **Shortest note** sets how far the decoration goes, as a fraction of a slow note. Each generation can be muted or heard solo.
 - **A crystal** is an ornament and its mirror image: time runs from root to tip, and pitch sets the width. Crystals that are too small to see aren't drawn, but are played.
-- **Copy link** shares a snowflake, and **Save** gives it as WAV, MIDI or SVG.
+- **Copy link** shares a snowflake, and **Save** gives it as WAV, MIDI or SVG. As a link is opened, each name is cut to its first 20 characters (Unicode code points). Names that are already stored stay whole.
 - **Yours** has every snowflake that you edited in this browser, each as you left it. Editing one replaces its entry. One leaves only when you delete it, by the bin beside it, and confirm. It then goes from every tab. If it's on show it stays there, and comes back to Yours only if you change it, as Undo can. The page opens on the snowflake that you edited or picked last, even if that has been deleted.
 - **If the browser can't store any more,** the page says so for as long as the snowflake on show has unsaved changes, and drops nothing. Yours lists only what's stored. The changes are tried again at each edit, and when you delete a snowflake in that tab.
 
@@ -39,6 +39,8 @@ On the way from those notes to the ear, three more things are proved.
 - **The MIDI channel that's chosen for a generation is never the drums',** and no other generation has it on the same MIDI port. Writing the channel and the port to the file is only tested.
 
 Of the list behind **Yours**, it's proved that an edit takes away no other snowflake, however many there are, and that a deletion takes away just one, which is the one that it's given. It's proved too that the page deletes nothing without a yes to its question. That it tells the list of each edit, asks about the right snowflake, and stores the result is only tested.
+
+It's proved that a link is never read as having a name of over 20 characters. That those are its first 20, and that all else comes through, is only tested.
 
 The proofs are about calls that return. That nothing panics on the way is only tested. They also rely on a design's limits, such as six notes and at most six beats, which are checked at run time as a link or a save is read.
 

@@ -2,6 +2,7 @@
 import codec
 import json
 import ./design { Design }
+import ./ornament { longest_name }
 
 pub fn encode(shared: Design) -> Text { codec.base64_url(json.encode(shared)) }
 
@@ -12,7 +13,12 @@ pub fn decode(text: Str) -> Design? {
   }
 
   bytes = try codec.from_base64_exact(text, codec.base64_url_safe)
-  json.try_decode<Design>(try bytes.utf8())
+  var opened = try json.try_decode<Design>(try bytes.utf8())
+  for edit ornament in opened.ornaments {
+    ornament.name = copy ornament.name.first_chars(longest_name)
+  }
+
+  opened
 }
 
 test "a link gives back its design, with the first 20 code points of each name" (

@@ -7,6 +7,9 @@ pub const highest_height = 6
 pub const fewest_beats = 2
 pub const most_beats = 6
 
+// This is for a name that's typed or comes in a link. One that's already stored may be longer.
+pub const longest_name = 20
+
 // How many steps a drawn note is from the first note, in the direction that the tune is going.
 pub type Height = Int where lowest_height <= it <= highest_height
 

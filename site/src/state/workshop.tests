@@ -1,4 +1,5 @@
 import codec
+import json
 import random
 import test_tabs { BrowserTab, css, open_blank_tab, open_tab }
 import ../views/helpers { melody }
@@ -124,6 +125,15 @@ test "an old save isn't replaced while there's no room for a shelf" {
   tab.set_storage_full(false)
   tab.type("Name", "Lichen")
   expect names_at_next_visit() == ["Lichen", "Lichen", ""]
+}
+
+test "a long name that's already stored is kept whole" {
+  tab = open_blank_tab()
+  long = little_star_named("W".repeat(3000))
+  tab.store(:local, "shelf", json.encode(Shelf { designs: [long] }))
+  tab.store(:local, "snowflake", json.encode(long))
+  tab.visit("/")
+  expect names_at_next_visit() == List.filled(2, "W".repeat(3000))
 }
 
 test "a damaged shelf is set aside before a new one takes its place" {

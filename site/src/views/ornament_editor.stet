@@ -1,7 +1,7 @@
 // The controls for one ornament.
 import icons { Icon }
 import ../music/growth { times_used }
-import ../music/ornament { Ornament, choose, fewest_beats, most_beats }
+import ../music/ornament { Ornament, choose, fewest_beats, longest_name, most_beats }
 import ../music/pattern { Direction, Kind, compared_intervals, describe_interval }
 import ../state/audition
 import ../state/workshop
@@ -12,7 +12,7 @@ pub view OrnamentEditor(index: Int, ornament: Ornament) {
     <div class="line">
       <input
         aria-label="Name"
-        maxlength="20"
+        maxlength={longest_name}
         value={ornament.name}
         on.input={workshop.adjust(:typing, it => it.ornaments[index].name = copy value)}
         on.blur={workshop.end_gesture(:typing)}
