@@ -90,6 +90,25 @@ fn delete(tab: BrowserTab, name: Str) {
   for target in ["Yours", delete_button(name), "Delete"] { tab.click(target) }
 }
 
+test "Yours holds a snowflake as it was left, after any run of Undo and Redo" {
+  tab = open_tab("/")
+  tab.type("Name", "First")
+  tab.focus("Play")
+  tab.type("Name", "Second")
+  (buttons, name) = each(
+    ("Undo Redo", "Second"),
+    ("Undo", "First"),
+    ("Undo Undo Redo", "First"),
+    ("Undo Fern Undo Undo Redo", "First"),
+    ("Fern Undo Undo Redo Redo", "Second"),
+  )
+  for button in buttons.words() { tab.click(button) }
+  tab.click("Fern")
+  tab.reload()
+  tab.click("Yours")
+  expect tab.texts(css(".summary small")) == ["{name}, Run, Lilt, Flick"]
+}
+
 test "a snowflake is deleted only once that's confirmed, and stays on show until it's changed" {
   tab = open_with(["A", "B", "C"])
   pick(tab, "B")
