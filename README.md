@@ -47,6 +47,7 @@ The proofs are about calls that return. That nothing panics on the way is only t
 ## Other rules
 
 - **Octaves starts on, and the doubling may be louder than the written pitch.** It doubles a generation one or two octaves away, as an organ stop does, so that there's a bass and a top line though no note moves. The written pitch still sounds. Switch it off to hear only the written pitches, which are also what the MIDI file has.
+- **Generations that share an instrument share its loudness.** If n of them are switched on, each strikes its notes at 1/√n, even while the others are still to join.
 - **A note beyond hearing is silent, and one beyond MIDI's range is a rest.** Neither is folded back. Ornaments that climb can reach 65 steps above middle C, though no preset does.
 - **Back leaves a link's snowflake on show.** Undo or Yours goes back to your own.
 - **In a MIDI file, generations 15 and up each have a port of their own.** In a player that ignores ports, 0 to 13 still have their own channels, but the rest can cut each other's notes short.
@@ -56,7 +57,7 @@ The proofs are about calls that return. That nothing panics on the way is only t
 - That rounding to ticks never changes whether there's room for an ornament. The test goes through every length that a note can have.
 - Which way a stretched pitch is rounded. Whole snowflakes are compared with a slow model that keeps time in exact fractions.
 - That the page sends the synthesizer those very notes, after an edit, an Undo or a mute, and that the picture keeps in step with the sound.
-- The sound, by measuring the frequencies in the synthesizer's samples: every scale, each instrument's octave with Octaves on and off, and generations that join, play together and are muted. One script does the same for a few notes from the built page's audio thread. Nobody has judged it by ear.
+- The sound, by measuring the frequencies in the synthesizer's samples: every scale, each instrument's octave with Octaves on and off, and generations that join, play together, share an instrument's loudness and are muted. One script does the same for a few notes from the built page's audio thread. Nobody has judged it by ear.
 - The three kinds of file. MIDI files of generated designs are read back note by note, by a reader that shares no code with the writer.
 - The picture, the lanes, the controls, Undo, saving and links. One script edits a link on the built page in a folder.
 

@@ -146,6 +146,24 @@ test "muting some generations leaves the others playing" {
   expect next_chord(edit synth) == "E4 G4 C5"
 }
 
+// How strong C4 is over the first tenth of a second, if Glitter's first few generations strike it.
+fn glitter_strength(count: Int, others: List<Part> = []) -> F64 {
+  parts = others + List.filled_by(count, at => part_of(4 + at, [0]))
+  var synth = performing(Score { parts, is_doubled: false })
+  strength(listen(edit synth, 0.1), 261.63)
+}
+
+test "four generations of Glitter are twice as strong as one, and n are √n times as strong" {
+  (count, times) = each((4, 2.0), (2, 1.414), (3, 1.732), (9, 3.0))
+  expect (glitter_strength(count) / glitter_strength(1)).is_near(times, 0.01)
+}
+
+test "generations on other instruments take none of an instrument's loudness" {
+  // They play G4, which has no harmonic near C4.
+  others = [part_of(2, [3]), part_of(3, [3])]
+  expect (glitter_strength(4, others: others) / glitter_strength(4)).is_near(1.0, 0.01)
+}
+
 test "a repeated note is struck again" {
   var synth = performing(Score { parts: [part_of(4, [4, 4, 4])] })
   _ = listen(edit synth, 1.9)
