@@ -63,6 +63,16 @@ test "a friend's link shows their snowflake, and replaces one's own only when it
   expect tab.address() == "/" and tab.value("Name") == "Ours"
 }
 
+test "Back leaves a link's snowflake on show, and Undo goes back to one's own" {
+  tab = open_tab("/")
+  tab.type("Name", "Mine")
+  tab.visit("/#{link.encode(presets.Preset.frond.design)}")
+  tab.back()
+  expect tab.address() == "/" and melody(tab) == fern
+  tab.click("Undo")
+  expect tab.value("Name") == "Mine"
+}
+
 test "a link that's cut short, or asks for endless notes, is refused" {
   endless = codec.base64_url(`{"melody":[0,0,0,0,0,0],"ornaments":[],"division":999999}`)
   tab = open_tab("/#" + each("eyJtZWxvZHki", endless))
