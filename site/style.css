@@ -43,6 +43,7 @@ html, body { background: var(--night) }
 h1 { font-size: 1.6rem; font-weight: 400; line-height: 1.1; letter-spacing: 0.01em }
 h2 { margin: 0; font-family: var(--font-heading); font-size: 1.25rem; font-weight: 400 }
 dialog.confirm h2 { margin-bottom: 1rem }
+dialog.confirm p { overflow: hidden; text-overflow: ellipsis }
 
 main {
   display: grid;
@@ -60,7 +61,8 @@ main {
   bottom: 0.75rem;
   max-width: 34rem;
   margin: 0.75rem auto 0;
-  background: var(--popover);
+  border: 1px solid #fb8a94;
+  background: #4a1526;
 }
 
 .panel {
