@@ -18,7 +18,7 @@ It's written in Stet, whose pages are experimental, and it has been tried only i
 - **A crystal** is an ornament and its mirror image: time runs from root to tip, and pitch sets the width. Crystals that are too small to see aren't drawn, but are played.
 - **Copy link** shares a snowflake, and **Save** gives it as WAV, MIDI or SVG. As a link is opened, each name is cut to its first 20 characters (Unicode code points). Names that are already stored stay whole.
 - **Yours** has every snowflake that you edited in this browser, each as you left it. Editing one replaces its entry. One leaves only when you delete it, by the bin beside it, and confirm. It then goes from every tab. If it's on show it stays there, and comes back to Yours only if you change it, as Undo can. The page opens on the snowflake that you edited or picked last, even if that has been deleted.
-- **If the browser can't store any more,** the page says so for as long as the snowflake on show has unsaved changes, and drops nothing. Yours lists only what's stored. The changes are tried again at each edit, and when you delete a snowflake in that tab.
+- **If the browser can't store any more,** the page says so, and drops nothing. Yours lists only what's stored. The changes to the snowflake on show are tried again at each edit, and when you delete a snowflake in that tab. The warning stays until they fit, or you open another snowflake or reload.
 
 ## The rules, and what's proved
 
@@ -38,7 +38,7 @@ On the way from those notes to the ear, three more things are proved.
 - **Every scale starts on middle C, rises with each step, and repeats at the octave.** Which notes it has is only tested.
 - **The MIDI channel that's chosen for a generation is never the drums',** and no other generation has it on the same MIDI port. Writing the channel and the port to the file is only tested.
 
-Of the list behind **Yours**, it's proved that an edit takes away no other snowflake, however many there are, and that a deletion takes away just one, which is the one that it's given. It's proved too that the page deletes nothing without a yes to its question. That it tells the list of each edit, asks about the right snowflake, and stores the result is only tested.
+Of the list behind **Yours**, it's proved that an edit takes away no other snowflake, however many there are, and that a deletion takes away just one, which is the one that it's given. It's proved too that the page never makes that deletion without a yes to a question. That it tells the list of each edit, asks about the right snowflake, changes the list in no other way, and stores the result is only tested.
 
 It's proved that a link is never read as having a name of over 20 characters. That those are its first 20, and that all else comes through, is only tested.
 
@@ -49,6 +49,7 @@ The proofs are about calls that return. That nothing panics on the way is only t
 - **Octaves starts on, and the doubling may be louder than the written pitch.** It doubles a generation one or two octaves away, as an organ stop does, so that there's a bass and a top line though no note moves. The written pitch still sounds. Switch it off to hear only the written pitches, which are also what the MIDI file has.
 - **Generations that share an instrument share its loudness.** If n of them are switched on, each strikes its notes at 1/√n, even while the others are still to join.
 - **A note beyond hearing is silent, and one beyond MIDI's range is a rest.** Neither is folded back. Ornaments that climb can reach 65 steps above middle C, though no preset does.
+- **Snowflakes that are exactly alike count as copies of one.** So editing a preset or a link that's just like an entry in Yours replaces that entry. Deleting one copy leaves the others.
 - **Back leaves a link's snowflake on show.** Undo or Yours goes back to your own.
 - **In a MIDI file, generations 15 and up each have a port of their own.** In a player that ignores ports, 0 to 13 still have their own channels, but the rest can cut each other's notes short.
 
@@ -60,13 +61,16 @@ The proofs are about calls that return. That nothing panics on the way is only t
 - The sound, by measuring the frequencies in the synthesizer's samples: every scale, each instrument's octave with Octaves on and off, and generations that join, play together, share an instrument's loudness and are muted. One script does the same for a few notes from the built page's audio thread. Nobody has judged it by ear.
 - The three kinds of file. MIDI files of generated designs are read back note by note, by a reader that shares no code with the writer.
 - The picture, the lanes, the controls, Undo, saving and links. One script edits a link on the built page in a folder.
+- That Yours is the same in every tab, and what happens when there's no room. One script times the built page with 300 snowflakes, and then fills the browser's storage. A browser has no lock on that storage, so if two tabs save within a few milliseconds, one change can be lost.
+- That a new ornament wins some interval, and that the presets' notes haven't changed.
 
 ## The code
 
 In site/src, music/ has the rules and their claims, picture/ the geometry, audio/ the synthesizer, files/ the downloads, state/ what the page remembers, and views/ what it shows.
 
-It uses Stet's look, icons, dialog, menus, toasts, tooltips, shortcuts and extra/undo. Three parts that might have fitted were left:
+It uses Stet's look, icons, dialog, menus, toasts, tooltips, shortcuts and extra/undo. Four parts that might have fitted were left:
 
+- A loop's `row_height` in Yours, because the menu's keys have to reach every entry, and it would draw only those in sight.
 - extra/sortable, because the ornaments' order only settles ties, and a switch does that more plainly.
 - extra/zoomable, because a drag on the snowflake tunes a note. The saved SVG can be enlarged.
 - widgets/tabs, because each ornament's row holds a switch of its own, and the row of slow notes follows the music.
