@@ -1,4 +1,6 @@
-import test_tabs { BrowserTab, TestFile, becomes_true, css, open_tab }
+import codec
+import sha256 { sha256 }
+import test_tabs { BrowserTab, TestFile, becomes_true, css, open_blank_tab, open_tab }
 import ../audio/listening { samples_in, strength }
 import ../files/midi_reading { read_song }
 
@@ -73,4 +75,56 @@ test "with every generation muted, there's no sound to save" {
   for generation in 0..5 { tab.click("Hear generation {generation}") }
   tab.click("Save")
   expect tab.is_disabled("Sound (WAV)") and tab.is_disabled("Notes (MIDI)")
+}
+
+fn fingerprints(tab: BrowserTab) -> Text {
+  for item in ["Save", "Notes (MIDI)", "Save", "Picture (SVG)"] { tab.click(item) }
+  expect becomes_true(5s, () => tab.downloads().size == 2)
+  tab.downloads().map(it => codec.hex(sha256(it.body)[..4])).join(" ")
+}
+
+test "the first six presets give the MIDI files and pictures that they always have" {
+  (title, files) = each(
+    ("Little Star", "b6b43299 2deeb291"),
+    ("First Frost", "3f353229 297d5d6d"),
+    ("Music Box", "cf1ccfb0 890623ad"),
+    ("Fern", "cd8e25f9 c62a7562"),
+    ("Sleigh Ride", "a1670c5d 3d491b95"),
+    ("Diamonds", "0c62a32c 0664ed92"),
+  )
+  tab = open_tab("/")
+  tab.click(title)
+  expect fingerprints(tab) == files
+}
+
+// The page wrote these two before ornaments had ranges. The second has 18 generations.
+const old_mixed = `{"melody":[0,4,4,-2,1,2],"ornaments":[`
+  + `{"name":"Off","pattern":{"kind":"step","direction":"up"},"drawing":[2],"tint":"mint",`
+  + `"is_on":false},{"name":"Skip","pattern":{"kind":"leap","direction":"down"},`
+  + `"drawing":[null,2,5],"tint":"rose","is_on":true},{"name":"Any","pattern":{"kind":"anything",`
+  + `"direction":"either"},"drawing":[3,-1],"tint":"ice","is_on":true}],"scale":"dorian",`
+  + `"division":48,"slow_note":33}`
+
+const old_deep = `{"melody":[0,0,3,3,4,4],"ornaments":[{"name":"Deep","pattern":{"kind":"anything",`
+  + `"direction":"either"},"drawing":[null,null,null,null,1],"tint":"ice","is_on":true}],`
+  + `"scale":"major","division":128,"slow_note":40}`
+
+test "a link and a list from before there were ranges give the files that they did" {
+  (old_text, titles, files) = each(
+    (old_mixed, "Off, Skip, Any", "d23021a3 8314127e"),
+    (old_deep, "Deep", "0d226dab 1115d3f2"),
+  )
+  linked = open_tab("/#" + codec.base64_url(old_text), browser: "friend")
+  expect fingerprints(linked) == files
+
+  tab = open_blank_tab()
+  tab.store(:local, "shelf", `{"designs":[` + old_mixed + "," + old_deep + "]}")
+  tab.visit("/")
+  tab.click("Yours")
+  expect tab.texts(css(".summary small")) == ["Deep", "Off, Skip, Any"]
+  tab.click(css(".summary small", text: titles))
+  expect fingerprints(tab) == files
+
+  // It's written just as it was, so a store that's full needs no more room for it.
+  expect tab.stored(:local, "snowflake") == old_text
 }
