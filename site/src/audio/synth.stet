@@ -1,11 +1,21 @@
 // Plays the generations together. The same code feeds the speakers and makes a recording.
+import ../music/growth { Generation }
 import ../music/note { Note, index_at }
 import ../music/scale { Scale, hertz_of }
 import ../music/timeline { has_joined, tick_at }
 import ./hall { Hall }
 import ./instrument { Instrument, Partial, instrument_for }
 
-pub data Part { generation: Int, notes: List<Note> }
+// `generation` is its number. `place` is how many generations come before it, muted or not.
+pub data Part { generation: Int, place: Int, notes: List<Note> }
+
+pub fn parts_of(generations: [Generation]) -> List<Part> {
+  List.filled_by(generations.size, place => Part {
+    generation: generations[place].number,
+    place,
+    notes: generations[place].notes,
+  })
+}
 
 // A generation that's muted has no part.
 pub data Score {
@@ -126,7 +136,7 @@ spec fn Score.is_due(self, part: Part, position: F64, held: Held) -> Bool {
 fn Synth.follow_score(edit self) {
   // No generation that should be heard is left out.
   claim every part in @score.parts {
-    if @is_playing and has_joined(part.generation, @position) {
+    if @is_playing and has_joined(part.place, @position) {
       @voices.get(part.generation)?.held is not none
     }
   }
@@ -134,8 +144,10 @@ fn Synth.follow_score(edit self) {
   // No voice holds a wrong note, or hangs on after a pause, a mute or a jump.
   claim every generation, voice in @voices {
     if voice.held is some(held) {
-      @is_playing and has_joined(generation, @position) and any part in @score.parts {
-        part.generation == generation and @score.is_due(part, @position, held)
+      @is_playing and any part in @score.parts {
+        part.generation == generation
+          and has_joined(part.place, @position)
+          and @score.is_due(part, @position, held)
       }
     }
   }
@@ -143,34 +155,35 @@ fn Synth.follow_score(edit self) {
   for generation, edit voice in @voices {
     invariant every earlier, kept in @voices {
       if not _rest.has(earlier) and kept.held is not none {
-        @is_playing
-          and has_joined(earlier, @position)
-          and any part in @score.parts { part.generation == earlier }
+        @is_playing and any part in @score.parts {
+          part.generation == earlier and has_joined(part.place, @position)
+        }
       }
     }
 
     is_wanted = @is_playing
-      and has_joined(generation, @position)
-      and @score.parts.any(it => it.generation == generation)
+      and @score.parts.any(it => it.generation == generation and has_joined(it.place, @position))
     if not is_wanted and voice.held is not none { voice.release() }
   }
 
   if not @is_playing { return }
   for at, part in @score.parts {
     invariant every done in @score.parts[..at] {
-      if has_joined(done.generation, @position) { @voices.get(done.generation)?.held is not none }
+      if has_joined(done.place, @position) { @voices.get(done.generation)?.held is not none }
     }
 
     // A voice that's sounding has the right note, unless its part is still to come.
     invariant every generation, voice in @voices {
       if voice.held is some(held) {
-        has_joined(generation, @position) and any index, own in @score.parts {
-          own.generation == generation and (index >= at or @score.is_due(own, @position, held))
+        any index, own in @score.parts {
+          own.generation == generation
+            and has_joined(own.place, @position)
+            and (index >= at or @score.is_due(own, @position, held))
         }
       }
     }
 
-    if not has_joined(part.generation, @position) { continue }
+    if not has_joined(part.place, @position) { continue }
     current = part.notes[index_at(part.notes, tick_at(@position))]
     key = @score.scale.key(current.pitch)
     due = Held { start: current.start, piano_key: key, is_doubled: @score.is_doubled }

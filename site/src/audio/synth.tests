@@ -11,8 +11,7 @@ const piano: List<(Text, F64)> = [
 ]
 
 fn playing(design: Design, heard: fn(Int) -> Bool, position: F64) -> Synth {
-  lines = design.generations()
-  parts = List.filled_by(lines.size, generation => Part { generation, notes: lines[generation] })
+  parts = parts_of(design.generations())
   var synth = Synth(rate)
   synth.score = Score {
     parts: parts.filter(it => heard(it.generation)),
@@ -34,7 +33,7 @@ fn part_of(generation: Int, pitches: [Int]) -> Part {
     end: (at + 1) * length,
   })
 
-  Part { generation, notes }
+  Part { generation, place: generation, notes }
 }
 
 // It starts after the growing lap, on the orders that the page would give.
@@ -135,6 +134,15 @@ test "a generation joins at each corner, and the rest at the last, and they play
   }
 
   for _ in 0..2 { expect next_chord(edit synth) == "D4 E4 F4 G4 A4 B4 C5" }
+}
+
+test "a generation joins by its place, whatever its number" {
+  var score = chord()
+  score.parts.retain(it => it.generation is 0 | 3 | 6)
+  for place, edit part in score.parts { part.place = place }
+  var synth = performing(score)
+  synth.obey(Orders { is_playing: true, jump: 0.0 })
+  for expected in ["D4", "D4 G4", "D4 G4 C5"] { expect next_chord(edit synth) == expected }
 }
 
 test "muting some generations leaves the others playing" {

@@ -1,4 +1,5 @@
 import codec
+import ../audio/synth { parts_of }
 import ../music/design { Design }
 import ../music/note { Note }
 import ../music/ornament { Ornament }
@@ -20,8 +21,7 @@ const deep = Design {
 }
 
 fn song_of(design: Design) -> Song {
-  lines = design.generations()
-  parts = List.filled_by(lines.size, generation => Part { generation, notes: lines[generation] })
+  parts = parts_of(design.generations())
   score = Score { parts, scale: design.scale, slow_note_seconds: design.slow_note_seconds() }
   read_song(write(score))
 }
@@ -31,8 +31,8 @@ fn expect_every_note(design: Design) {
   expect song.microseconds_in_beat == design.slow_note * 25_000
   expect song.tracks.size == 1 + lines.size and song.tracks[0].is_empty()
   pulses_in_bar = 4 * song.pulses_in_beat
-  for generation, line in lines {
-    expected = line.map(
+  for place, line in lines {
+    expected = line.notes.map(
       note => (
         design.scale.key(note.pitch),
         note.start * pulses_in_bar / slow_note_ticks,
@@ -40,7 +40,7 @@ fn expect_every_note(design: Design) {
       )
     )
 
-    expect song.tracks[1 + generation].map(it => (it.key, it.start, it.end))
+    expect song.tracks[1 + place].map(it => (it.key, it.start, it.end))
       == expected.filter(it => 0 <= it.0 <= 127)
   }
 }
@@ -52,7 +52,7 @@ test "a file has the tempo and the notes, with a rest for one that's out of rang
     Note { pitch: 99, start: beat, end: 2 * beat },
     Note { pitch: 4, start: 2 * beat, end: 4 * beat },
   ]
-  file = write(Score { parts: [Part { generation: 1, notes }], slow_note_seconds: 2.0 })
+  file = write(Score { parts: [Part { generation: 1, place: 1, notes }], slow_note_seconds: 2.0 })
 
   // A beat is 500,000 (07a120) microseconds. Delays of one and two beats are 81a860 and 82d140.
   expect codec.hex(file)
@@ -78,7 +78,7 @@ test "the lowest and the highest key are kept, and those just beyond are rests" 
     end: (at + 1) * slow_note_ticks,
   })
 
-  song = read_song(write(Score { parts: [Part { generation: 0, notes }], scale: :minor }))
+  song = read_song(write(Score { parts: [Part { generation: 0, place: 0, notes }], scale: :minor }))
   expect song.tracks[1].map(it => (it.key, it.start / song.pulses_in_beat)) == [(0, 4), (127, 8)]
 }
 

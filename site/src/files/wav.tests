@@ -12,7 +12,7 @@ test "the header is the one that Python's wave module writes for a second of CD 
 }
 
 test "a recording has two laps of the music, and fades out" {
-  bass = Part { generation: 0, notes: little_star.generations()[0] }
+  bass = Part { generation: 0, place: 0, notes: little_star.generations()[0].notes }
   file = record(Score { parts: [bass], slow_note_seconds: 0.5, is_doubled: false }, rate: 8000)
 
   // Six seconds of music less 2 ms, and three of echoes, are 71,984 frames of four bytes.
@@ -28,7 +28,7 @@ test "a recording has two laps of the music, and fades out" {
 test "a recording grows from the plain melody, in the score's scale and with its doubling" (
   is_doubled: Bool,
 ) {
-  harp = Part { generation: 1, notes: little_star.generations()[0] }
+  harp = Part { generation: 1, place: 1, notes: little_star.generations()[0].notes }
   score = Score { parts: [harp], scale: :whole_tone, slow_note_seconds: 0.5, is_doubled }
   samples = samples_in(record(score, rate: 8000))
 

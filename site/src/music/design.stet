@@ -1,6 +1,6 @@
 // All that a person chooses about a snowflake. It's what is saved, shared and undone.
 import json { Json }
-import ./growth { grow }
+import ./growth { Generation, grow }
 import ./note { Note, are_at_least, fills, room_is_limited, slow_note_ticks }
 import ./ornament { Ornament, Tint, choose }
 import ./pattern { Direction, Kind, Pattern, compared_intervals }
@@ -33,36 +33,36 @@ pub data Design is Json {
 pub fn Design.slow_note_seconds(self) -> F64 { F64(@slow_note) / 10.0 }
 
 // The plain melody, and then each generation of it.
-pub fn Design.generations(self) -> List<List<Note>> {
+pub fn Design.generations(self) -> List<Generation> {
   claim terminates
-  claim result.size > 0 and result[0].size == corners
+  claim result.size > 0 and result[0].notes.size == corners
 
   // Every original note keeps its pitch and starting time in all generations.
   claim every generation in result {
     every corner, pitch in @melody {
-      any kept in generation {
+      any kept in generation.notes {
         kept.pitch == pitch and kept.start == corner * slow_note_ticks
       }
     }
   }
 
   // Generations that play together never drift apart, fall silent or overlap themselves.
-  claim every generation in result { fills(generation, 0, corners * slow_note_ticks) }
-  claim every generation in result { are_at_least(generation, slow_note_ticks / @division) }
+  claim every generation in result { fills(generation.notes, 0, corners * slow_note_ticks) }
+  claim every generation in result { are_at_least(generation.notes, slow_note_ticks / @division) }
 
   // Counting in ticks doesn't let a note fall short of the chosen fraction.
   claim every generation in result {
-    every note in generation { (note.end - note.start) * @division >= slow_note_ticks }
+    every note in generation.notes { (note.end - note.start) * @division >= slow_note_ticks }
   }
 
   // No design, even one from a stranger's link, swamps the page with notes.
-  claim every generation in result { generation.size <= 768 } by {
+  claim every generation in result { generation.notes.size <= 768 } by {
     prove slow_note_ticks / @division >= slow_note_ticks / 128
-    room_is_limited(generation, 0, corners * slow_note_ticks, slow_note_ticks / 128)
+    room_is_limited(generation.notes, 0, corners * slow_note_ticks, slow_note_ticks / 128)
   }
 
   // This gives it the rest of what `grow` claims, for the design's own ornaments and shortest note.
-  claim result == grow(result[0], @ornaments, slow_note_ticks / @division)
+  claim result == grow(result[0].notes, @ornaments, slow_note_ticks / @division)
 
   plain = List.filled_by(corners, corner => Note {
     pitch: @melody[corner],

@@ -58,8 +58,8 @@ fn expect_model(design: Design) {
   var model = design.melody.map(pitch => ModelNote { pitch, above: 1, below: 1 })
   generations = design.generations()
   for generation in generations {
-    expect generation.map(it => it.pitch) == model.map(it => it.pitch)
-    for at, note in generation {
+    expect generation.notes.map(it => it.pitch) == model.map(it => it.pitch)
+    for at, note in generation.notes {
       // Each generation may round a note's ends to the nearest tick.
       exact = model[at].above * slow_note_ticks / model[at].below
       expect (exact - note.length()).abs() <= generations.size
@@ -76,7 +76,7 @@ fn expect_model(design: Design) {
       )
   }
 
-  expect model.size == generations[generations.size - 1].size
+  expect model.size == generations[generations.size - 1].notes.size
 }
 
 test "the generations are those of a slow model" (design: Design) { expect_model(design) }
@@ -156,7 +156,7 @@ test "every choice of shortest note is a whole number of ticks" {
 }
 
 test "the first generation of Little Star" {
-  expect little_star.generations()[1].map(it => it.pitch)
+  expect little_star.generations()[1].notes.map(it => it.pitch)
     == [0, 1, 0, -1, 0, 0, 1, 2, 3, 4, 3, 2, 3, 2, 6, 4, 5, 4, 3, 4, 3, 2, 1]
 }
 

@@ -2,6 +2,9 @@
 import ./note { Note, are_at_least, fills, interval_after, keeps, notes_between, room_is_limited }
 import ./ornament { Ornament, choose, wins }
 
+// The plain melody is generation 0.
+pub data Generation { number: Int, notes: List<Note> }
+
 // The pitch and the starting time of the note on one of an ornament's beats, unless that's held.
 spec fn struck(plain: Note, interval: Int, ornament: Ornament, beat: Int) -> [(Int, Int)] {
   beats = ornament.drawing.size + 1
@@ -86,29 +89,31 @@ pub fn next_generation(line: [Note], ornaments: [Ornament], shortest: Int) -> Li
 
 // The melody and each generation that grows from it. There's no limit to their number: they end
 // only when another round would add no note.
-pub fn grow(melody: [Note], ornaments: [Ornament], shortest: Int) -> List<List<Note>> {
+pub fn grow(melody: [Note], ornaments: [Ornament], shortest: Int) -> List<Generation> {
   require melody.size > 0 and shortest > 0
   spec start = melody[0].start
   spec end = melody[melody.size - 1].end
   proved require fills(melody, start, end) and are_at_least(melody, shortest)
   claim terminates
-  claim result.size > 0 and result[0] == melody
-  claim every generation in result { keeps(generation, melody) }
-  claim every generation in result { fills(generation, start, end) }
-  claim every generation in result { are_at_least(generation, shortest) }
+  claim result.size > 0 and result[0].number == 0 and result[0].notes == melody
+  claim every generation in result { keeps(generation.notes, melody) }
+  claim every generation in result { fills(generation.notes, start, end) }
+  claim every generation in result { are_at_least(generation.notes, shortest) }
   claim every at in 1..result.size {
-    result[at] == next_generation(result[at - 1], ornaments, shortest)
+    result[at].notes == next_generation(result[at - 1].notes, ornaments, shortest)
   }
 
   // No generation only repeats the one before it, and the last has nothing left to decorate.
-  claim every at in 1..result.size { result[at].size > result[at - 1].size }
-  claim if result.last() is some(finest) { next_generation(finest, ornaments, shortest) == finest }
+  claim every at in 1..result.size { result[at].notes.size > result[at - 1].notes.size }
+  claim if result.last() is some(finest) {
+    next_generation(finest.notes, ornaments, shortest) == finest.notes
+  }
 
-  var generations = List<List<Note>>(), line: List<Note> = melody
+  var generations = List<Generation>(), line: List<Note> = melody
   loop {
     decreases end - start - line.size
 
-    generations.push(line)
+    generations.push(Generation { number: generations.size, notes: line })
     next = next_generation(line, ornaments, shortest)
     if next.size == line.size { return generations }
     proof room_is_limited(next, start, end, shortest)
@@ -117,11 +122,11 @@ pub fn grow(melody: [Note], ornaments: [Ornament], shortest: Int) -> List<List<N
 }
 
 // How many notes the ornament at `index` has decorated, in all generations.
-pub fn times_used(generations: [List<Note>], index: Int) -> Int {
+pub fn times_used(generations: [Generation], index: Int) -> Int {
   var times = 0
   for at in 1..generations.size {
-    times += generations[at - 1].count(plain => {
-      made = notes_between(generations[at], plain.start, plain.end)
+    times += generations[at - 1].notes.count(plain => {
+      made = notes_between(generations[at].notes, plain.start, plain.end)
       made.size > 1 and made[0].ornament == index
     })
   }

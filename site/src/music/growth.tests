@@ -13,7 +13,7 @@ fn line_of(pitches: [Int]) -> List<Note> {
 // Each generation, with its notes written as pitch@start.
 fn grown(pitches: [Int], ornaments: [Ornament], shortest: Int) -> List<Text> {
   grow(line_of(pitches), ornaments, shortest)
-    .map(line => line.map(it => "{it.pitch}@{it.start}").join(" "))
+    .map(line => line.notes.map(it => "{it.pitch}@{it.start}").join(" "))
 }
 
 test "a turn decorates a repeated note, and a run the leaps, including the one back to the start" {

@@ -10,7 +10,7 @@ test "a preset uses all of its ornaments, and grows at least three times" {
 }
 
 fn fingerprint(design: Design) -> Text {
-  notes = design.generations().flat_map(line => line.map(it => "{it.pitch}@{it.start}"))
+  notes = design.generations().flat_map(line => line.notes.map(it => "{it.pitch}@{it.start}"))
   codec.hex(sha256(notes.join(" "))[..4])
 }
 

@@ -5,10 +5,9 @@ import ./note { slow_note_ticks }
 
 pub const lap = F64(corners)
 
-// Any generations that are left at the last corner join together.
-pub fn has_joined(generation: Int, position: F64) -> Bool {
-  position >= F64(min(generation, corners - 1))
-}
+// `place` is how many generations come before this one. Any that are left at the last corner join
+// together.
+pub fn has_joined(place: Int, position: F64) -> Bool { position >= F64(min(place, corners - 1)) }
 
 pub fn tick_at(position: F64) -> Int {
   (position.floor_mod(lap) * F64(slow_note_ticks)).to_int_clamped(0, corners * slow_note_ticks - 1)

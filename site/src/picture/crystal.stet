@@ -5,7 +5,7 @@
 // width. So each new note has two edges, on which the next generation sprouts.
 import math { tau }
 import ../music/design { corners }
-import ../music/growth { spell_out }
+import ../music/growth { Generation, spell_out }
 import ../music/note { Note, index_at, interval_after, notes_between, slow_note_ticks }
 import ../music/ornament { Ornament }
 import ./point { Point, between, path_through, toward }
@@ -40,7 +40,7 @@ pub fn corner_point(corner: Int) -> Point {
 
 pub fn hexagon_outline() -> Text { path_through(List.filled_by(corners, corner_point)) + "Z" }
 
-pub fn sprouts_of(generations: [List<Note>]) -> List<Sprout> {
+pub fn sprouts_of(generations: [Generation]) -> List<Sprout> {
   var sprouts = List<Sprout>()
   for side in 0..corners {
     angle = side_angle(side)
@@ -52,26 +52,26 @@ pub fn sprouts_of(generations: [List<Note>]) -> List<Sprout> {
   sprouts
 }
 
-// Adds all that grows from the note at `parent` in the generation before this one.
+// Adds all that grows from the note at `parent` in the generation before the one at `place`.
 fn add_sprouts(
   edit sprouts: List<Sprout>,
-  generations: [List<Note>],
-  generation: Int,
+  generations: [Generation],
+  place: Int,
   parent: Int,
   buds: [Bud],
 ) {
-  line = generations.get(generation) else return
-  plain = generations[generation - 1][parent]
+  Generation { number: generation, notes: line } = generations.get(place) else return
+  plain = generations[place - 1].notes[parent]
   first = index_at(line, plain.start)
   notes = notes_between(line, plain.start, plain.end)
   if notes.size == 1 or buds[0].length < smallest_crystal { return }
 
   ornament = notes[0].ornament else panic("Only an ornament divides a note.")
-  is_falling = interval_after(generations[generation - 1], parent) < 0
+  is_falling = interval_after(generations[place - 1].notes, parent) < 0
   sprout = Sprout { generation, ornament, notes, profile: profile_of(notes, is_falling), buds }
   sprouts.push(sprout)
   for at in 0..notes.size {
-    add_sprouts(edit sprouts, generations, generation + 1, first + at, sprout.buds_on(at))
+    add_sprouts(edit sprouts, generations, place + 1, first + at, sprout.buds_on(at))
   }
 }
 

@@ -27,7 +27,8 @@ test "an ornament has the same shape whether the tune rises or falls" {
 test "in any snowflake, time runs from root to tip, and pitch sets the width" (design: Design) {
   generations = design.generations()
   for sprout in sprouts_of(generations) {
-    line = generations[sprout.generation]
+    line = generations.first_where(it => it.number == sprout.generation)?.notes
+      else panic("It has no line.")
     first = sprout.notes[0]
     next = line.first_where(it => it.start == sprout.end()) else line[0]
     for at, note in sprout.notes {

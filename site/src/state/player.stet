@@ -1,5 +1,5 @@
 // Where the performance has got to, and which generations take part in it.
-import ../audio/synth { Part, Score }
+import ../audio/synth { Score, parts_of }
 import ../music/note { slow_note_ticks }
 import ../music/timeline { has_joined, lap, tick_at }
 import ./speaker
@@ -18,10 +18,12 @@ var jumped_to = lap
 pub live tick = tick_at(@position)
 pub live side = @tick / slow_note_ticks
 
-live numbers = List.filled_by(workshop.generations.size, generation => generation)
+live parts = parts_of(workshop.generations)
+live numbers = @parts.map(it => it.generation)
 
-// How many generations have joined so far.
-pub live joined = @numbers.count(it => has_joined(it, @position))
+// The generations that have joined so far.
+pub live joined =
+  @parts.filter_map(it => if has_joined(it.place, @position) { it.generation } else { none })
 
 // The generations that take part. A solo counts only while its generation exists.
 pub live heard: List<Int> = if @solo is some(only) and @numbers.has(only) {
@@ -31,13 +33,13 @@ pub live heard: List<Int> = if @solo is some(only) and @numbers.has(only) {
 }
 
 pub live score = Score {
-  parts: @heard.map(generation => Part { generation, notes: workshop.generations[generation] }),
+  parts: @parts.filter(it => @heard.has(it.generation)),
   scale: workshop.design.scale,
   slow_note_seconds: workshop.design.slow_note_seconds(),
   is_doubled: @is_doubled,
 }
 
-pub fn is_sounding(generation: Int) -> Bool { generation < @joined and @heard.has(generation) }
+pub fn is_sounding(generation: Int) -> Bool { @joined.has(generation) and @heard.has(generation) }
 
 pub fn toggle() {
   speaker.wake()

@@ -7,7 +7,9 @@ with test_tabs, Output = QuietOutput {}
 
 fn is_being_played(design: Design) -> Bool {
   score = score_sent()
-  score.parts.map(it => it.notes) == design.generations() and score.scale == design.scale
+  score.parts.map(it => (it.generation, it.notes))
+      == design.generations().map(it => (it.number, it.notes))
+    and score.scale == design.scale
 }
 
 test "the synthesizer gets the very notes that the rules are proved of, after each change" {
@@ -28,7 +30,8 @@ test "a generation keeps its own notes when an earlier one is muted" {
   tab = open_tab("/")
   tab.click("Play")
   tab.click("Hear generation 0")
-  expect score_sent().parts.map(it => it.notes) == little_star.generations()[1..]
+  expect score_sent().parts.map(it => it.notes)
+    == little_star.generations()[1..].map(it => it.notes)
 }
 
 test "a jump is sent at once, even to where the music has only just been" {

@@ -8,8 +8,7 @@ import ./glow { Glow }
 import ./transport { PlayButton }
 
 pub view Flake() {
-  live finest = workshop.generations.size - 1
-  live notes = workshop.generations[@finest].size
+  live notes = workshop.generations[workshop.generations.size - 1].notes.size
 
   <div class="flake">
     <svg
@@ -18,8 +17,8 @@ pub view Flake() {
       role="img"
       aria-label="A snowflake of {@notes} notes"
     >
-      for generation in 1..=@finest {
-        <Generation generation={generation}/>
+      for generation in workshop.generations[1..] key generation.number {
+        <Generation generation={generation.number}/>
       }
       <path class="hexagon" d={hexagon_outline()}/>
       <path class="etching" d={hexagon_outline()} transform="scale(0.86)"/>
@@ -40,7 +39,7 @@ view Generation(generation: Int) {
   <g
     data-generation={generation}
     class.silent={not player.heard.has(generation)}
-    class.grown={generation < player.joined}
+    class.grown={player.joined.has(generation)}
     stroke-width={stroke_width(generation)}
     fill-opacity={fill_opacity(generation)}
   >
@@ -55,8 +54,11 @@ view Generation(generation: Int) {
 }
 
 fn caption() -> Text {
-  if player.joined == workshop.generations.size { return "Drag a gold note to change the tune." }
-  match player.joined {
+  if player.joined.size == workshop.generations.size {
+    return "Drag a gold note to change the tune."
+  }
+
+  match player.joined.size {
     1 => "First, the plain melody…"
     2 => "Each interval grows an ornament…"
     3 => "The ornaments grow their own…"

@@ -1,6 +1,7 @@
 // The generations, one above another, over the span of one slow note.
 import ../audio/instrument { instrument_for }
 import ../music/design { corners }
+import ../music/growth { Generation }
 import ../music/note { Note, notes_between, slow_note_ticks }
 import ../music/ornament { choose }
 import ../music/pattern { describe_interval }
@@ -22,11 +23,16 @@ fn Range.top_of(self, pitch: Int) -> F64 {
 live pitch = workshop.design.melody[player.side]
 live next_pitch = workshop.design.melody[(player.side + 1) % corners]
 
-live excerpts: List<List<Note>> = workshop.generations.map(
-  line => notes_between(line, player.side * slow_note_ticks, (player.side + 1) * slow_note_ticks)
-)
+live excerpts = workshop.generations.map(whole => Generation {
+  number: whole.number,
+  notes: notes_between(
+    whole.notes,
+    player.side * slow_note_ticks,
+    (player.side + 1) * slow_note_ticks,
+  ),
+})
 
-live pitches = @excerpts.flat_map(notes => notes.map(it => it.pitch)) + [@next_pitch]
+live pitches = @excerpts.flat_map(excerpt => excerpt.notes.map(it => it.pitch)) + [@next_pitch]
 
 live range = Range {
   lowest: @pitches.min() else panic("There's always the next pitch."),
@@ -50,10 +56,10 @@ pub view Lanes() {
     </div>
     <small class="story">{story()}</small>
     <ol>
-      for generation, notes in @excerpts key generation {
-        <li class.quiet={not player.is_sounding(generation)}>
-          <Mixer generation={generation}/>
-          <Roll notes={notes}/>
+      for excerpt in @excerpts key excerpt.number {
+        <li class.quiet={not player.is_sounding(excerpt.number)}>
+          <Mixer generation={excerpt.number}/>
+          <Roll notes={excerpt.notes}/>
         </li>
       }
     </ol>
@@ -65,12 +71,12 @@ fn story() -> Text {
   opening = describe_interval(interval)
   winner = choose(workshop.design.ornaments, interval) else return "{opening}: no ornament fits."
   name = workshop.design.ornaments[winner].title()
-  is_decorated = @excerpts.any(notes => notes.size > 1)
+  is_decorated = @excerpts.any(it => it.notes.size > 1)
   "{opening}: {name} {if is_decorated { "decorates it" } else { "wins, but adds no notes" }}."
 }
 
 view Mixer(generation: Int) {
-  line = workshop.generations.get(generation) else return
+  line = workshop.generations.first_where(it => it.number == generation) else return
 
   <div class="mixer">
     <label>
@@ -82,7 +88,7 @@ view Mixer(generation: Int) {
       />
       <span>"{generation} · {instrument_for(generation).label}"</span>
     </label>
-    <small class="size">"{line.size} notes"</small>
+    <small class="size">"{line.notes.size} notes"</small>
     <button
       class="plain"
       aria-label="Solo generation {generation}"
