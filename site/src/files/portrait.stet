@@ -7,8 +7,8 @@ pub fn draw(shown: Design) -> Text {
   svg.add("<rect x='-360' y='-360' width='720' height='720' fill='#0d1a3d'/>\n")
   for sprout in sprouts_of(shown.generations()) {
     color = shown.ornaments[sprout.ornament].tint.color
-    fill = "fill='{color}' fill-opacity='{fill_opacity(sprout.generation).to_fixed(2)}'"
-    stroke = "stroke='{color}' stroke-width='{stroke_width(sprout.generation).to_fixed(2)}'"
+    fill = "fill='{color}' fill-opacity='{fill_opacity(sprout.depth).to_fixed(2)}'"
+    stroke = "stroke='{color}' stroke-width='{stroke_width(sprout.depth).to_fixed(2)}'"
     svg.add("<path {fill} {stroke} d='{sprout.outline()}'/>\n")
     svg.add("<path fill='white' fill-opacity='0.25' d='{sprout.facets()}'/>\n")
   }

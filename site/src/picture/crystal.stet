@@ -2,7 +2,7 @@
 //
 // Each side of the hexagon is a slow note. A decorated note sprouts a crystal from its edge, whose
 // outline is the ornament and its mirror image: time runs from root to tip, and pitch sets the
-// width. So each new note has two edges, on which the next generation sprouts.
+// width. So each new note has two edges, on which a later generation sprouts.
 import math { tau }
 import ../music/design { corners }
 import ../music/growth { Generation, spell_out }
@@ -22,9 +22,11 @@ const smallest_crystal = 2.5
 pub data Bud { root: Point, ground: Point, angle: F64, length: F64 }
 
 // One use of an ornament, and all the mirrored places where it shows. `profile` is one side of a
-// crystal of length 1: a point for the start of each note, and then the tip.
+// crystal of length 1: a point for the start of each note, and then the tip. `depth` is 1 for an
+// arm, which stands on the hexagon, 2 for an arm's branch, and so on.
 pub data Sprout {
   generation: Int,
+  depth: Int,
   ornament: Int,
   notes: List<Note>,
   profile: List<Point>,
@@ -40,13 +42,13 @@ pub fn corner_point(corner: Int) -> Point {
 
 pub fn hexagon_outline() -> Text { path_through(List.filled_by(corners, corner_point)) + "Z" }
 
-pub fn sprouts_of(generations: [Generation]) -> List<Sprout> {
+pub fn sprouts_of(generations: [Generation], deepest: Int? = none) -> List<Sprout> {
   var sprouts = List<Sprout>()
   for side in 0..corners {
     angle = side_angle(side)
     root = between(corner_point(side), corner_point(side + 1), 0.5)
     arm = Bud { root, ground: toward(angle + tau / 4.0), angle, length: arm_length }
-    add_sprouts(edit sprouts, generations, 1, side, [arm])
+    add_sprouts(edit sprouts, generations, deepest, 1, side, 1, [arm])
   }
 
   sprouts
@@ -56,22 +58,46 @@ pub fn sprouts_of(generations: [Generation]) -> List<Sprout> {
 fn add_sprouts(
   edit sprouts: List<Sprout>,
   generations: [Generation],
+  deepest: Int?,
   place: Int,
   parent: Int,
+  depth: Int,
   buds: [Bud],
 ) {
+  if buds[0].length < smallest_crystal { return }
   Generation { number: generation, notes: line } = generations.get(place) else return
   plain = generations[place - 1].notes[parent]
   first = index_at(line, plain.start)
   notes = notes_between(line, plain.start, plain.end)
-  if notes.size == 1 or buds[0].length < smallest_crystal { return }
+
+  // A note that stays plain keeps its buds for a later generation.
+  if notes.size == 1 {
+    return add_sprouts(edit sprouts, generations, deepest, place + 1, first, depth, buds)
+  }
 
   ornament = notes[0].ornament else panic("Only an ornament divides a note.")
   is_falling = interval_after(generations[place - 1].notes, parent) < 0
-  sprout = Sprout { generation, ornament, notes, profile: profile_of(notes, is_falling), buds }
+  sprout = Sprout {
+    generation,
+    depth,
+    ornament,
+    notes,
+    profile: profile_of(notes, is_falling),
+    buds: copy buds,
+  }
+
   sprouts.push(sprout)
+  if depth == deepest { return }
   for at in 0..notes.size {
-    add_sprouts(edit sprouts, generations, place + 1, first + at, sprout.buds_on(at))
+    add_sprouts(
+      edit sprouts,
+      generations,
+      deepest,
+      place + 1,
+      first + at,
+      depth + 1,
+      sprout.buds_on(at),
+    )
   }
 }
 
@@ -167,6 +193,6 @@ pub fn hexagon_spark(tick: Int) -> Point {
 }
 
 // Smaller crystals are drawn finer and more solid, so that they still show.
-pub fn stroke_width(generation: Int) -> F64 { 1.5 / F64(generation) }
+pub fn stroke_width(depth: Int) -> F64 { 1.5 / F64(depth) }
 
-pub fn fill_opacity(generation: Int) -> F64 { min(0.16 + 0.14 * F64(generation), 0.8) }
+pub fn fill_opacity(depth: Int) -> F64 { min(0.16 + 0.14 * F64(depth), 0.8) }

@@ -51,10 +51,11 @@ test "in any snowflake, a branch stands on the edges of the note that it decorat
   design: Design,
 ) {
   sprouts = sprouts_of(design.generations())
-  for branch in sprouts.filter(it => it.generation > 1) {
+  for branch in sprouts.filter(it => it.depth > 1) {
     stem = sprouts.first_where(
-      it => it.generation == branch.generation - 1 and it.start() <= branch.start() < it.end()
+      it => it.depth == branch.depth - 1 and it.start() <= branch.start() < it.end()
     ) else panic("It has no stem.")
+    expect stem.generation < branch.generation
     expect stem.notes.any(it => it.start == branch.start() and it.end == branch.end())
 
     // That's where the stem's sparks are, halfway through the note.
@@ -62,6 +63,27 @@ test "in any snowflake, a branch stands on the edges of the note that it decorat
     expect sparks.size == branch.buds.size
     for at, bud in branch.buds { expect (bud.root - sparks[at]).length() < 0.01 }
   }
+}
+
+test "a note that's decorated later sprouts the crystal that it would have earlier" {
+  // The first three sides grow on time, and the rest start three generations late.
+  prompt = little_star.generations()
+  middle = 3 * slow_note_ticks
+  staggered = List.filled_by(prompt.size + 3, number => Generation {
+    number,
+    notes: notes_between(prompt[min(number, prompt.size - 1)].notes, 0, middle)
+      + notes_between(prompt[max(number - 3, 0)].notes, middle, 2 * middle),
+  })
+
+  expect sprouts_of(staggered) == sprouts_of(prompt).map(it => Sprout {
+    ..it,
+    generation: it.generation + (if it.start() < middle { 0 } else { 3 }),
+  })
+}
+
+test "a picture that stops at some depth has all the crystals down to there" (design: Design) {
+  generations = design.generations()
+  expect sprouts_of(generations, deepest: 2) == sprouts_of(generations).filter(it => it.depth <= 2)
 }
 
 test "each generation has twice the mirror images of the last" {

@@ -18,12 +18,12 @@ svg {
 .crystals { filter: drop-shadow(0 0 7px #6db6ff80); will-change: transform }
 
 /* A generation spreads out from the hexagon as it joins, and draws back when it leaves. */
-g { clip-path: circle(80px at 0 0) view-box; opacity: 0; transition: clip-path 0.5s, opacity 0.5s }
+svg > g { clip-path: circle(80px at 0 0) view-box; opacity: 0; transition: clip-path 0.5s, opacity 0.5s }
 g.grown { clip-path: circle(340px at 0 0) view-box; opacity: 1; transition: clip-path 1.8s, opacity 0.3s }
 g.grown.silent { opacity: 0.25 }
 
 @media (prefers-reduced-motion: reduce) {
-  g, g.grown { transition: none }
+  svg > g, g.grown { transition: none }
 }
 
 .facets { fill: #ffffffa8 }

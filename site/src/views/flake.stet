@@ -1,6 +1,6 @@
 // The snowflake itself.
 import ../music/design { corners }
-import ../picture/crystal { fill_opacity, hexagon_outline, stroke_width }
+import ../picture/crystal { Sprout, fill_opacity, hexagon_outline, stroke_width }
 import ../state/player
 import ../state/workshop
 import ./bead { Bead }
@@ -32,7 +32,6 @@ pub view Flake() {
   </div>
 }
 
-// All of a generation's crystals of one color are a single path.
 view Generation(generation: Int) {
   live sprouts = workshop.sprouts.filter(it => it.generation == generation)
 
@@ -40,16 +39,24 @@ view Generation(generation: Int) {
     data-generation={generation}
     class.silent={not player.heard.has(generation)}
     class.grown={player.joined.has(generation)}
-    stroke-width={stroke_width(generation)}
-    fill-opacity={fill_opacity(generation)}
   >
+    for depth in 1..=generation {
+      layer = @sprouts.filter(it => it.depth == depth)
+      if not layer.is_empty() { <Layer sprouts={layer} depth={depth}/> }
+    }
+  </g>
+}
+
+// All of a generation's crystals of one depth and one color are a single path.
+view Layer(sprouts: [Sprout], depth: Int) {
+  <g stroke-width={stroke_width(depth)} fill-opacity={fill_opacity(depth)}>
     for index, ornament in workshop.design.ornaments key index {
-      outline = @sprouts.filter(it => it.ornament == index).map(it => it.outline()).join("")
+      outline = sprouts.filter(it => it.ornament == index).map(it => it.outline()).join("")
       if not outline.is_empty() {
         <path d={outline} fill={ornament.tint.color} stroke={ornament.tint.color}/>
       }
     }
-    <path class="facets" d={@sprouts.map(it => it.facets()).join("")}/>
+    <path class="facets" d={sprouts.map(it => it.facets()).join("")}/>
   </g>
 }
 

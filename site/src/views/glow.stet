@@ -33,7 +33,7 @@ view Lit(sprout: Sprout) {
   live sparks = sprout.sparks(player.tick).map(it => path_through([it, it])).join("")
 
   <g data-generation={sprout.generation} class.past={player.tick >= sprout.end()}>
-    <path class="lit" d={@outline} fill-opacity={min(0.17 * F64(sprout.generation), 0.9)}/>
-    <path class="sparks" d={@sparks} stroke-width={2.0 + 7.0 / F64(sprout.generation)}/>
+    <path class="lit" d={@outline} fill-opacity={min(0.17 * F64(sprout.depth), 0.9)}/>
+    <path class="sparks" d={@sparks} stroke-width={2.0 + 7.0 / F64(sprout.depth)}/>
   </g>
 }

@@ -2,12 +2,11 @@
 import ../music/design { Design }
 import ../picture/crystal { hexagon_outline, sprouts_of }
 
-// A thumbnail is too small to show any more.
-const thumbnail_generations = 3
+// A thumbnail is too small to show more than the arms and their branches.
+const thumbnail_depth = 2
 
 pub view Thumbnail(shown: Design) {
-  live generations = shown.generations()
-  live sprouts = sprouts_of(@generations[..min(@generations.size, thumbnail_generations)])
+  live sprouts = sprouts_of(shown.generations(), deepest: thumbnail_depth)
 
   <svg class="thumbnail" viewBox="-320 -320 640 640" aria-hidden="true">
     for index, ornament in shown.ornaments key index {
