@@ -2,7 +2,7 @@
 import json { Json }
 import ./growth { Generation, grow }
 import ./note { Note, are_at_least, fills, room_is_limited, slow_note_ticks }
-import ./ornament { Ornament, Tint, choose }
+import ./ornament { Ornament, Tint, choose, steady_from }
 import ./pattern { Direction, Kind, Pattern, compared_intervals }
 import ./scale { Scale }
 
@@ -73,9 +73,9 @@ pub fn Design.generations(self) -> List<Generation> {
   grow(plain, @ornaments, slow_note_ticks / @division)
 }
 
-// Adds a simple ornament with a name, a color and a pattern of its own, which wins some interval so
-// that it has a chance to be heard. Of those patterns it gets the one that fits the fewest
-// intervals, to leave the most to the others. Does nothing if there's no room.
+// Adds a simple ornament with a name, a color and a pattern of its own, which wins some interval in
+// every generation so that it has a chance to be heard. Of those patterns it gets the one that fits
+// the fewest intervals, to leave the most to the others. Does nothing if there's no room.
 pub fn Design.add_ornament(edit self) {
   if @ornaments.size == most_ornaments { return }
   var number = @ornaments.size + 1
@@ -95,5 +95,11 @@ pub fn Design.add_ornament(edit self) {
 
 fn would_win(added: Ornament, rivals: List<Ornament>) -> Bool {
   together = rivals + [added]
-  compared_intervals.any(interval => choose(together, interval) == rivals.size)
+  for generation in 1..=steady_from(together) {
+    if compared_intervals.all(it => choose(together, it, generation) != rivals.size) {
+      return false
+    }
+  }
+
+  true
 }

@@ -1,6 +1,8 @@
 import json
+import ./examples { late_lilt, late_starter, lift_and_run, named, ranged, six_cs, turn_until }
 import ./growth { spell_out }
 import ./ornament { Drawing, Height, most_beats }
+import ./note { notes_between }
 import ./presets { little_star }
 
 // A slow model of the rules, which shares no code with them. It keeps time as exact fractions of a
@@ -20,7 +22,13 @@ fn model_fits(ornament: Ornament, interval: Int) -> Bool {
   }
 }
 
-// The ornaments are asked by size, then by direction, and then in the order of the list.
+// No generation comes anywhere near the hundredth, which stands for the end.
+fn model_generations(ornament: Ornament) -> List<Int> {
+  (first, last) = (ornament.range.value.first, ornament.range.value.last else 100)
+  List.filled_by(last + 1 - first, at => first + at)
+}
+
+// The ornaments are asked by size, then by direction, and then in the order that they're given.
 fn model_winner(ornaments: [Ornament], interval: Int) -> Ornament? {
   sizes: List<List<Kind>> = [[:repeat, :step, :skip, :wide_leap], [:leap], [:anything]]
   for kinds in sizes {
@@ -54,32 +62,112 @@ fn model_decorate(design: Design, plain: ModelNote, interval: Int) -> List<Model
   if notes.any(it => it.above * design.division < it.below) { [plain] } else { notes }
 }
 
+// The design with just the ornaments that act in this generation, from the shortest range.
+fn model_in(design: Design, number: Int) -> Design {
+  acting = design.ornaments.filter(it => model_generations(it).has(number))
+  Design { ..design, ornaments: acting.sorted_by(it => model_generations(it).size) }
+}
+
+// The model goes on until nine generations in a row have added nothing.
 fn expect_model(design: Design) {
   var model = design.melody.map(pitch => ModelNote { pitch, above: 1, below: 1 })
-  generations = design.generations()
-  for generation in generations {
-    expect generation.notes.map(it => it.pitch) == model.map(it => it.pitch)
-    for at, note in generation.notes {
-      // Each generation may round a note's ends to the nearest tick.
-      exact = model[at].above * slow_note_ticks / model[at].below
-      expect (exact - note.length()).abs() <= generations.size
-    }
-
+  var kept: List<(Int, List<ModelNote>)> = [(0, model)], number = 0
+  while number < kept[kept.size - 1].0 + 9 {
+    number += 1
+    rules = model_in(design, number)
     model = List
       .filled_by(model.size, at => at)
       .flat_map(
-        at => model_decorate(
-          design,
-          model[at],
-          model[(at + 1) % model.size].pitch - model[at].pitch,
-        )
+        at => model_decorate(rules, model[at], model[(at + 1) % model.size].pitch - model[at].pitch)
       )
+    if model.size > kept[kept.size - 1].1.size { kept.push((number, model)) }
   }
 
-  expect model.size == generations[generations.size - 1].notes.size
+  generations = design.generations()
+  expect generations.map(it => it.number) == kept.map(it => it.0)
+  for place, (_, line) in kept {
+    expect generations[place].notes.map(it => it.pitch) == line.map(it => it.pitch)
+    for at, note in generations[place].notes {
+      // Each generation may round a note's ends to the nearest tick.
+      exact = line[at].above * slow_note_ticks / line[at].below
+      expect (exact - note.length()).abs() <= generations.size
+    }
+  }
 }
 
 test "the generations are those of a slow model" (design: Design) { expect_model(design) }
+
+test "with no ranges, the generations are those of a slow model" (design: Design) {
+  expect_model(Design { ..design, ornaments: design.ornaments.map(it => ranged(it, 1)) })
+}
+
+// Each generation's number and notes, with a bar between slow notes.
+fn written(design: Design, sides: Int = corners) -> List<Text> {
+  design.generations().map(generation => {
+    bars = List.filled_by(sides, side => {
+      notes = notes_between(generation.notes, side * slow_note_ticks, (side + 1) * slow_note_ticks)
+      notes.map(it => design.scale.note_name(it.pitch)).join(" ")
+    })
+
+    "{generation.number}: {bars.join(" | ")}"
+  })
+}
+
+// The same, for a design whose slow notes all grow alike.
+fn each_slow_note(design: Design) -> List<Text> {
+  for at, line in written(design) {
+    bar = written(design, sides: 1)[at]
+    expect line == bar + " |{bar.cut(':').1 else ""}".repeat(5)
+  }
+
+  written(design, sides: 1)
+}
+
+test "a Lilt that starts in generation 3 leaves the harp alone" (drawing: Drawing) {
+  var design = late_lilt()
+  expect design.generations().map(it => it.notes.size) == [6, 22, 46, 119, 358, 404]
+  fourth = notes_between(design.generations()[1].notes, 3 * slow_note_ticks, 4 * slow_note_ticks)
+  expect fourth.map(it => design.scale.note_name(it.pitch)) == ["G4", "C5"]
+  expect design.ornaments[3].name == "Flick" and fourth.all(it => it.ornament == 3)
+
+  var without = copy little_star
+  without.ornaments[2].is_on = false
+  design.ornaments[2].drawing = drawing
+  expect design.generations()[..3] == without.generations()[..3]
+}
+
+test "the generations before an ornament's first are as they'd be if it were deleted" (
+  design: Design,
+) {
+  for index, ornament in design.ornaments {
+    var without = copy design
+    _ = without.ornaments.remove(index)
+    early = design.generations().count(it => it.number < ornament.range.value.first)
+    expect without.generations().count(it => it.number < ornament.range.value.first) == early
+    expect written(without)[..early] == written(design)[..early]
+  }
+}
+
+test "an ornament for one generation takes over just there" {
+  dip = ranged(named("Dip", :anything, [-1]), 2, last: 2)
+  expect each_slow_note(six_cs(8, [named("Broad", :anything, [3]), dip]))
+    == ["0: C4", "1: C4 E4", "2: C4 B3 E4 F4", "3: C4 A3 B3 E4 E4 G4 F4 C4"]
+}
+
+test "generations that add no note are left out, and the later ones keep their numbers" {
+  expect each_slow_note(late_starter) == ["0: C4", "3: C4 E4", "4: C4 F4 E4 B3"]
+}
+
+test "a note can stay plain, and be decorated later" {
+  expect written(lift_and_run)[1..]
+    == ["1: C4 E4 | D4 | G4 | G4 | G4 | C4", "2: C4 E4 | D4 E4 | G4 | G4 | G4 E4 | C4"]
+}
+
+test "a winner with no room keeps others out, but only in its own generations" {
+  expect each_slow_note(turn_until(none)) == ["0: C4"]
+  expect each_slow_note(turn_until(1)) == ["0: C4", "2: C4 E4"]
+  expect each_slow_note(turn_until(8)) == ["0: C4", "9: C4 E4"]
+}
 
 fn rule(kind: Kind, direction: Direction, drawing: Drawing) -> Ornament {
   Ornament { name: "", pattern: Pattern { kind, direction }, drawing }
@@ -179,7 +267,11 @@ test "however ornaments come and go, a new one has its own name and color, and w
       design.add_ornament()
       added = design.ornaments[others.size]
       expect others.all(it => it.name != added.name and it.tint != added.tint)
-      expect List.filled_by(21, n => n - 10).any(it => choose(design.ornaments, it) == others.size)
+      expect added.range.value.first == 1 and added.range.value.last is none
+      for generation in 1..=10 {
+        intervals = List.filled_by(21, n => n - 10)
+        expect intervals.any(it => choose(design.ornaments, it, generation) == others.size)
+      }
     }
   }
 }

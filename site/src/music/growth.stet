@@ -1,6 +1,6 @@
 // Decorating a line of notes, and then decorating the decorations.
 import ./note { Note, are_at_least, fills, interval_after, keeps, notes_between, room_is_limited }
-import ./ornament { Ornament, choose, wins }
+import ./ornament { Ornament, choose, steady_from, wins }
 
 // The plain melody is generation 0.
 pub data Generation { number: Int, notes: List<Note> }
@@ -42,18 +42,24 @@ pub fn spell_out(plain: Note, interval: Int, ornaments: [Ornament], index: Int) 
   notes
 }
 
-// What a note becomes in the next generation. If the winning ornament would make a note that's too
+// What a note becomes in this generation. If the winning ornament would make a note that's too
 // short, the note stays plain, and a less specific ornament doesn't get a turn.
-pub fn decorate(plain: Note, interval: Int, ornaments: [Ornament], shortest: Int) -> List<Note> {
+pub fn decorate(
+  plain: Note,
+  interval: Int,
+  ornaments: [Ornament],
+  generation: Int,
+  shortest: Int,
+) -> List<Note> {
   claim fills(result, plain.start, plain.end)
   claim result[0].pitch == plain.pitch
   claim if result.size == 1 { result[0] == plain } else { are_at_least(result, shortest) }
   claim result.size == 1 or every made in result {
-    made.ornament is some(index) and wins(ornaments, index, interval)
+    made.ornament is some(index) and wins(ornaments, index, interval, generation)
   }
 
   // The winner is always used if there's room for it, and in every other case the note stays plain.
-  claim if choose(ornaments, interval) is some(index) {
+  claim if choose(ornaments, interval, generation) is some(index) {
     figure = spell_out(plain, interval, ornaments, index)
     is_used = figure.size > 1 and are_at_least(figure, shortest)
     if is_used { result == figure } else { result == [plain] }
@@ -61,18 +67,24 @@ pub fn decorate(plain: Note, interval: Int, ornaments: [Ornament], shortest: Int
     result == [plain]
   }
 
-  winner = choose(ornaments, interval) else return [plain]
+  winner = choose(ornaments, interval, generation) else return [plain]
   notes = spell_out(plain, interval, ornaments, winner)
   if notes.size > 1 and notes.all(made => made.length() >= shortest) { notes } else { [plain] }
 }
 
-pub fn next_generation(line: [Note], ornaments: [Ornament], shortest: Int) -> List<Note> {
+// Decorates a line to make the generation with this number.
+pub fn next_generation(
+  line: [Note],
+  ornaments: [Ornament],
+  number: Int,
+  shortest: Int,
+) -> List<Note> {
   require line.size > 0
   spec start = line[0].start
   spec end = line[line.size - 1].end
   proved require fills(line, start, end) and are_at_least(line, shortest)
   claim result == range_list(0, line.size)
-    .flat_map(at => decorate(line[at], interval_after(line, at), ornaments, shortest))
+    .flat_map(at => decorate(line[at], interval_after(line, at), ornaments, number, shortest))
   claim fills(result, start, end) and are_at_least(result, shortest)
   claim keeps(result, line)
   claim result.size > line.size or result == line
@@ -81,14 +93,14 @@ pub fn next_generation(line: [Note], ornaments: [Ornament], shortest: Int) -> Li
   for at, plain in line {
     invariant if at == 0 { notes.is_empty() } else { fills(notes, start, line[at - 1].end) }
 
-    notes.append(decorate(plain, interval_after(line, at), ornaments, shortest))
+    notes.append(decorate(plain, interval_after(line, at), ornaments, number, shortest))
   }
 
   notes
 }
 
-// The melody and each generation that grows from it. There's no limit to their number: they end
-// only when another round would add no note.
+// The melody and each generation that grows from it, apart from those that add no note. There's no
+// limit to their number: they end only when no later one could add a note.
 pub fn grow(melody: [Note], ornaments: [Ornament], shortest: Int) -> List<Generation> {
   require melody.size > 0 and shortest > 0
   spec start = melody[0].start
@@ -100,24 +112,44 @@ pub fn grow(melody: [Note], ornaments: [Ornament], shortest: Int) -> List<Genera
   claim every generation in result { fills(generation.notes, start, end) }
   claim every generation in result { are_at_least(generation.notes, shortest) }
   claim every at in 1..result.size {
-    result[at].notes == next_generation(result[at - 1].notes, ornaments, shortest)
+    (earlier, later) = (result[at - 1], result[at])
+    later.number > earlier.number
+      and later.notes == next_generation(earlier.notes, ornaments, later.number, shortest)
   }
 
-  // No generation only repeats the one before it, and the last has nothing left to decorate.
+  // No generation only repeats the one before it, and none is left out that would add a note.
   claim every at in 1..result.size { result[at].notes.size > result[at - 1].notes.size }
-  claim if result.last() is some(finest) {
-    next_generation(finest.notes, ornaments, shortest) == finest.notes
+  claim every at in 1..result.size {
+    earlier = result[at - 1]
+    every number in earlier.number + 1..result[at].number {
+      next_generation(earlier.notes, ornaments, number, shortest) == earlier.notes
+    }
   }
 
-  var generations = List<Generation>(), line: List<Note> = melody
-  loop {
-    decreases end - start - line.size
+  // No later generation, however late, has anything left to decorate.
+  claim if result.last() is some(finest) {
+    every number: Int {
+      if number > finest.number {
+        next_generation(finest.notes, ornaments, number, shortest) == finest.notes
+      }
+    }
+  }
 
-    generations.push(Generation { number: generations.size, notes: line })
-    next = next_generation(line, ornaments, shortest)
-    if next.size == line.size { return generations }
+  steady = steady_from(ornaments)
+  var generations: List<Generation> = [Generation { number: 0, notes: melody }]
+  var line: List<Note> = melody, number = 0
+  loop {
+    decreases end - start - line.size + max(steady - number, 0)
+
+    number += 1
+    next = next_generation(line, ornaments, number, shortest)
     proof room_is_limited(next, start, end, shortest)
-    line = next
+    if next.size > line.size {
+      generations.push(Generation { number, notes: next })
+      line = next
+    } else if number >= steady {
+      return generations
+    }
   }
 }
 

@@ -41,6 +41,6 @@ test "an ornament that only holds keeps its intervals plain" {
 }
 
 test "a span that doesn't divide evenly is still filled" {
-  notes = decorate(Note { pitch: 0, start: 10, end: 21 }, 0, [rule(:repeat, [1, 2])], 1)
+  notes = decorate(Note { pitch: 0, start: 10, end: 21 }, 0, [rule(:repeat, [1, 2])], 1, 1)
   expect notes.map(it => (it.start, it.end)) == [(10, 13), (13, 17), (17, 21)]
 }

@@ -1,6 +1,8 @@
 // An ornament, and the choice of one for an interval.
+import format { Flat }
 import json { Json }
 import ./pattern { Pattern }
+import ./range { Range }
 
 pub const lowest_height = -3
 pub const highest_height = 6
@@ -34,6 +36,9 @@ pub data Ornament is Json {
   drawing: Drawing,
   tint: Tint = :ice,
   is_on: Bool = true,
+  // It's flat so that the default isn't written at all. If old snowflakes grew as they were written
+  // again, a browser whose storage is full would have no room even to delete one.
+  range: Flat<Range> = Flat(Range {}),
 }
 
 pub fn Ornament.title(self) -> Text {
@@ -42,7 +47,17 @@ pub fn Ornament.title(self) -> Text {
 
 pub fn Ornament.beats(self) -> Int { @drawing.size + 1 }
 
-pub fn Ornament.matches(self, interval: Int) -> Bool { @is_on and @pattern.fits(interval) }
+pub fn Ornament.matches(self, interval: Int, generation: Int) -> Bool {
+  @is_on and @pattern.fits(interval) and @range.value.has(generation)
+}
+
+// Whether it's more specific than a rival. Its range counts only if its pattern doesn't decide.
+pub spec fn Ornament.outranks(self, rival: Ornament) -> Bool {
+  @pattern.outranks(rival.pattern)
+    or (not rival.pattern.outranks(@pattern) and @range.value.outranks(rival.range.value))
+}
+
+fn Ornament.rank(self) -> (Int, Int) { (@pattern.rank(), @range.value.rank()) }
 
 // How many steps above the first note the ornament is on a beat, or none if it holds there. The
 // drawing is stretched to reach across the interval, and turned upside down if that falls.
@@ -65,50 +80,56 @@ pub fn Ornament.steps_at(self, beat: Int, interval: Int) -> Int? {
 }
 
 // Whether the ornament at `index` is the most specific match, and the first of any that tie.
-pub spec fn wins(ornaments: [Ornament], index: Int, interval: Int) -> Bool {
+pub spec fn wins(ornaments: [Ornament], index: Int, interval: Int, generation: Int) -> Bool {
   0 <= index < ornaments.size
-    and ornaments[index].matches(interval)
+    and ornaments[index].matches(interval, generation)
     and every at, rival in ornaments {
-      if rival.matches(interval) {
-        own = ornaments[index].pattern
-        own.outranks(rival.pattern) or (not rival.pattern.outranks(own) and index <= at)
+      if rival.matches(interval, generation) {
+        own = ornaments[index]
+        own.outranks(rival) or (not rival.outranks(own) and index <= at)
       }
     }
 }
 
-// The position of the ornament that decorates this interval.
-pub fn choose(ornaments: [Ornament], interval: Int) -> Int? {
-  claim (result is none) == (every ornament in ornaments { not ornament.matches(interval) })
-  claim if result is some(index) { wins(ornaments, index, interval) }
+// The position of the ornament that decorates this interval, to make this generation.
+pub fn choose(ornaments: [Ornament], interval: Int, generation: Int) -> Int? {
+  claim (result is none)
+    == (every ornament in ornaments { not ornament.matches(interval, generation) })
+  claim if result is some(index) { wins(ornaments, index, interval, generation) }
 
-  // Nobody hears an ornament that they switched off, or one that's for other intervals.
+  // Nobody hears an ornament that they switched off, or one that's for other intervals or
+  // generations.
   claim if result is some(index) {
-    ornaments[index].is_on and ornaments[index].pattern.fits(interval)
+    winner = ornaments[index]
+    winner.is_on and winner.pattern.fits(interval) and winner.range.value.has(generation)
   }
 
-  // One that's on and fits is never passed over for nothing, or for a less specific one.
+  // One that's on and fits here is never passed over for nothing, or for a less specific one.
   claim every rival in ornaments {
-    if rival.is_on and rival.pattern.fits(interval) {
-      result is some(index) and not rival.pattern.outranks(ornaments[index].pattern)
+    if rival.is_on and rival.pattern.fits(interval) and rival.range.value.has(generation) {
+      result is some(index) and not rival.outranks(ornaments[index])
     }
   }
 
-  // A catch-all, whichever way it goes, gets only what no ornament of a named size wants.
+  // A catch-all, whichever way it goes and however short its range, gets only what no ornament of a
+  // named size wants.
   claim if result is some(index) and ornaments[index].pattern.kind == :anything {
     every rival in ornaments {
-      rival.pattern.kind == :anything or not rival.matches(interval)
+      rival.pattern.kind == :anything or not rival.matches(interval, generation)
     }
   }
 
   var best: Int? = none
   for index, ornament in ornaments {
-    if not ornament.matches(interval) { continue }
-    if best is some(leader) and ornaments[leader].pattern.rank() <= ornament.pattern.rank() {
-      continue
-    }
-
+    if not ornament.matches(interval, generation) { continue }
+    if best is some(leader) and ornaments[leader].rank() <= ornament.rank() { continue }
     best = index
   }
 
   best
+}
+
+// From this generation on, each interval has the same winner in all of them.
+pub fn steady_from(ornaments: [Ornament]) -> Int {
+  ornaments.map(it => it.range.value.steady_from()).max() else 1
 }

@@ -69,7 +69,7 @@ pub view Lanes() {
 fn story() -> Text {
   interval = @next_pitch - @pitch
   opening = describe_interval(interval)
-  winner = choose(workshop.design.ornaments, interval) else return "{opening}: no ornament fits."
+  winner = choose(workshop.design.ornaments, interval, 1) else return "{opening}: no ornament fits."
   name = workshop.design.ornaments[winner].title()
   is_decorated = @excerpts.any(it => it.notes.size > 1)
   "{opening}: {name} {if is_decorated { "decorates it" } else { "wins, but adds no notes" }}."

@@ -85,7 +85,7 @@ view BeatCount(index: Int, beats: Int) {
 fn why_unused(index: Int, ornament: Ornament) -> Text? {
   if times_used(workshop.generations, index) > 0 { return none }
   if not ornament.is_on { return "It's switched off." }
-  if compared_intervals.all(it => choose(workshop.design.ornaments, it) != index) {
+  if compared_intervals.all(it => choose(workshop.design.ornaments, it, 1) != index) {
     return "Other ornaments win every interval that it fits."
   }
 
@@ -99,7 +99,7 @@ view Winners(edited: Ornament) {
     <ol class="winners" aria-label="Who wins each interval">
       for interval in compared_intervals {
         winner =
-          choose(workshop.design.ornaments, interval).map(at => workshop.design.ornaments[at])
+          choose(workshop.design.ornaments, interval, 1).map(at => workshop.design.ornaments[at])
         verdict = "{describe_interval(interval)}: {winner?.title() else "stays plain"}"
         <li
           aria-label={verdict}

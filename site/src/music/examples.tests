@@ -1,0 +1,44 @@
+// Helps a test to write a design, and to read what grows from it.
+import format { Flat }
+import ./design { Design, Division }
+import ./ornament { Drawing, Ornament, Tint }
+import ./pattern { Kind, Pattern }
+import ./presets { little_star }
+import ./range { Bound, Range }
+
+pub fn ranged(ornament: Ornament, first: Bound, last: Bound? = none) -> Ornament {
+  Ornament { ..ornament, range: Flat(Range { first, last }) }
+}
+
+pub fn named(name: Str, kind: Kind, drawing: Drawing, tint: Tint = :ice) -> Ornament {
+  Ornament { name, pattern: Pattern { kind }, drawing, tint }
+}
+
+pub fn six_cs(division: Division, ornaments: List<Ornament>) -> Design {
+  Design { melody: [0, 0, 0, 0, 0, 0], ornaments, scale: :major, division }
+}
+
+pub fn late_lilt() -> Design {
+  var design = copy little_star
+  design.ornaments[2] = ranged(design.ornaments[2], 3)
+  design
+}
+
+// It has generations 0, 3 and 4.
+pub const late_starter = six_cs(64, [ranged(named("Late", :anything, [3]), 3, last: 4)])
+
+// The first side is decorated in generation 1, and the second and fifth in generation 2.
+pub const lift_and_run = Design {
+  melody: [0, 1, 4, 4, 4, 0],
+  ornaments: [
+    ranged(named("Lift", :step, [2], tint: :mint), 1, last: 1),
+    ranged(named("Run", :leap, [2], tint: :rose), 2),
+  ],
+  scale: :major,
+  division: 4,
+}
+
+// Turn never has room, and keeps Flick out until it has had its last generation.
+pub fn turn_until(last: Bound?) -> Design {
+  six_cs(2, [ranged(named("Turn", :repeat, [1, 0, -1]), 1, last: last), named("Flick", :anything, [3])])
+}
