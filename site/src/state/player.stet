@@ -65,9 +65,11 @@ pub fn set_volume(percent: Int) { @volume = percent }
 
 pub fn set_doubled(is_on: Bool) { @is_doubled = is_on }
 
-// A tick during a solo starts from what's being heard, so that no other box changes.
+// A tick during a solo starts from what's being heard, so that no other box changes. A generation
+// that's left out for now keeps its mute.
 pub fn set_heard(generation: Int, is_heard: Bool) {
-  @muted = @numbers.filter(it => if it == generation { not is_heard } else { not @heard.has(it) })
+  @muted = @muted.filter(it => not @numbers.has(it))
+    + @numbers.filter(it => if it == generation { not is_heard } else { not @heard.has(it) })
   @solo = none
 }
 

@@ -3,6 +3,8 @@ import sha256 { sha256 }
 import test_tabs { BrowserTab, TestFile, becomes_true, css, open_blank_tab, open_tab }
 import ../audio/listening { samples_in, strength }
 import ../files/midi_reading { read_song }
+import ../music/examples { late_starter, lift_and_run }
+import ./helpers { link_to }
 
 with test_tabs
 
@@ -33,6 +35,35 @@ test "the notes are in the chosen scale and at the chosen speed, with or without
   expect song.tracks[1].map(it => it.key) == [60, 60, 66, 66, 67, 67]
   expect song.tracks[2][..4].map(it => it.key) == [60, 62, 60, 59]
   expect song.microseconds_in_beat == 500_000
+}
+
+test "a generation that's left out has no track, and later ones keep their channels" {
+  song = read_song(saved(open_tab(link_to(late_starter)), "Notes (MIDI)").body)
+  expect song.tracks[1..].map(it => (it[0].channel, it.size)) == [(0, 6), (3, 12), (4, 24)]
+}
+
+test "a slow note that's decorated late has a whole arm, on the page and in the picture" {
+  tab = open_tab(link_to(lift_and_run))
+  crystals = saved(tab, "Picture (SVG)")
+    .text()
+    .lines()
+    .map(it => "{it}")
+    .filter(it => it.contains("fill-opacity='0.30'") and it.contains("stroke-width='1.50'"))
+
+  // Their tips are 309.1 from the middle, over the first, second and fifth sides.
+  expect crystals.size == 3
+  arms = [
+    (1, "#6ee7c8", "L0.0 -309.1"), (2, "#f9a8d4", "L267.7 -154.6"), (2, "#f9a8d4", "L-267.7 154.6"),
+  ]
+  for at, (generation, color, tip) in arms {
+    expect crystals[at].contains(color) and crystals[at].contains(tip)
+    path = css("[data-generation='{generation}'] [stroke-width='1.5'] [fill='{color}']")
+    expect tab.attribute(path, "d")?.contains(tip) == true
+  }
+
+  expect (tab.attribute(css("[data-generation='2'] .facets"), "d") else "").bytes.count(
+    it => it == 'M'
+  ) == 2
 }
 
 test "the picture has the crystals that are on the page" {

@@ -1,6 +1,7 @@
 import test_tabs { css, open_tab, wait }
 import ../audio/output { Output }
-import ./helpers { QuietOutput }
+import ../music/examples { lift_and_run }
+import ./helpers { QuietOutput, link_to }
 
 with test_tabs, Output = QuietOutput {}
 
@@ -30,4 +31,14 @@ test "while it grows, only the generations that have joined are lit" {
   expect [1, 2, 3].map(it => tab.count(css(".glow [data-generation='{it}']:not(.past)")))
     == [1, 0, 0]
   expect tab.count(css("[aria-label=Generations] .quiet")) == 3
+}
+
+test "a crystal that sprouts late has sparks as it plays" {
+  tab = open_tab(link_to(lift_and_run))
+  tab.click("Go to note 2")
+  tab.click("Play")
+  wait(1s)
+  sparks = css(".glow [data-generation='2'] .sparks")
+  expect (tab.attribute(sparks, "d") else "").bytes.count(it => it == 'M') == 2
+  expect tab.attribute(sparks, "stroke-width") == "9"
 }

@@ -1,6 +1,8 @@
 import test_tabs { BrowserTab, css }
 import ../audio/output { Output }
 import ../audio/synth { Orders, Score }
+import ../music/design { Design }
+import ../music/link
 
 // Takes orders, and has no clock of its own.
 pub data QuietOutput {}
@@ -10,6 +12,8 @@ pub QuietOutput is Output {
 
   fn send(self, _orders: Orders) -> Output.send { :asleep }
 }
+
+pub fn link_to(design: Design) -> Text { "/#{link.encode(design)}" }
 
 pub fn melody(tab: BrowserTab) -> Text { tab.texts(css(".bead")).join(" ") }
 

@@ -1,6 +1,7 @@
 import test_tabs { BrowserTab, css, open_tab, wait }
 import ../audio/output { Output }
-import ./helpers { QuietOutput, score_sent }
+import ../music/examples { late_starter }
+import ./helpers { QuietOutput, link_to, score_sent }
 
 with test_tabs, Output = QuietOutput {}
 
@@ -78,4 +79,34 @@ test "a solo stays alone as generations are added, and lapses while its own is g
   expect heard() == [1]
   tab.type("Shortest note", "0")
   expect heard() == [0]
+}
+
+test "a generation that's left out has no lane or sound, and later ones keep their instruments" {
+  tab = open_tab(link_to(late_starter))
+  expect tab.texts(css(".mixer label")) == ["0 · Bass", "3 · Celesta", "4 · Glitter"]
+  expect tab.texts(css(".size")) == ["6 notes", "12 notes", "24 notes"]
+  expect tab.count(css("[aria-label=Generations] .quiet")) == 0
+  tab.click("Play")
+  expect heard() == [0, 3, 4]
+  tab.click("Hear generation 3")
+  expect score_sent().parts.map(it => (it.generation, it.place, it.notes.size))
+    == [(0, 0, 6), (4, 2, 24)]
+}
+
+test "a mute or a solo stays with its number while that generation is left out" {
+  tab = open_tab("/")
+  tab.click("Play")
+  tab.click("Hear generation 2")
+  tab.visit(link_to(late_starter))
+  tab.click("Hear generation 4")
+  expect heard() == [0, 3]
+  tab.click("Little Star")
+  expect heard() == [0, 1, 3]
+
+  (soloist, meanwhile) = each((1, "0 3 4"), (3, "3"))
+  tab.click("Solo generation {soloist}")
+  tab.click("Undo")
+  expect heard().map(it => "{it}").join(" ") == meanwhile
+  tab.click("Redo")
+  expect heard() == [soloist]
 }

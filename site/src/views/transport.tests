@@ -1,6 +1,7 @@
 import test_tabs { css, open_tab, wait }
 import ../audio/output { Output }
-import ./helpers { QuietOutput }
+import ../music/examples { late_starter }
+import ./helpers { QuietOutput, link_to, score_sent }
 
 with test_tabs, Output = QuietOutput {}
 
@@ -22,6 +23,23 @@ test "growing starts from the bare hexagon, and adds a generation at each corner
   tab.click("Hear it grow")
   wait(1s)
   expect tab.count(grown) == 0
+}
+
+test "growing doesn't wait for a generation that's left out" {
+  tab = open_tab(link_to(late_starter))
+  tab.set_frame_rate(4)
+  tab.click("Hear it grow")
+  expect score_sent().parts.map(it => (it.generation, it.place)) == [(0, 0), (3, 1), (4, 2)]
+
+  // A slow note lasts four seconds.
+  wait(3s)
+  expect tab.count(grown) == 0
+  wait(2s)
+  expect tab.attribute(grown, "data-generation") == "3"
+  wait(2s)
+  expect tab.count(grown) == 1
+  wait(2s)
+  expect tab.count(grown) == 2 and tab.is_visible("Drag a gold note to change the tune.")
 }
 
 test "pausing holds the growth, and playing goes on from there" {

@@ -1,6 +1,7 @@
 import json
 import random
 import test_tabs { BrowserTab, css, open_blank_tab, open_tab, role }
+import ../music/examples { late_starter, lift_and_run, ranged, turn_until }
 import ../music/presets { little_star }
 import ../state/shelf { Shelf }
 import ./helpers { melody }
@@ -25,6 +26,25 @@ test "one's own snowflakes are listed from the newest, and editing one again add
   tab.type("Name", "Lichen")
   tab.click("Yours")
   expect tab.texts(css(".summary small")) == ["Lichen, Tendril", "Arpeggio, Passing note, Curl"]
+}
+
+test "a thumbnail has its arms and their branches, however late they sprout" {
+  // Lift has generations 1 and 2 to itself, and Run's two arms come after those.
+  var staggered = Design { ..lift_and_run, division: 8 }
+  staggered.ornaments[0] = ranged(staggered.ornaments[0], 1, last: 2)
+  staggered.ornaments[0].drawing = [1]
+  staggered.ornaments[1] = ranged(staggered.ornaments[1], 5, last: 5)
+  (design, crystals) = each((late_starter, 6 + 24), (turn_until(8), 6), (staggered, 1 + 2 + 2))
+  tab = open_blank_tab()
+  tab.store(:local, "shelf", json.encode(Shelf { designs: [design] }))
+  tab.visit("/")
+  tab.click("Yours")
+  var outlines = ""
+  for at in 1..=design.ornaments.size {
+    outlines.add(tab.attribute(css(".entry .thumbnail path:nth-child({at})"), "d") else "")
+  }
+
+  expect outlines.bytes.count(it => it == 'M') == crystals
 }
 
 test "a long menu fits the window, and the keys reach its oldest" {
