@@ -19,6 +19,26 @@ pub fn Range.has(self, generation: Int) -> Bool {
   @first <= generation <= (@last else generation)
 }
 
+// Moving one end past the other takes the other along.
+pub fn Range.starting_at(self, first: Bound) -> Range {
+  claim result.first == first
+  claim result.last == (if @last is some(last) and last < first { some(first) } else { @last })
+
+  Range { first, last: @last.map(it => max(it, first)) }
+}
+
+pub fn Range.ending_at(self, last: Bound?) -> Range {
+  claim result.last == last
+  claim result.first == (if last is some(bound) and bound < @first { bound } else { @first })
+
+  Range { first: min(@first, last else latest_bound), last }
+}
+
+pub fn Range.describe(self) -> Text {
+  last = @last else return "generations {@first} to the end"
+  if last == @first { "generation {last}" } else { "generations {@first} to {last}" }
+}
+
 // From this generation on, it has either all of them or none.
 pub fn Range.steady_from(self) -> Int {
   if @last is some(last) { last + 1 } else { @first }

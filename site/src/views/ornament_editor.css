@@ -2,6 +2,7 @@
 
 .line { display: flex; gap: 0.4rem; align-items: center; min-width: 0 }
 .line :is(input, select) { flex: 1; width: 0 }
+.range select:last-child { flex: 1.8 }
 
 .hint { flex: 1; font-size: 0.78rem; line-height: 1.2 }
 .unused { color: var(--gold); font-size: 0.8rem }

@@ -1,8 +1,10 @@
 // The controls for one ornament.
+import format { Flat }
 import icons { Icon }
 import ../music/growth { times_used }
 import ../music/ornament { Ornament, choose, fewest_beats, longest_name, most_beats }
 import ../music/pattern { Direction, Kind, compared_intervals, describe_interval }
+import ../music/range { Bound, Range, latest_bound, steady_generation }
 import ../state/audition
 import ../state/workshop
 import ./pad { Pad }
@@ -52,6 +54,7 @@ pub view OrnamentEditor(index: Int, ornament: Ornament) {
         </select>
       }
     </div>
+    <RangePicker index={index} range={ornament.range.value}/>
     <Pad index={index} ornament={ornament}/>
     <div class="line">
       <small class="hint">"Drag to draw."<br/>"Tap a note to rub it out."</small>
@@ -59,6 +62,36 @@ pub view OrnamentEditor(index: Int, ornament: Ornament) {
     </div>
     if why_unused(index, ornament) is some(reason) { <p class="unused" role="status">{reason}</p> }
     <Winners edited={ornament}/>
+  </div>
+}
+
+view RangePicker(index: Int, range: Range) {
+  fn set(next: Range) {
+    workshop.change(it => it.ornaments[index].range = Flat(next))
+  }
+
+  <div class="line range">
+    "In generations"
+    <select
+      aria-label="First generation"
+      value={range.first}
+      on.change={set(range.starting_at(value))}
+    >
+      for generation in 1..=latest_bound {
+        <option value={generation}>{generation}</option>
+      }
+    </select>
+    "to"
+    <select
+      aria-label="Last generation"
+      value={Int(range.last else steady_generation)}
+      on.change={set(range.ending_at(Bound.of(value)))}
+    >
+      for generation in 1..=latest_bound {
+        <option value={generation}>{generation}</option>
+      }
+      <option value={steady_generation}>"the end"</option>
+    </select>
   </div>
 }
 

@@ -31,5 +31,8 @@ li button {
 li svg { flex: none; width: 2.1rem; height: 1.1rem }
 li path { fill: currentColor; fill-opacity: 0.45; stroke: currentColor; vector-effect: non-scaling-stroke }
 
-.words { flex: 1; overflow: hidden; text-overflow: ellipsis; white-space: nowrap }
+/* Only the name is ever cut short. What doesn't fit beside it goes below. */
+.words { display: flex; flex: 1; flex-wrap: wrap; column-gap: 0.3em; align-items: baseline; min-width: 0 }
+.words strong { overflow: hidden; text-overflow: ellipsis; white-space: nowrap }
+.words small { white-space: normal }
 .uses { font-variant-numeric: tabular-nums }

@@ -3,6 +3,7 @@ import icons { Icon }
 import ../music/design { most_ornaments }
 import ../music/growth { times_used }
 import ../music/ornament { Ornament }
+import ../music/range { Range }
 import ../picture/crystal { emblem }
 import ../state/workshop
 import ./ornament_editor { OrnamentEditor }
@@ -57,6 +58,9 @@ view Card(index: Int, ornament: Ornament) {
       <span class="words">
         <strong>{ornament.title()}</strong>
         <small>" for {ornament.pattern.describe()}"</small>
+        if ornament.range.value != Range {} {
+          <small>" in {ornament.range.value.describe()}"</small>
+        }
       </span>
       <small class="uses">"×{@uses}"</small>
     </button>

@@ -127,3 +127,36 @@ test "the sixth new ornament isn't beaten by the first five" {
   for _ in 0..6 { tab.click("New ornament") }
   expect not tab.is_visible("Other ornaments win every interval that it fits.")
 }
+
+test "the list shows any range but the default" {
+  tab = open_tab("/")
+  for (name, first, last) in [("Run", "1", "8"), ("Lilt", "3", "the end"), ("Flick", "2", "2")] {
+    tab.click("Edit {name}")
+    tab.type("First generation", first)
+    tab.type("Last generation", last)
+  }
+
+  tab.click("New ornament")
+  expect tab.texts(css(".words")) == [
+    "Turn for a repeated note",
+    "Run for a leap in generations 1 to 8",
+    "Lilt for a step in generations 3 to the end",
+    "Flick for any interval in generation 2",
+    "Ornament 5 for a step up",
+  ]
+}
+
+test "a long name hides neither the interval nor the range" {
+  tab = open_tab("/")
+  tab.type("Name", "W".repeat(20))
+  tab.type("First generation", "3")
+  for width in [340, 1280] {
+    tab.resize(width, 800)
+    words = tab.bounding_box(css(".selected .words"))
+    expect not tab.overflows_horizontally(css(".selected .words"))
+    for at in 1..=2 {
+      detail = tab.bounding_box(css(".selected .words small:nth-of-type({at})"))
+      expect detail.width > 80.0 and detail.x + detail.width <= words.x + words.width + 0.5
+    }
+  }
+}

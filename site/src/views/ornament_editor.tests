@@ -1,0 +1,62 @@
+import codec
+import test_tabs { BrowserTab, css, open_tab }
+
+with test_tabs
+
+fn set_range(tab: BrowserTab, first: Str, last: Str) {
+  tab.type("First generation", first)
+  tab.type("Last generation", last)
+}
+
+fn range_shown(tab: BrowserTab) -> Text { tab.texts(css(".range option:checked")).join(" to ") }
+
+test "moving one end past the other takes the other along, in one step for Undo" {
+  tab = open_tab("/")
+  tab.click("Edit Run")
+  expect range_shown(tab) == "1 to the end"
+  set_range(tab, "2", "3")
+  (end, choice, moved) = each(
+    ("First generation", "5", "5 to 5"),
+    ("First generation", "1", "1 to 3"),
+    ("Last generation", "1", "1 to 1"),
+    ("Last generation", "8", "2 to 8"),
+    ("Last generation", "the end", "2 to the end"),
+  )
+  tab.type(end, choice)
+  expect range_shown(tab) == moved
+  tab.click("Undo")
+  expect range_shown(tab) == "2 to 3"
+  tab.click("Redo")
+  expect range_shown(tab) == moved
+}
+
+test "the keys set a range, and the focus stays where it is" {
+  tab = open_tab("/")
+  tab.press_in("Interval", "tab")
+  for key in ["down", "down", "tab", "up"] { tab.press(key) }
+  expect range_shown(tab) == "3 to 8" and tab.is_focused("Last generation")
+}
+
+test "a range goes with a snowflake into Yours and its link, and an impossible one is refused" {
+  tab = open_tab("/")
+  tab.click("Edit Run")
+  set_range(tab, "2", "3")
+  tab.click("Fern")
+  tab.reload()
+  tab.click("Yours")
+  tab.click(css(".summary small", text: "Turn, Run, Lilt, Flick"))
+  tab.click("Edit Run")
+  expect range_shown(tab) == "2 to 3"
+
+  tab.click("Copy link")
+  shared = copy tab.copied()?.cut('#').1 else panic("No link was copied.")
+  friend = open_tab("/#{shared}", browser: "friend")
+  friend.click("Edit Run")
+  expect range_shown(friend) == "2 to 3" and friend.count(css(".toast")) == 0
+
+  bytes = codec.from_base64_exact(shared, codec.base64_url_safe) else panic("It isn't base64.")
+  impossible = each(`"first":4,"last":3`, `"first":0,"last":3`, `"first":2,"last":9`)
+  friend.click("Fern")
+  friend.visit("/#" + codec.base64_url(bytes.replace(`"first":2,"last":3`, impossible)))
+  expect friend.has_text(css(".toast"), "couldn't be read") and friend.value("Name") == "Frond"
+}
