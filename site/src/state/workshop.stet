@@ -33,6 +33,12 @@ var picked = 0
 // The ornament that's being edited. If the one that was picked has gone, it's the last.
 pub live selected = min(@picked, @design.ornaments.size - 1)
 
+live selected_range = @design.ornaments.get(@selected)?.range.value
+var chosen_generation: Int? = none
+
+// The generation whose winners are shown.
+pub live examined: Int = @chosen_generation else @selected_range?.first else 1
+
 var history = History<Draft>.new(max_steps: 200)
 var under_way: Gesture? = none
 
@@ -76,6 +82,16 @@ pub fn redo() {
 pub fn select(index: Int) {
   @under_way = none
   @picked = index
+  @chosen_generation = none
+}
+
+pub fn examine(generation: Int) { @chosen_generation = generation }
+
+// The range can also change by Undo or Redo, or because another ornament has taken the editor.
+task examine_first_generation {
+  restart on @selected, @selected_range, @draft.opening
+
+  @chosen_generation = none
 }
 
 pub fn add_ornament() {

@@ -7,6 +7,7 @@
 .hint { flex: 1; font-size: 0.78rem; line-height: 1.2 }
 .unused { color: var(--gold); font-size: 0.8rem }
 
+.examined { margin-bottom: 0.4rem }
 .winners { display: flex; gap: 2px; margin: 0 0 0.5rem; padding: 0; list-style: none }
 
 .winners li {

@@ -126,13 +126,23 @@ fn why_unused(index: Int, ornament: Ornament) -> Text? {
   "It has nothing to decorate yet. Change the melody, or allow shorter notes."
 }
 
-// Shows which ornament wins each interval, and underlines those that the edited one fits.
+// Shows which ornament wins each interval in one generation, and underlines the intervals that the
+// edited one fits.
 view Winners(edited: Ornament) {
   <div>
+    <div class="line examined">
+      "Winners in"
+      <select aria-label="Winners in" value={workshop.examined} on.change={workshop.examine(value)}>
+        for generation in 1..steady_generation {
+          <option value={generation}>"generation {generation}"</option>
+        }
+        <option value={steady_generation}>"generation {steady_generation} and later"</option>
+      </select>
+    </div>
     <ol class="winners" aria-label="Who wins each interval">
       for interval in compared_intervals {
-        winner =
-          choose(workshop.design.ornaments, interval, 1).map(at => workshop.design.ornaments[at])
+        winner = choose(workshop.design.ornaments, interval, workshop.examined)
+          .map(at => workshop.design.ornaments[at])
         verdict = "{describe_interval(interval)}: {winner?.title() else "stays plain"}"
         <li
           aria-label={verdict}

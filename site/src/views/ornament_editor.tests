@@ -1,5 +1,7 @@
 import codec
 import test_tabs { BrowserTab, css, open_tab }
+import ../music/examples { late_lilt, turn_until }
+import ./helpers { link_to }
 
 with test_tabs
 
@@ -59,4 +61,50 @@ test "a range goes with a snowflake into Yours and its link, and an impossible o
   friend.click("Fern")
   friend.visit("/#" + codec.base64_url(bytes.replace(`"first":2,"last":3`, impossible)))
   expect friend.has_text(css(".toast"), "couldn't be read") and friend.value("Name") == "Frond"
+}
+
+// The generation that the strip names, and its verdict on one interval.
+fn strip(tab: BrowserTab, interval: Int) -> Text {
+  verdict = tab.name_of(css(".winners li:nth-child({interval + 8})"))
+  "{tab.texts(css(".examined option:checked")).join("")}. {verdict}"
+}
+
+test "the strip shows one generation, which is the first of an ornament that's picked" {
+  tab = open_tab("/")
+  tab.click("Edit Lilt")
+  expect strip(tab, 1) == "generation 1. Up 1 step: Lilt"
+  tab.type("First generation", "3")
+  expect strip(tab, 1) == "generation 3. Up 1 step: Lilt"
+  tab.type("Winners in", "generation 2")
+  expect strip(tab, 1) == "generation 2. Up 1 step: Flick"
+
+  // Other edits leave the choice alone.
+  for button in ["More beats", "Raise note 1", "Undo"] { tab.click(button) }
+  expect strip(tab, -1) == "generation 2. Down 1 step: Flick"
+  tab.click("Edit Lilt")
+  expect strip(tab, -1) == "generation 3. Down 1 step: Lilt"
+  tab.click("Edit Run")
+  expect strip(tab, -1) == "generation 1. Down 1 step: Flick"
+}
+
+test "the strip goes back to the first generation of a range, however that's changed" {
+  tab = open_tab(link_to(late_lilt()))
+  tab.click("Edit Lilt")
+  tab.type("Winners in", "generation 7")
+  tab.type("Last generation", "4")
+  expect tab.value("Winners in") == "3"
+  tab.type("Winners in", "generation 7")
+  tab.click("Undo")
+  expect tab.value("Winners in") == "3"
+  tab.type("Winners in", "generation 7")
+  tab.click("Delete this ornament")
+  expect tab.value("Winners in") == "1"
+}
+
+test "the strip can show the generations after every range has stopped" {
+  tab = open_tab(link_to(turn_until(8)))
+  tab.type("Winners in", "generation 8")
+  expect strip(tab, 0) == "generation 8. Repeated note: Turn"
+  tab.type("Winners in", "generation 9 and later")
+  expect strip(tab, 0) == "generation 9 and later. Repeated note: Flick"
 }
