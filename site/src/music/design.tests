@@ -1,9 +1,10 @@
 import json
-import ./examples { late_lilt, late_starter, lift_and_run, named, ranged, six_cs, turn_until }
+import ./examples { busy, late_lilt, late_starter, lift_and_run, named, ranged, six_cs, turn_until }
 import ./growth { spell_out }
 import ./ornament { Drawing, Height, most_beats }
 import ./note { notes_between }
 import ./presets { little_star }
+import ./range { Range }
 
 // A slow model of the rules, which shares no code with them. It keeps time as exact fractions of a
 // slow note, where the real thing counts ticks.
@@ -96,6 +97,10 @@ fn expect_model(design: Design) {
 }
 
 test "the generations are those of a slow model" (design: Design) { expect_model(design) }
+
+test "a busy design's generations are those of a slow model" (seed: Int, ranges: [Range; 4]) {
+  expect_model(busy(seed, ranges, 64))
+}
 
 test "with no ranges, the generations are those of a slow model" (design: Design) {
   expect_model(Design { ..design, ornaments: design.ornaments.map(it => ranged(it, 1)) })

@@ -5,6 +5,7 @@ import ./ornament { Drawing, Ornament, Tint }
 import ./pattern { Kind, Pattern }
 import ./presets { little_star }
 import ./range { Bound, Range }
+import ./surprise { surprise }
 
 pub fn ranged(ornament: Ornament, first: Bound, last: Bound? = none) -> Ornament {
   Ornament { ..ornament, range: Flat(Range { first, last }) }
@@ -16,6 +17,13 @@ pub fn named(name: Str, kind: Kind, drawing: Drawing, tint: Tint = :ice) -> Orna
 
 pub fn six_cs(division: Division, ornaments: List<Ornament>) -> Design {
   Design { melody: [0, 0, 0, 0, 0, 0], ornaments, scale: :major, division }
+}
+
+// A generated design often grows little. This one has a catch-all and three rivals, all switched on.
+pub fn busy(seed: Int, ranges: [Range; 4], division: Division) -> Design {
+  var design = Design { ..surprise(seed), division }
+  for at, range in ranges { design.ornaments[at].range = Flat(range) }
+  design
 }
 
 pub fn late_lilt() -> Design {

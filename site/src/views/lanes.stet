@@ -3,8 +3,8 @@ import ../audio/instrument { instrument_for }
 import ../music/design { corners }
 import ../music/growth { Generation }
 import ../music/note { Note, notes_between, slow_note_ticks }
-import ../music/ornament { choose }
 import ../music/pattern { describe_interval }
+import ../music/reasons { winners_of }
 import ../state/player
 import ../state/workshop
 
@@ -67,12 +67,20 @@ pub view Lanes() {
 }
 
 fn story() -> Text {
-  interval = @next_pitch - @pitch
+  (interval, ornaments) = (@next_pitch - @pitch, workshop.design.ornaments)
   opening = describe_interval(interval)
-  winner = choose(workshop.design.ornaments, interval, 1) else return "{opening}: no ornament fits."
-  name = workshop.design.ornaments[winner].title()
-  is_decorated = @excerpts.any(it => it.notes.size > 1)
-  "{opening}: {name} {if is_decorated { "decorates it" } else { "wins, but adds no notes" }}."
+  if @excerpts.first_where(it => it.notes.size > 1) is some(decorated) {
+    index = decorated.notes[0].ornament else panic("Only an ornament divides a note.")
+    return "{opening}: {ornaments[index].title()} decorates it in generation {decorated.number}."
+  }
+
+  match winners_of(ornaments, interval).map(it => ornaments[it].title()) {
+    [] if ornaments.any(it => it.pattern.fits(interval)) =>
+      "{opening}: no ornament fits, of those that are switched on."
+    [] => "{opening}: no ornament fits."
+    [name] => "{opening}: {name} wins, but adds no notes."
+    names => "{opening}: {names.join(" and ")} win in different generations, but add no notes."
+  }
 }
 
 view Mixer(generation: Int) {

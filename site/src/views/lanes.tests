@@ -1,6 +1,7 @@
 import test_tabs { BrowserTab, css, open_tab, wait }
 import ../audio/output { Output }
-import ../music/examples { late_starter }
+import ../music/design { Design }
+import ../music/examples { late_starter, lift_and_run, turn_until }
 import ./helpers { QuietOutput, link_to, score_sent }
 
 with test_tabs, Output = QuietOutput {}
@@ -24,22 +25,40 @@ test "a lane shows each note's time and pitch" {
   tab.click("Use Flick")
 
   // The turn is 0, 1, 0, -1, on a scale that runs from 1 at y = 3 to -1 at y = 35.
-  expect tab.is_visible("Repeated note: Turn decorates it.")
+  expect tab.is_visible("Repeated note: Turn decorates it in generation 1.")
   expect lane(tab, 0, "y") == "19" and lane(tab, 0, "width") == "239.5"
   expect lane(tab, 1, "y") == "19 3 19 35" and lane(tab, 1, "x") == "0 60 120 180"
 
   // The last side runs down from 4 to the first note, which is 0.
   tab.click("Go to note 6")
-  expect tab.is_visible("Down 4 steps: Run decorates it.")
+  expect tab.is_visible("Down 4 steps: Run decorates it in generation 1.")
   expect lane(tab, 1, "y") == "3 11 19 27"
   expect tab.attribute(css("li:first-child circle.original"), "cy") == "37"
   expect lane(tab, 1, "fill") == "#c4b5fd #c4b5fd #c4b5fd #c4b5fd"
 
   tab.click("Go to note 4")
-  expect tab.is_visible("Up 1 step: no ornament fits.")
+  expect tab.is_visible("Up 1 step: no ornament fits, of those that are switched on.")
 
   // Five notes become four each, and then one more does.
   expect tab.texts(css(".size")) == ["6 notes", "21 notes", "24 notes"]
+}
+
+test "the line above the lanes names the first to decorate a slow note, or says why none does" {
+  var crowded = turn_until(1)
+  crowded.division = 1
+  (design, note, story) = each(
+    (lift_and_run, 1, "Up 1 step: Lift decorates it in generation 1."),
+    (lift_and_run, 2, "Up 3 steps: Run decorates it in generation 2."),
+    (lift_and_run, 3, "Repeated note: no ornament fits."),
+    (late_starter, 1, "Repeated note: Late decorates it in generation 3."),
+    (turn_until(8), 1, "Repeated note: Flick decorates it in generation 9."),
+    (turn_until(none), 1, "Repeated note: Turn wins, but adds no notes."),
+    (crowded, 1, "Repeated note: Turn and Flick win in different generations, but add no notes."),
+    (Design { ..late_starter, division: 1 }, 1, "Repeated note: Late wins, but adds no notes."),
+  )
+  tab = open_tab(link_to(design))
+  tab.click("Go to note {note}")
+  expect tab.texts(css(".story")) == [story]
 }
 
 test "the lanes follow the music round the hexagon" {

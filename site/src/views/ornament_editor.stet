@@ -1,10 +1,10 @@
 // The controls for one ornament.
 import format { Flat }
 import icons { Icon }
-import ../music/growth { times_used }
 import ../music/ornament { Ornament, choose, fewest_beats, longest_name, most_beats }
 import ../music/pattern { Direction, Kind, compared_intervals, describe_interval }
 import ../music/range { Bound, Range, latest_bound, steady_generation }
+import ../music/reasons { Disuse, why_unused }
 import ../state/audition
 import ../state/workshop
 import ./pad { Pad }
@@ -60,7 +60,9 @@ pub view OrnamentEditor(index: Int, ornament: Ornament) {
       <small class="hint">"Drag to draw."<br/>"Tap a note to rub it out."</small>
       <BeatCount index={index} beats={ornament.beats()}/>
     </div>
-    if why_unused(index, ornament) is some(reason) { <p class="unused" role="status">{reason}</p> }
+    if why_unused(workshop.design, workshop.generations, index) is some(reason) {
+      <p class="unused" role="status">{explain(reason, ornament.range.value)}</p>
+    }
     <Winners edited={ornament}/>
   </div>
 }
@@ -115,15 +117,18 @@ view BeatCount(index: Int, beats: Int) {
   </button>
 }
 
-fn why_unused(index: Int, ornament: Ornament) -> Text? {
-  if times_used(workshop.generations, index) > 0 { return none }
-  if not ornament.is_on { return "It's switched off." }
-  if compared_intervals.all(it => choose(workshop.design.ornaments, it, 1) != index) {
-    return "Other ornaments win every interval that it fits."
+fn explain(reason: Disuse, range: Range) -> Text {
+  there = if range == Range {} { "" } else { " in {range.describe()}" }
+  match reason {
+    :switched_off => "It's switched off."
+    :always_beaten => "Other ornaments win every interval that it fits{there}."
+    :only_holds => "It only holds, so its intervals stay plain."
+    :needs_shorter(division) =>
+      "The shortest note leaves it nothing to decorate{there}. It would be used at 1/{division}."
+    :no_room => "The notes that it wins{there} are already too quick to have room for it."
+    :beaten_where_it_fits => "Of the intervals that come up{there}, others win all that it fits."
+    :nothing_fits => "No interval that it fits comes up{there}. Try changing the melody."
   }
-
-  if ornament.drawing.all(it => it is none) { return "It only holds, so its intervals stay plain." }
-  "It has nothing to decorate yet. Change the melody, or allow shorter notes."
 }
 
 // Shows which ornament wins each interval in one generation, and underlines the intervals that the

@@ -1,6 +1,6 @@
 import codec
 import test_tabs { BrowserTab, css, open_tab }
-import ../music/examples { late_lilt, turn_until }
+import ../music/examples { late_lilt, named, ranged, six_cs, turn_until }
 import ./helpers { link_to }
 
 with test_tabs
@@ -107,4 +107,59 @@ test "the strip can show the generations after every range has stopped" {
   expect strip(tab, 0) == "generation 8. Repeated note: Turn"
   tab.type("Winners in", "generation 9 and later")
   expect strip(tab, 0) == "generation 9 and later. Repeated note: Flick"
+}
+
+test "the note on an unused ornament gives the true reason" {
+  // Broad makes skips in generation 1, and halves the notes in every generation.
+  broad = named("Broad", :anything, [3])
+  (step, skip) = (named("Idle", :step, [1]), named("Idle", :skip, [1]))
+  (division, idle, rival, note) = each(
+    (
+      1,
+      ranged(skip, 1, last: 1),
+      broad,
+      "No interval that it fits comes up in generation 1. Try changing the melody.",
+    ),
+    (
+      8,
+      step,
+      named("Same", :anything, [1]),
+      "No interval that it fits comes up. Try changing the melody.",
+    ),
+    (
+      8,
+      ranged(broad, 2, last: 3),
+      named("Turn", :repeat, [0]),
+      "Of the intervals that come up in generations 2 to 3, others win all that it fits.",
+    ),
+    (2, skip, broad, "The shortest note leaves it nothing to decorate. It would be used at 1/4."),
+    (1, skip, broad, "The shortest note leaves it nothing to decorate. It would be used at 1/4."),
+    (
+      8,
+      ranged(broad, 5),
+      broad,
+      "The shortest note leaves it nothing to decorate in generations 5 to the end. It would be used at 1/32.",
+    ),
+    (
+      8,
+      ranged(broad, 8),
+      broad,
+      "The notes that it wins in generations 8 to the end are already too quick to have room for it.",
+    ),
+    (
+      8,
+      ranged(broad, 2, last: 3),
+      ranged(broad, 2, last: 3),
+      "Other ornaments win every interval that it fits in generations 2 to 3.",
+    ),
+    (
+      8,
+      ranged(named("Idle", :repeat, [none]), 4),
+      broad,
+      "It only holds, so its intervals stay plain.",
+    ),
+  )
+  tab = open_tab(link_to(six_cs(division, [rival, idle])))
+  tab.click(css(".ornaments li:nth-child(2) button"))
+  expect tab.texts(css(".unused")) == [note]
 }
