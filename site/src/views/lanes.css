@@ -1,7 +1,8 @@
 .sides { display: flex; gap: 2px; padding: 2px; border-radius: 8px; background: var(--well) }
 .sides button { flex: 1; padding: 0.2rem 0; border-radius: 6px; color: var(--gold); text-align: center }
 
-.story { margin-top: -0.25rem; overflow-wrap: anywhere }
+/* It has room for two lines, so that the lanes stay still as the music goes round. */
+.story { min-height: 2lh; margin-top: -0.25rem; overflow-wrap: anywhere; text-wrap: balance }
 
 ol { display: grid; gap: 0.3rem; margin: 0; padding: 0; list-style: none }
 li { margin: 0 }
