@@ -19,7 +19,8 @@ pub fn six_cs(division: Division, ornaments: List<Ornament>) -> Design {
   Design { melody: [0, 0, 0, 0, 0, 0], ornaments, scale: :major, division }
 }
 
-// A generated design often grows little. This one has a catch-all and three rivals, all switched on.
+// A generated design often grows little. This one has a catch-all and three rivals, all switched
+// on.
 pub fn busy(seed: Int, ranges: [Range; 4], division: Division) -> Design {
   var design = Design { ..surprise(seed), division }
   for at, range in ranges { design.ornaments[at].range = Flat(range) }
@@ -48,5 +49,8 @@ pub const lift_and_run = Design {
 
 // Turn never has room, and keeps Flick out until it has had its last generation.
 pub fn turn_until(last: Bound?) -> Design {
-  six_cs(2, [ranged(named("Turn", :repeat, [1, 0, -1]), 1, last: last), named("Flick", :anything, [3])])
+  six_cs(2, [
+    ranged(named("Turn", :repeat, [1, 0, -1]), 1, last: last),
+    named("Flick", :anything, [3]),
+  ])
 }

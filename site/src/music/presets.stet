@@ -1,7 +1,9 @@
 // Snowflakes to start from.
+import format { Flat }
 import ./design { Design }
 import ./ornament { Drawing, Ornament, Tint }
 import ./pattern { Direction, Kind, Pattern }
+import ./range { Range }
 
 fn rule(
   name: Str,
@@ -9,8 +11,9 @@ fn rule(
   kind: Kind,
   drawing: Drawing,
   going: Direction = :either,
+  range: Range = Range {},
 ) -> Ornament {
-  Ornament { name, tint, drawing, pattern: Pattern { kind, direction: going } }
+  Ornament { name, tint, drawing, pattern: Pattern { kind, direction: going }, range: Flat(range) }
 }
 
 // The first six notes of "Twinkle, Twinkle, Little Star".
@@ -85,6 +88,20 @@ const diamond_dust = Design {
   slow_note: 64,
 }
 
+// Each instrument has a figure of its own, from broad arches in the harp to trills in the glitter.
+const aurora = Design {
+  melody: [0, 2, 4, 5, 3, 1],
+  ornaments: [
+    rule("Arch", :mint, :anything, [4, 6], range: Range { last: 1 }),
+    rule("Sway", :violet, :anything, [2, 1], range: Range { first: 2, last: 2 }),
+    rule("Glide", :ice, :anything, [1], range: Range { first: 3, last: 3 }),
+    rule("Trill", :rose, :step, [1, 0, 1], range: Range { first: 4 }),
+  ],
+  scale: :lydian,
+  division: 96,
+  slow_note: 60,
+}
+
 pub table Preset | title: Str    | design: Design {
   star           | "Little Star" | little_star
   frost          | "First Frost" | first_frost
@@ -92,4 +109,5 @@ pub table Preset | title: Str    | design: Design {
   frond          | "Fern"        | fern
   sleigh         | "Sleigh Ride" | sleigh_ride
   dust           | "Diamonds"    | diamond_dust
+  lights         | "Aurora"      | aurora
 }

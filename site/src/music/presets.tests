@@ -14,7 +14,19 @@ fn fingerprint(design: Design) -> Text {
   codec.hex(sha256(notes.join(" "))[..4])
 }
 
-test "the presets have the notes that they've always had" {
-  expect Preset.all.map(it => fingerprint(it.design))
+test "the first six presets have the notes that they've always had" {
+  expect Preset.all[..6].map(it => fingerprint(it.design))
     == ["93ca84a4", "1330a362", "3416d830", "7897f2b4", "8e3867af", "bf22252a"]
+}
+
+test "Aurora has broad arches in the harp, and trills at the top" {
+  generations = aurora.generations()
+  expect generations.size == 5
+  expect generations[1].notes[..4].map(it => it.pitch) == [0, 4, 6, 2]
+  expect generations[4].notes[..4].map(it => it.pitch) == [0, 1, 0, 1]
+
+  // Each ornament is used in just one generation.
+  for index in 0..4 {
+    expect times_used(generations[index..index + 2], index) == times_used(generations, index)
+  }
 }
