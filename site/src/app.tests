@@ -16,6 +16,7 @@ test "the shortcuts do what the help says" {
   expect melody(tab).starts_with("D4")
   tab.press("?")
   expect tab.is_visible(role(:dialog, "How it works"))
+  expect tab.has_text(role(:dialog, "How it works"), "the range with fewer generations wins")
   tab.click("Close")
   expect not tab.is_visible(role(:dialog, "How it works"))
 }

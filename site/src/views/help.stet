@@ -47,20 +47,29 @@ pub view Help() {
           "when the tune falls."
         </li>
         <li>
+          <strong>"Give each its generations. "</strong>
+          "An ornament acts from its first generation to its last, or to the end, and elsewhere "
+          "it's as if switched off. Acting in generation 2 means decorating the line before it to "
+          "make generation 2. Aurora has broad figures low and trills high."
+        </li>
+        <li>
           <strong>"The most specific match wins. "</strong>
           "Size counts first: a repeated note, a step, a skip or a wide leap, then a leap, and "
-          "last any interval. For the same size, up or down alone beats “up or down”. A tie goes "
-          "to the first in the list."
+          "last any interval. For the same size, up or down alone beats “up or down”. Next, the "
+          "range with fewer generations wins: one that runs to the end has more than any that "
+          "doesn't, and of two such, the later start wins. A tie goes to the first in the list. "
+          "If the winner has no room, the note stays plain in that generation."
         </li>
         <li>
           <strong>"Let it grow. "</strong>
           "The new notes make new intervals, which are decorated in turn, down to the shortest "
-          "note. No note ever moves: it only gives up some of its time."
+          "note. No note ever moves: it only gives up some of its time. A generation that adds no "
+          "note is left out, and later ones keep their numbers and instruments."
         </li>
         <li>
           <strong>"Read the snowflake. "</strong>
           "Each crystal is an ornament and its mirror image. Time runs from root to tip, and "
-          "pitch sets the width. Its branches are the next generation."
+          "pitch sets the width. Its branches decorate its notes in later generations."
         </li>
       </ol>
       <shortcuts.Sheet commands={commands}/>
