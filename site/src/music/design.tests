@@ -206,7 +206,7 @@ fn Length.divide(self, beats: Int, from: Int, to: Int) -> List<Length> {
   }
 
   plain = Note { pitch: 0, start: 0, end: @ticks }
-  notes = spell_out(plain, 0, [rule(:anything, :either, drawing)], 0)
+  notes = spell_out(plain, 0, rule(:anything, :either, drawing), 0)
   shares = [from, to - from, beats - to].filter(it => it > 0)
   List.filled_by(shares.size, at => {
     (above, below) = (@above * shares[at], @below * beats)

@@ -14,18 +14,16 @@ spec fn struck(plain: Note, interval: Int, ornament: Ornament, beat: Int) -> [(I
 }
 
 // The notes that an ornament puts in the place of `plain`, which is `interval` from the next note.
-pub fn spell_out(plain: Note, interval: Int, ornaments: [Ornament], index: Int) -> List<Note> {
-  require 0 <= index < ornaments.size
+// `index` is the ornament's position in its list.
+pub fn spell_out(plain: Note, interval: Int, chosen: Ornament, index: Int) -> List<Note> {
   claim fills(result, plain.start, plain.end)
   claim result[0].pitch == plain.pitch
   claim every made in result { made.ornament == index }
 
   // The beats divide the span evenly, and just those that aren't held start a note.
   claim result.map(made => (made.pitch, made.start))
-    == range_list(0, ornaments[index].drawing.size + 1)
-      .flat_map(it => struck(plain, interval, ornaments[index], it))
+    == range_list(0, chosen.drawing.size + 1).flat_map(it => struck(plain, interval, chosen, it))
 
-  chosen = ornaments[index]
   var notes = List<Note>(), pitch = plain.pitch, start = plain.start
   for beat in 1..chosen.beats() {
     invariant notes.map(made => (made.pitch, made.start)) + [(pitch, start)]
@@ -60,7 +58,7 @@ pub fn decorate(
 
   // The winner is always used if there's room for it, and in every other case the note stays plain.
   claim if choose(ornaments, interval, generation) is some(index) {
-    figure = spell_out(plain, interval, ornaments, index)
+    figure = spell_out(plain, interval, ornaments[index], index)
     is_used = figure.size > 1 and are_at_least(figure, shortest)
     if is_used { result == figure } else { result == [plain] }
   } else {
@@ -68,7 +66,7 @@ pub fn decorate(
   }
 
   winner = choose(ornaments, interval, generation) else return [plain]
-  notes = spell_out(plain, interval, ornaments, winner)
+  notes = spell_out(plain, interval, ornaments[winner], winner)
   if notes.size > 1 and notes.all(made => made.length() >= shortest) { notes } else { [plain] }
 }
 
@@ -89,6 +87,14 @@ pub fn next_generation(
   claim keeps(result, line)
   claim result.size > line.size or result == line
 
+  // No note is made by an ornament that's outside its range.
+  claim every made in result {
+    line.has(made)
+      or (made.ornament is some(index)
+        and ornaments.get(index) is some(maker)
+        and maker.acts_in(number))
+  }
+
   var notes = List<Note>()
   for at, plain in line {
     invariant if at == 0 { notes.is_empty() } else { fills(notes, start, line[at - 1].end) }
@@ -97,6 +103,47 @@ pub fn next_generation(
   }
 
   notes
+}
+
+// A generation depends only on the ornaments that act in it, and not on its number.
+proof fn same_rules_same_line(
+  line: [Note],
+  ornaments: [Ornament],
+  number: Int,
+  others: [Ornament],
+  other_number: Int,
+  shortest: Int,
+) {
+  require line.size > 0
+    and fills(line, line[0].start, line[line.size - 1].end)
+    and are_at_least(line, shortest)
+  require others.size == ornaments.size
+  require every at, ornament in ornaments {
+    if ornament.acts_in(number) {
+      others[at] == ornament and ornament.acts_in(other_number)
+    } else {
+      not others[at].acts_in(other_number)
+    }
+  }
+
+  claim next_generation(line, ornaments, number, shortest)
+    == next_generation(line, others, other_number, shortest)
+
+  prove every at in 0..line.size {
+    interval = interval_after(line, at)
+    decorate(line[at], interval, ornaments, number, shortest)
+      == decorate(line[at], interval, others, other_number, shortest)
+  } by {
+    spec interval = interval_after(line, at)
+    prove choose(ornaments, interval, number) == choose(others, interval, other_number)
+  }
+
+  flat_map_same(
+    range_list(0, line.size),
+    at => decorate(line[at], interval_after(line, at), ornaments, number, shortest),
+    range_list(0, line.size),
+    at => decorate(line[at], interval_after(line, at), others, other_number, shortest),
+  )
 }
 
 // The melody and each generation that grows from it, apart from those that add no note. There's no
@@ -126,11 +173,19 @@ pub fn grow(melody: [Note], ornaments: [Ornament], shortest: Int) -> List<Genera
     }
   }
 
-  // No later generation, however late, has anything left to decorate.
+  // No later generation has anything left to decorate, either while ranges start and stop or ever
+  // after.
+  claim if result.last() is some(finest) {
+    every number in finest.number + 1..max(finest.number + 1, steady_from(ornaments)) + 1 {
+      next_generation(finest.notes, ornaments, number, shortest) == finest.notes
+    }
+  }
+
   claim if result.last() is some(finest) {
     every number: Int {
-      if number > finest.number {
-        next_generation(finest.notes, ornaments, number, shortest) == finest.notes
+      if number > finest.number
+          and next_generation(finest.notes, ornaments, number, shortest) returns next {
+        next == finest.notes
       }
     }
   }
@@ -141,6 +196,14 @@ pub fn grow(melody: [Note], ornaments: [Ornament], shortest: Int) -> List<Genera
   loop {
     decreases end - start - line.size + max(steady - number, 0)
 
+    invariant number >= 0 and generations.size > 0
+    invariant generations[generations.size - 1].notes == line
+    invariant generations[generations.size - 1].number <= number
+    invariant keeps(line, melody)
+    invariant every skipped in generations[generations.size - 1].number + 1..number + 1 {
+      next_generation(line, ornaments, skipped, shortest) == line
+    }
+
     number += 1
     next = next_generation(line, ornaments, number, shortest)
     proof room_is_limited(next, start, end, shortest)
@@ -148,8 +211,79 @@ pub fn grow(melody: [Note], ornaments: [Ornament], shortest: Int) -> List<Genera
       generations.push(Generation { number, notes: next })
       line = next
     } else if number >= steady {
+      prove every later: Int {
+        if later > number and next_generation(line, ornaments, later, shortest) returns same {
+          same == line
+        }
+      } by {
+        if later > number {
+          same_rules_same_line(line, ornaments, number, ornaments, later, shortest)
+        }
+      }
+
       return generations
     }
+  }
+}
+
+// Two lists of ornaments differ only in some that are switched off or start at `first` or later.
+spec fn agree_before(ornaments: [Ornament], others: [Ornament], first: Int) -> Bool {
+  others.size == ornaments.size and every at, own in ornaments {
+    other = others[at]
+    own == other
+      or ((not own.is_on or own.range.value.first >= first)
+        and (not other.is_on or other.range.value.first >= first))
+  }
+}
+
+// The generations before an ornament's first are the same however it's changed, and if it's
+// switched off. The two lists can swap places, so neither grows a generation that the other lacks.
+pub proof fn earlier_are_untouched(
+  melody: [Note],
+  ornaments: [Ornament],
+  others: [Ornament],
+  shortest: Int,
+  first: Int,
+  place: Size,
+) {
+  require melody.size > 0 and shortest > 0
+  require fills(melody, melody[0].start, melody[melody.size - 1].end)
+    and are_at_least(melody, shortest)
+  require agree_before(ornaments, others, first)
+
+  spec grown = grow(melody, ornaments, shortest)
+  spec regrown = grow(melody, others, shortest)
+
+  require place < grown.size and grown[place].number < first
+
+  claim place < regrown.size and regrown[place] == grown[place]
+
+  if place > 0 {
+    earlier_are_untouched(melody, ornaments, others, shortest, first, place - 1)
+    spec line = grown[place - 1].notes
+    same_rules_same_line(
+      line,
+      ornaments,
+      grown[place].number,
+      others,
+      grown[place].number,
+      shortest,
+    )
+
+    // If the other list had stopped growing, it would have passed over this generation.
+    spec tried = min(grown[place].number, max(grown[place - 1].number + 1, steady_from(others)))
+    same_rules_same_line(line, ornaments, grown[place].number, others, tried, shortest)
+    prove place < regrown.size
+    prove regrown[place].number <= grown[place].number
+    same_rules_same_line(
+      line,
+      ornaments,
+      regrown[place].number,
+      others,
+      regrown[place].number,
+      shortest,
+    )
+    prove regrown[place].number == grown[place].number
   }
 }
 

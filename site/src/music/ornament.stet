@@ -47,8 +47,11 @@ pub fn Ornament.title(self) -> Text {
 
 pub fn Ornament.beats(self) -> Int { @drawing.size + 1 }
 
+// Outside its range, it's as if it were switched off.
+pub fn Ornament.acts_in(self, generation: Int) -> Bool { @is_on and @range.value.has(generation) }
+
 pub fn Ornament.matches(self, interval: Int, generation: Int) -> Bool {
-  @is_on and @pattern.fits(interval) and @range.value.has(generation)
+  @acts_in(generation) and @pattern.fits(interval)
 }
 
 // Whether it's more specific than a rival. Its range counts only if its pattern doesn't decide.
@@ -127,6 +130,35 @@ pub fn choose(ornaments: [Ornament], interval: Int, generation: Int) -> Int? {
   }
 
   best
+}
+
+// A rule that matches only some of what another does always beats it. The interval and the
+// generation that tell them apart may be huge.
+pub proof fn special_case_wins(
+  ornaments: [Ornament],
+  special: Int,
+  general: Int,
+  extra_interval: Int,
+  extra_generation: Int,
+) {
+  require 0 <= special < ornaments.size and 0 <= general < ornaments.size
+  require every interval in -7..8 {
+    every generation in 1..10 {
+      if ornaments[special].matches(interval, generation) {
+        ornaments[general].matches(interval, generation)
+      }
+    }
+  }
+
+  require ornaments[general].matches(extra_interval, extra_generation)
+  require not ornaments[special].matches(extra_interval, extra_generation)
+  claim every interval: Int {
+    every generation: Int {
+      if ornaments[special].matches(interval, generation) {
+        choose(ornaments, interval, generation) != general
+      }
+    }
+  }
 }
 
 // From this generation on, each interval has the same winner in all of them.

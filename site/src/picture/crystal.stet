@@ -165,7 +165,7 @@ pub fn Sprout.facets(self) -> Text {
 // An SVG path of the crystal that an ornament makes by itself, lying along x from 0 to 100.
 pub fn emblem(ornament: Ornament) -> Text {
   plain = Note { pitch: 0, start: 0, end: slow_note_ticks }
-  notes = spell_out(plain, ornament.pattern.kind.sample, [ornament], 0)
+  notes = spell_out(plain, ornament.pattern.kind.sample, ornament, 0)
   bud = Bud { root: Point { x: 0.0, y: 0.0 }, ground: toward(tau / 4.0), angle: 0.0, length: 100.0 }
   bud.outline(profile_of(notes, false))
 }
