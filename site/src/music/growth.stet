@@ -26,6 +26,7 @@ pub fn spell_out(plain: Note, interval: Int, chosen: Ornament, index: Int) -> Li
 
   var notes = List<Note>(), pitch = plain.pitch, start = plain.start
   for beat in 1..chosen.beats() {
+    // The notes so far, with the one that's still being held, are those of the beats so far.
     invariant notes.map(made => (made.pitch, made.start)) + [(pitch, start)]
       == range_list(0, beat).flat_map(it => struck(plain, interval, chosen, it))
 
@@ -196,7 +197,6 @@ pub fn grow(melody: [Note], ornaments: [Ornament], shortest: Int) -> List<Genera
   loop {
     decreases end - start - line.size + max(steady - number, 0)
 
-    invariant number >= 0 and generations.size > 0
     invariant generations[generations.size - 1].notes == line
     invariant generations[generations.size - 1].number <= number
     invariant keeps(line, melody)
@@ -261,20 +261,10 @@ pub proof fn earlier_are_untouched(
   if place > 0 {
     earlier_are_untouched(melody, ornaments, others, shortest, first, place - 1)
     spec line = grown[place - 1].notes
-    same_rules_same_line(
-      line,
-      ornaments,
-      grown[place].number,
-      others,
-      grown[place].number,
-      shortest,
-    )
 
     // If the other list had stopped growing, it would have passed over this generation.
     spec tried = min(grown[place].number, max(grown[place - 1].number + 1, steady_from(others)))
     same_rules_same_line(line, ornaments, grown[place].number, others, tried, shortest)
-    prove place < regrown.size
-    prove regrown[place].number <= grown[place].number
     same_rules_same_line(
       line,
       ornaments,
@@ -283,7 +273,6 @@ pub proof fn earlier_are_untouched(
       regrown[place].number,
       shortest,
     )
-    prove regrown[place].number == grown[place].number
   }
 }
 
