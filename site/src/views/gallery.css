@@ -4,7 +4,7 @@ button {
   display: grid;
   gap: 2px;
   justify-items: center;
-  width: 4.4rem;
+  width: 4.35rem;
   padding: 0.3rem 0 0.2rem;
   border-radius: 10px;
   color: #a3b4d6;
