@@ -14,8 +14,8 @@ It's written in Stet, whose pages are experimental, and it has been tried only i
 - **Hear it grow** starts from the bare hexagon, and adds a generation at each corner. The button in the middle plays and pauses.
 - **Drag a gold note** up or down to change the melody.
 - **Pick an ornament, say what it's for, and draw it.** Tap a note to rub it out, and the one before it is held. A drawing is stretched to fit the interval, and turned over if that falls.
-- **Give an ornament its own generations:** a first, from 1 to 8, and a last, from its first to 8 or the end. Acting in generation 2 means decorating the line before it to make generation 2. The default is 1 to the end, and the list shows any other range. Moving one end past the other takes the other along, in one step for Undo.
-- **The strip of winners** shows who wins each interval in one generation, which you can choose. Picking an ornament, or changing its range, shows its first. The line above the lanes names the ornament that first decorates the slow note, and the generation, or says why none does.
+- **Give an ornament its own generations:** a first, from 1 to 8, and a last, from its first to 8 or the end. Acting in generation 2 means decorating the line before it to make generation 2. Outside its range it's as if switched off. The default is 1 to the end, and the list shows any other range. Moving one end past the other takes the other along, in one step for Undo. The preset Aurora has a different figure in each generation.
+- **The strip of winners** shows who wins each interval in one generation, which you can choose. All from 9 on have the same winners, so they're one choice. Picking an ornament, or changing its range, shows its first. The line above the lanes names the ornament that first decorates the slow note, and the generation, or says why none does.
 - **Shortest note** sets how far the decoration goes, as a fraction of a slow note. Each generation can be muted or heard solo.
 - **A crystal** is an ornament and its mirror image: time runs from root to tip, and pitch sets the width. A note that stays plain and is decorated later sprouts its crystal where, and as large as, it would have earlier. Crystals that are too small to see aren't drawn, but are played.
 - **Copy link** shares a snowflake, and **Save** gives it as WAV, MIDI or SVG. As a link is opened, each name is cut to its first 20 characters (Unicode code points). Names that are already stored stay whole. A link with an impossible range is refused. Links and saves from before there were ranges open with the default.
@@ -31,29 +31,32 @@ These are proved of the notes that the page works out, for any melody and any or
 3. **The most specific matching rule wins.** That's decided in each generation. A rule matches if it's switched on, the generation is in its range, and the interval has its size and direction: a step is 1 note of the scale, a skip 2, a leap 3 or more, and a wide leap 5 or more. Size counts first, then direction, and then range. A repeated note, a step, a skip and a wide leap are the most specific sizes, then a leap, and last any interval. For the same size, up or down alone beats "up or down". Next, the range with fewer generations wins. One that runs to the end has more than any that doesn't, and of two such, the later start wins. A tie goes to the first in the list, and a rule that's a special case of another always beats it.
 4. **Decoration stops at the chosen shortest note.** No note is shorter. It doesn't stop early, either: the winner is used whenever there's room for it. If there's no winner, or no room for it, the note stays plain in that generation, and no other rule stands in.
 5. **Growing always ends, and never while a later generation could add a note.** A generation that adds no note is left out, and later ones keep their numbers. So each has more notes than the one before, and none has more than 768.
-6. **An ornament acts only in its own generations.** Those before its first are exactly as they'd be without it.
+6. **An ornament acts only in its own generations.** Those before its first are exactly as they'd be with it switched off, however it's drawn. That deleting it gives the same notes too is only tested.
 
 ### Where the proofs stop
 
 On the way from those notes to the ear, three more things are proved.
 
-- **The synthesizer holds the right notes.** Each time that it consults its score, every generation that should be playing holds the note that's due, in the score's scale and with its Octaves setting, and no other holds any. No note is held over a jump. That it consults the score often enough, which generations have joined by then, what time it is, and turning a held note into sound are only tested.
+- **The synthesizer holds the right notes.** Each time that it consults its score, every generation that should be playing holds the note that's due, in the score's scale and with its Octaves setting, and no other holds any. No note is held over a jump. That it consults the score often enough, which corner each generation joins at, what time it is, and turning a held note into sound are only tested.
 - **Every scale starts on middle C, rises with each step, and repeats at the octave.** Which notes it has is only tested.
 - **The MIDI channel that's chosen for a generation is never the drums',** and no other generation has it on the same MIDI port. Writing the channel and the port to the file is only tested.
 
 Of the list behind **Yours**, it's proved that an edit takes away no other snowflake, however many there are, and that a deletion takes away just one, which is the one that it's given. It's proved too that the page never makes that deletion without a yes to a question. That it tells the list of each edit, asks about the right snowflake, changes the list in no other way, and stores the result is only tested.
 
+It's proved that moving one end of a range puts it where it was asked for, and moves the other only as far as it must. That the editor does so in one step for Undo is only tested.
+
 It's proved that a link is never read as having a name of over 20 characters. That those are its first 20, and that all else comes through, is only tested.
 
-The proofs are about calls that return. That nothing panics on the way is only tested. They also rely on a design's limits, such as six notes and at most six beats, which are checked at run time as a link or a save is read.
+The proofs are about calls that return. That nothing panics on the way is only tested. They also rely on a design's limits, such as six notes, at most six beats and a range that's possible, which are checked at run time as a link or a save is read.
 
 ## Other rules
 
 - **Octaves starts on, and the doubling may be louder than the written pitch.** It doubles a generation one or two octaves away, as an organ stop does, so that there's a bass and a top line though no note moves. The written pitch still sounds. Switch it off to hear only the written pitches, which are also what the MIDI file has.
-- **A generation that's left out** has no lane, sound, MIDI track or share of loudness. An instrument, a MIDI channel, a mute and a solo each go with a generation's number. Hear it grow doesn't wait for one that's left out: the next that exists joins at the next corner.
+- **A generation that's left out** has no lane, sound, MIDI track or share of loudness. An instrument, a MIDI channel, a mute and a solo each go with a generation's number, and wait for it while it's left out. Hear it grow doesn't wait for one that's left out: the next that exists joins at the next corner.
 - **The note on an unused ornament blames the shortest note** only if one of the shorter choices would get it used.
 - **Generations that share an instrument share its loudness.** If n of them are switched on, each strikes its notes at 1/√n, even while the others are still to join.
-- **A note beyond hearing is silent, and one beyond MIDI's range is a rest.** Neither is folded back. Ornaments that climb can reach 65 steps above middle C, though no preset does.
+- **A note beyond hearing is silent, and one beyond MIDI's range is a rest.** Neither is folded back. Ornaments that climb can reach 65 steps or more above middle C, though no preset does.
+- **A crystal's weight goes by how deep it is,** and not by its generation. So does a thumbnail, which shows the arms and their branches, however late they sprout.
 - **Snowflakes that are exactly alike count as copies of one.** So editing a preset or a link that's just like an entry in Yours replaces that entry. Deleting one copy leaves the others.
 - **Back leaves a link's snowflake on show.** Undo or Yours goes back to your own.
 - **In a MIDI file, generations 15 and up each have a port of their own.** In a player that ignores ports, 0 to 13 still have their own channels, but the rest can cut each other's notes short.
@@ -65,9 +68,11 @@ The proofs are about calls that return. That nothing panics on the way is only t
 - That the page sends the synthesizer those very notes, after an edit, an Undo or a mute, and that the picture keeps in step with the sound.
 - The sound, by measuring the frequencies in the synthesizer's samples: every scale, each instrument's octave with Octaves on and off, and generations that join, play together, share an instrument's loudness and are muted. One script does the same for a few notes from the built page's audio thread. Nobody has judged it by ear.
 - The three kinds of file. MIDI files of generated designs are read back note by note, by a reader that shares no code with the writer.
+- The line above the lanes, and the note on an unused ornament, which is compared with growing the snowflake at each shorter choice. One script times that note on the built page.
+- That links and saves from before there were ranges give the same MIDI file and picture as they did, as do the first six presets. The default range isn't written, so they need no more room than they did.
 - The picture, the lanes, the controls, Undo, saving and links. One script edits a link on the built page in a folder.
 - That Yours is the same in every tab, and what happens when there's no room. One script times the built page with 300 snowflakes, and then fills the browser's storage. A browser has no lock on that storage, so if two tabs save within a few milliseconds, one change can be lost.
-- That a new ornament wins some interval, and that the presets' notes haven't changed.
+- That a new ornament wins some interval in every generation, and that the first six presets' notes haven't changed.
 
 ## The code
 
