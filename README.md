@@ -17,8 +17,9 @@ It's written in Stet, whose pages are experimental, and it has been tried only i
 - **Give an ornament its own generations:** a first, from 1 to 8, and a last, from its first to 8 or the end. Acting in generation 2 means decorating the line before it to make generation 2. Outside its range it's as if switched off. The default is 1 to the end, and the list shows any other range. Moving one end past the other takes the other along, in one step for Undo. The preset Aurora has a different figure in each generation.
 - **The strip of winners** shows who wins each interval in one generation, which you can choose. All from 9 on have the same winners, so they're one choice. Picking an ornament, or changing its range, shows its first. The line above the lanes names the ornament that first decorates the slow note, and the generation, or says why none does.
 - **Shortest note** sets how far the decoration goes, as a fraction of a slow note. Each generation can be muted or heard solo.
+- **Swing** makes every ornament's beats go in pairs, long and then short (rule 7). It's in the sound, the lanes, the crystals and their sparks, thumbnails, all three saved files and an ornament's Hear button. The drawing pad and the little crystals in the list stay even. If you switch it while the music plays, you hear the change at once, from the same place in the loop. It's part of the snowflake, so it goes into links and Yours, and switching it is one step for Undo. It's off in the presets and in Surprise me.
 - **A crystal** is an ornament and its mirror image: time runs from root to tip, and pitch sets the width. A note that stays plain and is decorated later sprouts its crystal where, and as large as, it would have earlier. Crystals that are too small to see aren't drawn, but are played.
-- **Copy link** shares a snowflake, and **Save** gives it as WAV, MIDI or SVG. As a link is opened, each name is cut to its first 20 characters (Unicode code points). Names that are already stored stay whole. A link with an impossible range is refused. Links and saves from before there were ranges open with the default.
+- **Copy link** shares a snowflake, and **Save** gives it as WAV, MIDI or SVG. As a link is opened, each name is cut to its first 20 characters (Unicode code points). Names that are already stored stay whole. A link is refused if it has an impossible range, or if Swing is neither on nor off. Links and saves from before there were ranges open with the default, and those from before there was Swing open with it off.
 - **Yours** has every snowflake that you edited in this browser, each as you left it. Editing one replaces its entry. One leaves only when you delete it, by the bin beside it, and confirm. It then goes from every tab. If it's on show it stays there, and comes back to Yours only if you change it, as Undo can. The page opens on the snowflake that you edited or picked last, even if that has been deleted.
 - **If the browser can't store any more,** the page says so, and drops nothing. Yours lists only what's stored. The changes to the snowflake on show are tried again at each edit, and when you delete a snowflake in that tab. The warning stays until they fit, or you open another snowflake or reload.
 
@@ -27,11 +28,12 @@ It's written in Stet, whose pages are experimental, and it has been tried only i
 These are proved of the notes that the page works out, for any melody and any ornaments. Time is counted in ticks, of which a slow note has 96 × 60⁶.
 
 1. **Every original note keeps its pitch and starting time in all generations.** Each generation keeps those of the one before it, too.
-2. **An ornament fills exactly the span that it replaces,** so every generation fills the whole loop, with no gap or overlap. Its beats divide that span evenly, to within a tick, and each beat that isn't held starts a note. On the interval that it was drawn for, its pitches are as drawn. On any other, each moves by its share of the difference, to within less than a step, and they're turned over for a fall.
+2. **An ornament fills exactly the span that it replaces,** so every generation fills the whole loop, with no gap or overlap. With Swing off, its beats divide that span evenly, to within a tick. Each beat that isn't held starts a note. On the interval that it was drawn for, its pitches are as drawn. On any other, each moves by its share of the difference, to within less than a step, and they're turned over for a fall.
 3. **The most specific matching rule wins.** That's decided in each generation. A rule matches if it's switched on, the generation is in its range, and the interval has its size and direction: a step is 1 note of the scale, a skip 2, a leap 3 or more, and a wide leap 5 or more. Size counts first, then direction, and then range. A repeated note, a step, a skip and a wide leap are the most specific sizes, then a leap, and last any interval. For the same size, up or down alone beats "up or down". Next, the range with fewer generations wins. One that runs to the end has more than any that doesn't, and of two such, the later start wins. A tie goes to the first in the list, and a rule that's a special case of another always beats it.
 4. **Decoration stops at the chosen shortest note.** No note is shorter. It doesn't stop early, either: the winner is used whenever there's room for it. If there's no winner, or no room for it, the note stays plain in that generation, and no other rule stands in.
 5. **Growing always ends, and never while a later generation could add a note.** A generation that adds no note is left out, and later ones keep their numbers. So each has more notes than the one before, and none has more than 768.
 6. **An ornament acts only in its own generations.** Those before its first are exactly as they'd be with it switched off, however it's drawn. That deleting it gives the same notes too is only tested.
+7. **With Swing on, an ornament's beats go in pairs:** the first and second, the third and fourth, the fifth and sixth. The first of a pair takes two thirds of the pair's time, and the second one third, to within a tick. A last beat with no partner keeps its length. A held beat still belongs to the note before it, and the ornament's pitches are the same as without Swing. It applies in every generation, so a figure on a swung note swings within that note.
 
 ### Where the proofs stop
 
@@ -52,6 +54,8 @@ The proofs are about calls that return. That nothing panics on the way is only t
 ## Other rules
 
 - **Octaves starts on, and the doubling may be louder than the written pitch.** It doubles a generation one or two octaves away, as an organ stop does, so that there's a bass and a top line though no note moves. The written pitch still sounds. Switch it off to hear only the written pitches, which are also what the MIDI file has.
+- **The shortest note goes by swung lengths.** With Swing on, a short note may have no room for an ornament that it had before, and a long one may have room for more. So switching it can change how many notes and generations there are.
+- **A tab that's still running an older page may drop settings that it doesn't know,** such as ranges and Swing, from all of Yours when it next saves. So may going back to an older version of the page.
 - **A generation that's left out** has no lane, sound, MIDI track or share of loudness. An instrument, a MIDI channel, a mute and a solo each go with a generation's number, and wait for it while it's left out. Hear it grow doesn't wait for one that's left out: the next that exists joins at the next corner.
 - **The note on an unused ornament blames the shortest note** only if one of the shorter choices would get it used.
 - **Generations that share an instrument share its loudness.** If n of them are switched on, each strikes its notes at 1/√n, even while the others are still to join.
