@@ -14,9 +14,9 @@ fn fingerprint(design: Design) -> Text {
   codec.hex(sha256(notes.join(" "))[..4])
 }
 
-test "the first six presets have the notes that they've always had" {
-  expect Preset.all[..6].map(it => fingerprint(it.design))
-    == ["93ca84a4", "1330a362", "3416d830", "7897f2b4", "8e3867af", "bf22252a"]
+test "the presets have the notes that they've always had" {
+  expect Preset.all.map(it => fingerprint(it.design))
+    == ["93ca84a4", "1330a362", "3416d830", "7897f2b4", "8e3867af", "bf22252a", "0a604318"]
 }
 
 test "Aurora has broad arches in the harp, and trills at the top" {

@@ -114,7 +114,7 @@ fn fingerprints(tab: BrowserTab) -> Text {
   tab.downloads().map(it => codec.hex(sha256(it.body)[..4])).join(" ")
 }
 
-test "the first six presets give the MIDI files and pictures that they always have" {
+test "the presets give the MIDI files and pictures that they always have" {
   (title, files) = each(
     ("Little Star", "b6b43299 2deeb291"),
     ("First Frost", "3f353229 297d5d6d"),
@@ -122,6 +122,7 @@ test "the first six presets give the MIDI files and pictures that they always ha
     ("Fern", "cd8e25f9 c62a7562"),
     ("Sleigh Ride", "a1670c5d 3d491b95"),
     ("Diamonds", "0c62a32c 0664ed92"),
+    ("Aurora", "368c9582 b0b10176"),
   )
   tab = open_tab("/")
   tab.click(title)
@@ -140,19 +141,27 @@ const old_deep = `{"melody":[0,0,3,3,4,4],"ornaments":[{"name":"Deep","pattern":
   + `"direction":"either"},"drawing":[null,null,null,null,1],"tint":"ice","is_on":true}],`
   + `"scale":"major","division":128,"slow_note":40}`
 
-test "a link and a list from before there were ranges give the files that they did" {
+// The page wrote this one after it had ranges, and before it had Swing.
+const old_ranged = `{"melody":[0,2,2,7,3,-1],"ornaments":[`
+  + `{"name":"Early","pattern":{"kind":"anything","direction":"either"},"drawing":[1,null,4,2],`
+  + `"tint":"lime","is_on":true,"last":2},{"name":"Late","pattern":{"kind":"anything",`
+  + `"direction":"either"},"drawing":[3,-1],"tint":"rose","is_on":true,"first":2,"last":5}],`
+  + `"scale":"minor","division":128,"slow_note":54}`
+
+test "a link and a list from before there were ranges or Swing give the files that they did" {
   (old_text, titles, files) = each(
     (old_mixed, "Off, Skip, Any", "d23021a3 8314127e"),
     (old_deep, "Deep", "0d226dab 1115d3f2"),
+    (old_ranged, "Early, Late", "c57ea188 eb51c294"),
   )
   linked = open_tab("/#" + codec.base64_url(old_text), browser: "friend")
   expect fingerprints(linked) == files
 
   tab = open_blank_tab()
-  tab.store(:local, "shelf", `{"designs":[` + old_mixed + "," + old_deep + "]}")
+  tab.store(:local, "shelf", `{"designs":[` + [old_mixed, old_deep, old_ranged].join(",") + "]}")
   tab.visit("/")
   tab.click("Yours")
-  expect tab.texts(css(".summary small")) == ["Deep", "Off, Skip, Any"]
+  expect tab.texts(css(".summary small")) == ["Early, Late", "Deep", "Off, Skip, Any"]
   tab.click(css(".summary small", text: titles))
   expect fingerprints(tab) == files
 
