@@ -1,10 +1,12 @@
 // All that a person chooses about a snowflake. It's what is saved, shared and undone.
+import format { Flat }
 import json { Json }
 import ./growth { Generation, grow }
 import ./note { Note, are_at_least, fills, room_is_limited, slow_note_ticks }
 import ./ornament { Ornament, Tint, choose, steady_from }
 import ./pattern { Direction, Kind, Pattern, compared_intervals }
 import ./scale { Scale }
+import ./swing { Feel }
 
 pub const corners = 6
 pub const lowest_pitch = -4
@@ -28,7 +30,13 @@ pub data Design is Json {
   division: Division = 64,
   // How long a slow note lasts, in tenths of a second.
   slow_note: Tenths = 40,
+  // It's flat, as an ornament's range is, so that a snowflake with no Swing is written as it was.
+  feel: Flat<Feel> = Flat(Feel {}),
 }
+
+pub fn Design.is_swung(self) -> Bool { @feel.value.swing }
+
+pub fn Design.set_swing(edit self, is_on: Bool) { @feel = Flat(Feel { swing: is_on }) }
 
 pub fn Design.slow_note_seconds(self) -> F64 { F64(@slow_note) / 10.0 }
 
@@ -61,8 +69,9 @@ pub fn Design.generations(self) -> List<Generation> {
     room_is_limited(generation.notes, 0, corners * slow_note_ticks, slow_note_ticks / 128)
   }
 
-  // This gives it the rest of what `grow` claims, for the design's own ornaments and shortest note.
-  claim result == grow(result[0].notes, @ornaments, slow_note_ticks / @division)
+  // This gives it the rest of what `grow` claims, for the design's own ornaments, shortest note and
+  // Swing.
+  claim result == grow(result[0].notes, @ornaments, slow_note_ticks / @division, @feel.value.swing)
 
   plain = List.filled_by(corners, corner => Note {
     pitch: @melody[corner],
@@ -70,7 +79,7 @@ pub fn Design.generations(self) -> List<Generation> {
     end: (corner + 1) * slow_note_ticks,
   })
 
-  grow(plain, @ornaments, slow_note_ticks / @division)
+  grow(plain, @ornaments, slow_note_ticks / @division, @is_swung())
 }
 
 // Adds a simple ornament with a name, a color and a pattern of its own, which wins some interval in

@@ -1,14 +1,37 @@
 import json
-import ./examples { busy, late_lilt, late_starter, lift_and_run, named, ranged, six_cs, turn_until }
+import ./examples {
+  busy, late_lilt, late_starter, lift_and_run, named, ranged, six_cs, six_long_cs, swung,
+  turn_until, two_lifts,
+}
 import ./growth { spell_out }
 import ./ornament { Drawing, Height, most_beats }
 import ./note { notes_between }
-import ./presets { little_star }
+import ./presets { Preset, little_star }
 import ./range { Range }
 
 // A slow model of the rules, which shares no code with them. It keeps time as exact fractions of a
 // slow note, where the real thing counts ticks.
 data ModelNote { pitch: Int, above: i128, below: i128 }
+
+// The fractions of deep generations wouldn't fit in any other terms.
+fn lowest_terms(above: i128, below: i128) -> (i128, i128) {
+  var common = above, rest = below
+  while rest != 0 { (common, rest) = (rest, common % rest) }
+  (above / common, below / common)
+}
+
+// Each beat starts with a share of 3. Swing then deals out each pair's time again.
+fn model_shares(beats: Int, is_swung: Bool) -> List<Int> {
+  var shares = List.filled(beats, 3)
+  for (first, second) in [(0, 1), (2, 3), (4, 5)] {
+    if not is_swung or second >= beats { break }
+    pair = shares[first] + shares[second]
+    shares[first] = pair * 2 / 3
+    shares[second] = pair / 3
+  }
+
+  shares
+}
 
 fn model_fits(ornament: Ornament, interval: Int) -> Bool {
   if ornament.pattern.kind == :repeat { return interval == 0 }
@@ -46,19 +69,22 @@ fn model_decorate(design: Design, plain: ModelNote, interval: Int) -> List<Model
   winner = model_winner(design.ornaments, interval) else return [plain]
 
   beats = winner.drawing.size + 1
-  one_beat = ModelNote { ..plain, below: plain.below * beats }
-  var notes: List<ModelNote> = [one_beat]
+  shares = model_shares(beats, design.feel.value.swing)
+  var pitches: List<Int> = [plain.pitch], lengths: List<Int> = [shares[0]]
   for beat in 1..beats {
     if winner.drawing[beat - 1] is some(drawn) {
       steps = drawn - winner.pattern.kind.sample * beat / beats + interval.abs() * beat / beats
-      notes.push(ModelNote {
-        ..one_beat,
-        pitch: plain.pitch + (if interval < 0 { -steps } else { steps }),
-      })
+      pitches.push(plain.pitch + (if interval < 0 { -steps } else { steps }))
+      lengths.push(shares[beat])
     } else {
-      notes[notes.size - 1].above += plain.above
+      lengths[lengths.size - 1] += shares[beat]
     }
   }
+
+  notes = List.filled_by(pitches.size, at => {
+    (above, below) = lowest_terms(plain.above * lengths[at], plain.below * shares.sum())
+    ModelNote { pitch: pitches[at], above, below }
+  })
 
   if notes.any(it => it.above * design.division < it.below) { [plain] } else { notes }
 }
@@ -99,7 +125,7 @@ fn expect_model(design: Design) {
 test "the generations are those of a slow model" (design: Design) { expect_model(design) }
 
 test "a busy design's generations are those of a slow model" (seed: Int, ranges: [Range; 4]) {
-  expect_model(busy(seed, ranges, 64))
+  for is_on in [false, true] { expect_model(swung(busy(seed, ranges, 64), is_on)) }
 }
 
 test "with no ranges, the generations are those of a slow model" (design: Design) {
@@ -174,6 +200,78 @@ test "a winner with no room keeps others out, but only in its own generations" {
   expect each_slow_note(turn_until(8)) == ["0: C4", "9: C4 E4"]
 }
 
+// The notes of each slow note in a generation, with the milliseconds into it at which they start.
+fn timed(design: Design, number: Int) -> Text {
+  notes = design.generations()[number].notes.map(note => {
+    share = F64(note.start % slow_note_ticks) / F64(slow_note_ticks)
+    milliseconds = share * design.slow_note_seconds() * 1000.0
+    "{design.scale.note_name(note.pitch)}@{milliseconds.to_fixed(0)}"
+  })
+
+  bars = notes.chunks(notes.size / corners).map(it => it.join(" "))
+  expect bars == List.filled(corners, bars[0])
+  bars[0]
+}
+
+test "Swing gives the first of two beats two thirds of their time" {
+  design = six_long_cs(ranged(named("Lift", :anything, [3]), 1, last: 1))
+  expect timed(design, 1) == "C4@0 E4@2700"
+  expect timed(swung(design), 1) == "C4@0 E4@3600"
+}
+
+test "a figure on a swung note swings within that note" {
+  expect timed(swung(two_lifts), 1) == "C4@0 E4@3600"
+  expect timed(swung(two_lifts), 2) == "C4@0 F4@2400 E4@3600 B3@4800"
+}
+
+fn swung_figure(drawing: Drawing) -> Text {
+  timed(swung(six_long_cs(ranged(named("", :repeat, drawing), 1, last: 1))), 1)
+}
+
+test "swung beats go in pairs, and a last one with no partner keeps its length" {
+  expect swung_figure([1, -1]) == "C4@0 D4@2400 B3@3600"
+  expect swung_figure([1, 0, -1]) == "C4@0 D4@1800 C4@2700 B3@4500"
+  expect swung_figure([1, 2, 1, -1]) == "C4@0 D4@1440 E4@2160 D4@3600 B3@4320"
+  expect swung_figure([1, 2, 3, 2, 1]) == "C4@0 D4@1200 E4@1800 F4@3000 E4@3600 D4@4800"
+}
+
+test "with Swing on, a held beat still belongs to the note before it" {
+  expect swung_figure([none, 2, 1]) == "C4@0 E4@2700 D4@4500"
+  expect swung_figure([1, none, -1]) == "C4@0 D4@1800 B3@4500"
+}
+
+test "Aurora without its Trill has the same pitches when it swings" {
+  var even = copy Preset.lights.design
+  even.ornaments[3].is_on = false
+  generations = swung(even).generations()
+  expect generations.map(it => it.notes.size) == [6, 18, 54, 108]
+  expect written(swung(even)) == written(even) and written(even, sides: 1)[1] == "1: C4 G4 B4"
+  expect generations[1].notes[..3].map(it => it.start)
+    == [0, slow_note_ticks * 4 / 9, slow_note_ticks * 2 / 3]
+}
+
+test "the shortest note goes by swung lengths" {
+  // The short note of a pair would be a third of a slow note.
+  lift = named("Lift", :anything, [3])
+  expect each_slow_note(six_cs(2, [lift])) == ["0: C4", "1: C4 E4"]
+  expect each_slow_note(swung(six_cs(2, [lift]))) == ["0: C4"]
+
+  // Only the long note has room to be divided again, and then only its own long note.
+  expect swung(six_cs(8, [lift])).generations().map(it => it.notes.size) == [6, 12, 18, 24]
+
+  // The first of four beats is a quarter when it's even, and a third when it swings.
+  early = ranged(named("", :repeat, [1, none, none]), 1, last: 1)
+  expect each_slow_note(six_cs(3, [early])) == ["0: C4"]
+  expect each_slow_note(swung(six_cs(3, [early]))) == ["0: C4", "1: C4 D4"]
+}
+
+// It takes only a ninth from the longest note each time.
+test "the deepest swung snowflake is that of the slow model" {
+  deep = swung(six_cs(128, [named("", :anything, [none, none, none, none, 1])]))
+  expect deep.generations().size == 24
+  expect_model(deep)
+}
+
 fn rule(kind: Kind, direction: Direction, drawing: Drawing) -> Ornament {
   Ornament { name: "", pattern: Pattern { kind, direction }, drawing }
 }
@@ -196,36 +294,37 @@ test "an ornament that only just fits is used, however its note was arrived at" 
 }
 
 // A note's length as an exact fraction of a slow note, in its lowest terms, and in ticks.
-data Length { above: Int, below: Int, ticks: Int }
+data Length { above: i128, below: i128, ticks: Int }
 
 // The notes that an ornament makes if it strikes at `from` and `to`, which may be the same beat.
-fn Length.divide(self, beats: Int, from: Int, to: Int) -> List<Length> {
+fn Length.divide(self, beats: Int, from: Int, to: Int, is_swung: Bool) -> List<Length> {
   var drawing = List<Height?>()
   for beat in 1..beats {
     drawing.push(if beat == from or beat == to { 0 } else { none })
   }
 
   plain = Note { pitch: 0, start: 0, end: @ticks }
-  notes = spell_out(plain, 0, rule(:anything, :either, drawing), 0)
-  shares = [from, to - from, beats - to].filter(it => it > 0)
+  notes = spell_out(plain, 0, rule(:anything, :either, drawing), 0, is_swung)
+  dealt = model_shares(beats, is_swung)
+  shares = [dealt[..from].sum(), dealt[from..to].sum(), dealt[to..].sum()].filter(it => it > 0)
   List.filled_by(shares.size, at => {
-    (above, below) = (@above * shares[at], @below * beats)
-    common = above.gcd(below)
-    Length { above: above / common, below: below / common, ticks: notes[at].length() }
+    (above, below) = lowest_terms(@above * shares[at], @below * dealt.sum())
+    Length { above, below, ticks: notes[at].length() }
   })
 }
 
 // This visits every length that any design can reach. An ornament of more than three notes makes no
 // others, since joining those on either side of a note only leaves more room.
 test "counting in ticks never changes whether a note is too short" {
-  set_time_limit(120s)
+  set_time_limit(5m)
+  is_swung = each(false, true)
   var seen = Set<Length>()
   var waiting: List<Length> = [Length { above: 1, below: 1, ticks: slow_note_ticks }]
   while waiting.pop() is some(whole) {
     for beats in 2..=most_beats {
       for from in 1..beats {
         for to in from..beats {
-          parts = whole.divide(beats, from, to)
+          parts = whole.divide(beats, from, to, is_swung)
           for part in parts { expect_same_verdicts(part) }
           if parts.any(part => divisions.all(it => part.above * it < part.below)) { continue }
           for part in parts {
@@ -240,8 +339,9 @@ test "counting in ticks never changes whether a note is too short" {
 }
 
 fn expect_same_verdicts(length: Length) {
-  expect divisions.filter(it => length.ticks >= slow_note_ticks / it)
-    == divisions.filter(it => length.above * it >= length.below)
+  for division in divisions {
+    expect (length.ticks >= slow_note_ticks / division) == (length.above * division >= length.below)
+  }
 }
 
 test "every choice of shortest note is a whole number of ticks" {

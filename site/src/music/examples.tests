@@ -54,3 +54,15 @@ pub fn turn_until(last: Bound?) -> Design {
     named("Flick", :anything, [3]),
   ])
 }
+
+pub fn swung(design: Design, is_on: Bool = true) -> Design {
+  var changed = copy design
+  changed.set_swing(is_on)
+  changed
+}
+
+// A slow note lasts 5.4 s, so that swung notes start at round times. Swing is off.
+pub fn six_long_cs(only: Ornament) -> Design { Design { ..six_cs(64, [only]), slow_note: 54 } }
+
+// Each slow note becomes C4 E4, and then C4 F4 E4 B3. Swing is off.
+pub const two_lifts = six_long_cs(ranged(named("Lift", :anything, [3]), 1, last: 2))

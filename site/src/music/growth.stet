@@ -1,37 +1,52 @@
 // Decorating a line of notes, and then decorating the decorations.
 import ./note { Note, are_at_least, fills, interval_after, keeps, notes_between, room_is_limited }
 import ./ornament { Ornament, choose, steady_from, wins }
+import ./swing { beat_start, time_before }
 
 // The plain melody is generation 0.
 pub data Generation { number: Int, notes: List<Note> }
 
 // The pitch and the starting time of the note on one of an ornament's beats, unless that's held.
-spec fn struck(plain: Note, interval: Int, ornament: Ornament, beat: Int) -> [(Int, Int)] {
+spec fn struck(
+  plain: Note,
+  interval: Int,
+  ornament: Ornament,
+  beat: Int,
+  is_swung: Bool,
+) -> [(Int, Int)] {
   beats = ornament.drawing.size + 1
   if not (0 <= beat < beats) { return [] }
   steps = ornament.steps_at(beat, interval) else return []
-  [(plain.pitch + steps, plain.start + (plain.end - plain.start) * beat / beats)]
+  [(plain.pitch + steps, plain.start + time_before(beat, beats, plain.end - plain.start, is_swung))]
 }
 
 // The notes that an ornament puts in the place of `plain`, which is `interval` from the next note.
 // `index` is the ornament's position in its list.
-pub fn spell_out(plain: Note, interval: Int, chosen: Ornament, index: Int) -> List<Note> {
+pub fn spell_out(
+  plain: Note,
+  interval: Int,
+  chosen: Ornament,
+  index: Int,
+  is_swung: Bool,
+) -> List<Note> {
   claim fills(result, plain.start, plain.end)
   claim result[0].pitch == plain.pitch
   claim every made in result { made.ornament == index }
 
-  // The beats divide the span evenly, and just those that aren't held start a note.
+  // The beats divide the span evenly or in swung pairs, and just those that aren't held start a
+  // note.
   claim result.map(made => (made.pitch, made.start))
-    == range_list(0, chosen.drawing.size + 1).flat_map(it => struck(plain, interval, chosen, it))
+    == range_list(0, chosen.drawing.size + 1)
+      .flat_map(it => struck(plain, interval, chosen, it, is_swung))
 
   var notes = List<Note>(), pitch = plain.pitch, start = plain.start
   for beat in 1..chosen.beats() {
     // The notes so far, with the one that's still being held, are those of the beats so far.
     invariant notes.map(made => (made.pitch, made.start)) + [(pitch, start)]
-      == range_list(0, beat).flat_map(it => struck(plain, interval, chosen, it))
+      == range_list(0, beat).flat_map(it => struck(plain, interval, chosen, it, is_swung))
 
     steps = chosen.steps_at(beat, interval) else continue
-    end = plain.start + plain.length() * beat / chosen.beats()
+    end = plain.start + beat_start(beat, chosen.beats(), plain.length(), is_swung)
     notes.push(Note { pitch, start, end, ornament: index })
     pitch = plain.pitch + steps
     start = end
@@ -49,6 +64,7 @@ pub fn decorate(
   ornaments: [Ornament],
   generation: Int,
   shortest: Int,
+  is_swung: Bool,
 ) -> List<Note> {
   claim fills(result, plain.start, plain.end)
   claim result[0].pitch == plain.pitch
@@ -59,7 +75,7 @@ pub fn decorate(
 
   // The winner is always used if there's room for it, and in every other case the note stays plain.
   claim if choose(ornaments, interval, generation) is some(index) {
-    figure = spell_out(plain, interval, ornaments[index], index)
+    figure = spell_out(plain, interval, ornaments[index], index, is_swung)
     is_used = figure.size > 1 and are_at_least(figure, shortest)
     if is_used { result == figure } else { result == [plain] }
   } else {
@@ -67,7 +83,7 @@ pub fn decorate(
   }
 
   winner = choose(ornaments, interval, generation) else return [plain]
-  notes = spell_out(plain, interval, ornaments[winner], winner)
+  notes = spell_out(plain, interval, ornaments[winner], winner, is_swung)
   if notes.size > 1 and notes.all(made => made.length() >= shortest) { notes } else { [plain] }
 }
 
@@ -77,13 +93,15 @@ pub fn next_generation(
   ornaments: [Ornament],
   number: Int,
   shortest: Int,
+  is_swung: Bool,
 ) -> List<Note> {
   require line.size > 0
   spec start = line[0].start
   spec end = line[line.size - 1].end
   proved require fills(line, start, end) and are_at_least(line, shortest)
-  claim result == range_list(0, line.size)
-    .flat_map(at => decorate(line[at], interval_after(line, at), ornaments, number, shortest))
+  claim result == range_list(0, line.size).flat_map(
+    at => decorate(line[at], interval_after(line, at), ornaments, number, shortest, is_swung)
+  )
   claim fills(result, start, end) and are_at_least(result, shortest)
   claim keeps(result, line)
   claim result.size > line.size or result == line
@@ -100,7 +118,7 @@ pub fn next_generation(
   for at, plain in line {
     invariant if at == 0 { notes.is_empty() } else { fills(notes, start, line[at - 1].end) }
 
-    notes.append(decorate(plain, interval_after(line, at), ornaments, number, shortest))
+    notes.append(decorate(plain, interval_after(line, at), ornaments, number, shortest, is_swung))
   }
 
   notes
@@ -114,6 +132,7 @@ proof fn same_rules_same_line(
   others: [Ornament],
   other_number: Int,
   shortest: Int,
+  is_swung: Bool,
 ) {
   require line.size > 0
     and fills(line, line[0].start, line[line.size - 1].end)
@@ -127,13 +146,13 @@ proof fn same_rules_same_line(
     }
   }
 
-  claim next_generation(line, ornaments, number, shortest)
-    == next_generation(line, others, other_number, shortest)
+  claim next_generation(line, ornaments, number, shortest, is_swung)
+    == next_generation(line, others, other_number, shortest, is_swung)
 
   prove every at in 0..line.size {
     interval = interval_after(line, at)
-    decorate(line[at], interval, ornaments, number, shortest)
-      == decorate(line[at], interval, others, other_number, shortest)
+    decorate(line[at], interval, ornaments, number, shortest, is_swung)
+      == decorate(line[at], interval, others, other_number, shortest, is_swung)
   } by {
     spec interval = interval_after(line, at)
     prove choose(ornaments, interval, number) == choose(others, interval, other_number)
@@ -141,15 +160,20 @@ proof fn same_rules_same_line(
 
   flat_map_same(
     range_list(0, line.size),
-    at => decorate(line[at], interval_after(line, at), ornaments, number, shortest),
+    at => decorate(line[at], interval_after(line, at), ornaments, number, shortest, is_swung),
     range_list(0, line.size),
-    at => decorate(line[at], interval_after(line, at), others, other_number, shortest),
+    at => decorate(line[at], interval_after(line, at), others, other_number, shortest, is_swung),
   )
 }
 
 // The melody and each generation that grows from it, apart from those that add no note. There's no
 // limit to their number: they end only when no later one could add a note.
-pub fn grow(melody: [Note], ornaments: [Ornament], shortest: Int) -> List<Generation> {
+pub fn grow(
+  melody: [Note],
+  ornaments: [Ornament],
+  shortest: Int,
+  is_swung: Bool,
+) -> List<Generation> {
   require melody.size > 0 and shortest > 0
   spec start = melody[0].start
   spec end = melody[melody.size - 1].end
@@ -162,7 +186,7 @@ pub fn grow(melody: [Note], ornaments: [Ornament], shortest: Int) -> List<Genera
   claim every at in 1..result.size {
     (earlier, later) = (result[at - 1], result[at])
     later.number > earlier.number
-      and later.notes == next_generation(earlier.notes, ornaments, later.number, shortest)
+      and later.notes == next_generation(earlier.notes, ornaments, later.number, shortest, is_swung)
   }
 
   // No generation only repeats the one before it, and none is left out that would add a note.
@@ -170,7 +194,7 @@ pub fn grow(melody: [Note], ornaments: [Ornament], shortest: Int) -> List<Genera
   claim every at in 1..result.size {
     earlier = result[at - 1]
     every number in earlier.number + 1..result[at].number {
-      next_generation(earlier.notes, ornaments, number, shortest) == earlier.notes
+      next_generation(earlier.notes, ornaments, number, shortest, is_swung) == earlier.notes
     }
   }
 
@@ -178,14 +202,14 @@ pub fn grow(melody: [Note], ornaments: [Ornament], shortest: Int) -> List<Genera
   // after.
   claim if result.last() is some(finest) {
     every number in finest.number + 1..max(finest.number + 1, steady_from(ornaments)) + 1 {
-      next_generation(finest.notes, ornaments, number, shortest) == finest.notes
+      next_generation(finest.notes, ornaments, number, shortest, is_swung) == finest.notes
     }
   }
 
   claim if result.last() is some(finest) {
     every number: Int {
       if number > finest.number
-          and next_generation(finest.notes, ornaments, number, shortest) returns next {
+          and next_generation(finest.notes, ornaments, number, shortest, is_swung) returns next {
         next == finest.notes
       }
     }
@@ -201,23 +225,24 @@ pub fn grow(melody: [Note], ornaments: [Ornament], shortest: Int) -> List<Genera
     invariant generations[generations.size - 1].number <= number
     invariant keeps(line, melody)
     invariant every skipped in generations[generations.size - 1].number + 1..number + 1 {
-      next_generation(line, ornaments, skipped, shortest) == line
+      next_generation(line, ornaments, skipped, shortest, is_swung) == line
     }
 
     number += 1
-    next = next_generation(line, ornaments, number, shortest)
+    next = next_generation(line, ornaments, number, shortest, is_swung)
     proof room_is_limited(next, start, end, shortest)
     if next.size > line.size {
       generations.push(Generation { number, notes: next })
       line = next
     } else if number >= steady {
       prove every later: Int {
-        if later > number and next_generation(line, ornaments, later, shortest) returns same {
+        if later > number
+            and next_generation(line, ornaments, later, shortest, is_swung) returns same {
           same == line
         }
       } by {
         if later > number {
-          same_rules_same_line(line, ornaments, number, ornaments, later, shortest)
+          same_rules_same_line(line, ornaments, number, ornaments, later, shortest, is_swung)
         }
       }
 
@@ -243,6 +268,7 @@ pub proof fn earlier_are_untouched(
   ornaments: [Ornament],
   others: [Ornament],
   shortest: Int,
+  is_swung: Bool,
   first: Int,
   place: Size,
 ) {
@@ -251,20 +277,20 @@ pub proof fn earlier_are_untouched(
     and are_at_least(melody, shortest)
   require agree_before(ornaments, others, first)
 
-  spec grown = grow(melody, ornaments, shortest)
-  spec regrown = grow(melody, others, shortest)
+  spec grown = grow(melody, ornaments, shortest, is_swung)
+  spec regrown = grow(melody, others, shortest, is_swung)
 
   require place < grown.size and grown[place].number < first
 
   claim place < regrown.size and regrown[place] == grown[place]
 
   if place > 0 {
-    earlier_are_untouched(melody, ornaments, others, shortest, first, place - 1)
+    earlier_are_untouched(melody, ornaments, others, shortest, is_swung, first, place - 1)
     spec line = grown[place - 1].notes
 
     // If the other list had stopped growing, it would have passed over this generation.
     spec tried = min(grown[place].number, max(grown[place - 1].number + 1, steady_from(others)))
-    same_rules_same_line(line, ornaments, grown[place].number, others, tried, shortest)
+    same_rules_same_line(line, ornaments, grown[place].number, others, tried, shortest, is_swung)
     same_rules_same_line(
       line,
       ornaments,
@@ -272,6 +298,7 @@ pub proof fn earlier_are_untouched(
       others,
       regrown[place].number,
       shortest,
+      is_swung,
     )
   }
 }

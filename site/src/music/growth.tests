@@ -12,7 +12,7 @@ fn line_of(pitches: [Int]) -> List<Note> {
 
 // Each generation, with its notes written as pitch@start.
 fn grown(pitches: [Int], ornaments: [Ornament], shortest: Int) -> List<Text> {
-  grow(line_of(pitches), ornaments, shortest)
+  grow(line_of(pitches), ornaments, shortest, is_swung: false)
     .map(line => line.notes.map(it => "{it.pitch}@{it.start}").join(" "))
 }
 
@@ -41,6 +41,8 @@ test "an ornament that only holds keeps its intervals plain" {
 }
 
 test "a span that doesn't divide evenly is still filled" {
-  notes = decorate(Note { pitch: 0, start: 10, end: 21 }, 0, [rule(:repeat, [1, 2])], 1, 1)
-  expect notes.map(it => (it.start, it.end)) == [(10, 13), (13, 17), (17, 21)]
+  (is_swung, second) = each((false, 13), (true, 14))
+  notes =
+    decorate(Note { pitch: 0, start: 10, end: 21 }, 0, [rule(:repeat, [1, 2])], 1, 1, is_swung)
+  expect notes.map(it => (it.start, it.end)) == [(10, second), (second, 17), (17, 21)]
 }

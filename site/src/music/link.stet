@@ -39,7 +39,7 @@ test "a link gives back its design, with the first 20 code points of each name" 
 
 // The proofs take a design's limits for granted, so a link mustn't get round them.
 test "a link is refused if any part of it is out of range" {
-  valid = `{"melody":[0,0,0,0,0,8],"division":128,"slow_note":15,"ornaments":[`
+  valid = `{"melody":[0,0,0,0,0,8],"division":128,"slow_note":15,"swing":true,"ornaments":[`
     + `{"name":"","pattern":{"kind":"step"},"first":2,"last":3,"drawing":[6,null,0,0,0]}]}`
   expect decode(codec.base64_url(valid)) is not none
   (good, bad) = each(
@@ -56,6 +56,11 @@ test "a link is refused if any part of it is out of range" {
     (`"last":3`, `"last":9`),
     (`"first":2,"last":3`, `"first":9`),
     (`"first":2,"last":3`, `"last":0`),
+    ("true", "7"),
+    ("true", "1"),
+    ("true", "0"),
+    ("true", "null"),
+    ("true", `"true"`),
   )
   expect decode(codec.base64_url(valid.replace(good, bad))) is none
 }

@@ -162,10 +162,11 @@ pub fn Sprout.facets(self) -> Text {
   @buds.map(bud => path_through([bud.root] + @profile.map(it => bud.place(it, -1.0)))).join("")
 }
 
-// An SVG path of the crystal that an ornament makes by itself, lying along x from 0 to 100.
+// An SVG path of the crystal that an ornament makes by itself, lying along x from 0 to 100. It's
+// even, as the ornament is drawn.
 pub fn emblem(ornament: Ornament) -> Text {
   plain = Note { pitch: 0, start: 0, end: slow_note_ticks }
-  notes = spell_out(plain, ornament.pattern.kind.sample, ornament, 0)
+  notes = spell_out(plain, ornament.pattern.kind.sample, ornament, 0, is_swung: false)
   bud = Bud { root: Point { x: 0.0, y: 0.0 }, ground: toward(tau / 4.0), angle: 0.0, length: 100.0 }
   bud.outline(profile_of(notes, false))
 }
