@@ -1,4 +1,5 @@
 import ../music/design { Design, Pitch }
+import ../music/examples { swung, two_lifts }
 import ../music/note { slow_note_ticks }
 import ../music/presets { little_star }
 import ./listening { peak, rate, silence, strength }
@@ -216,6 +217,20 @@ test "a note that's retuned while it sounds is heard at once" {
   expect transcribe(edit synth, 1, 0.5) == "C4"
   synth.score.parts[0].notes[0].pitch = 2
   expect transcribe(edit synth, 1, 0.5) == "E4"
+}
+
+fn harp_of(design: Design) -> Score {
+  parts = parts_of(design.generations())[1..2]
+  Score { parts, scale: :major, slow_note_seconds: 5.4, is_doubled: false }
+}
+
+test "Swing is heard at once, from the same place in the loop" {
+  // The E4 starts at 2.7 s when it's even, and at 3.6 s when it swings.
+  var synth = performing(harp_of(two_lifts))
+  expect transcribe(edit synth, 10, 0.3) == "C4 ".repeat(9) + "E4"
+  reached = synth.obey(Orders { is_playing: true, score: harp_of(swung(two_lifts)) })
+  expect reached.is_near(6.0 + 3.0 / 5.4, 0.0001)
+  expect transcribe(edit synth, 4, 0.3) == "C4 C4 E4 E4"
 }
 
 test "starting again during the first note strikes it again" {

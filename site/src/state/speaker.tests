@@ -1,5 +1,6 @@
 import test_tabs { css, open_tab, wait }
 import ../music/design { Design }
+import ../music/examples { swung }
 import ../music/presets { Preset, little_star }
 import ../views/helpers { QuietOutput, score_sent }
 
@@ -24,6 +25,21 @@ test "the synthesizer gets the very notes that the rules are proved of, after ea
     tab.click(preset.title)
     expect is_being_played(preset.design)
   }
+}
+
+test "switching Swing while the music plays sends the new notes at once, with no jump" {
+  tab = open_tab("/")
+  tab.set_frame_rate(4)
+  tab.click("Play")
+  wait(6s)
+  for is_on in [true, false] {
+    tab.click("Swing")
+    expect is_being_played(swung(little_star, is_on))
+    expect tab.name_of(css(".bead.sounding")) == "Note 2"
+  }
+
+  expect Output.send.calls.filter_map(it => it.args.orders.jump) == [lap]
+  expect Output.send.calls.all(it => it.args.orders.is_playing)
 }
 
 test "a generation keeps its own notes when an earlier one is muted" {

@@ -2,7 +2,8 @@ import codec
 import json
 import random
 import test_tabs { BrowserTab, css, open_blank_tab, open_tab }
-import ../views/helpers { melody }
+import ../music/examples { swung, two_lifts }
+import ../views/helpers { link_to, melody }
 
 with test_tabs
 
@@ -77,6 +78,31 @@ test "a link that's cut short, or asks for endless notes, is refused" {
   endless = codec.base64_url(`{"melody":[0,0,0,0,0,0],"ornaments":[],"division":999999}`)
   tab = open_tab("/#" + each("eyJtZWxvZHki", endless))
   expect melody(tab) == little_star and tab.has_text(css(".toast"), "couldn't be read")
+}
+
+test "Swing is undone, redone, kept in Yours and shared with its snowflake" {
+  tab = open_tab(link_to(two_lifts))
+  expect not tab.is_checked("Swing")
+  for (button, is_on) in [("Swing", true), ("Undo", false), ("Redo", true), ("Fern", false)] {
+    tab.click(button)
+    expect tab.is_checked("Swing") == is_on
+  }
+
+  tab.reload()
+  tab.click("Yours")
+  expect tab.texts(css(".summary small")) == ["Lift"]
+  tab.click(css(".summary small"))
+  expect tab.is_checked("Swing")
+
+  friend = open_tab(link_from(tab), browser: "friend")
+  expect friend.is_checked("Swing") and link_from(friend) == link_to(swung(two_lifts))
+}
+
+test "a link in which Swing is neither on nor off is refused" {
+  altered = json.encode(swung(two_lifts)).replace(`"swing":true`, `"swing":` + each("7", "null"))
+  tab = open_tab("/#" + codec.base64_url(altered))
+  expect melody(tab) == little_star and not tab.is_checked("Swing")
+  expect tab.has_text(css(".toast"), "couldn't be read")
 }
 
 fn little_star_named(name: Str) -> Design {

@@ -155,7 +155,7 @@ test "a link and a list from before there were ranges or Swing give the files th
     (old_ranged, "Early, Late", "c57ea188 eb51c294"),
   )
   linked = open_tab("/#" + codec.base64_url(old_text), browser: "friend")
-  expect fingerprints(linked) == files
+  expect fingerprints(linked) == files and not linked.is_checked("Swing")
 
   tab = open_blank_tab()
   tab.store(:local, "shelf", `{"designs":[` + [old_mixed, old_deep, old_ranged].join(",") + "]}")
@@ -163,7 +163,7 @@ test "a link and a list from before there were ranges or Swing give the files th
   tab.click("Yours")
   expect tab.texts(css(".summary small")) == ["Early, Late", "Deep", "Off, Skip, Any"]
   tab.click(css(".summary small", text: titles))
-  expect fingerprints(tab) == files
+  expect fingerprints(tab) == files and not tab.is_checked("Swing")
 
   // It's written just as it was, so a store that's full needs no more room for it.
   expect tab.stored(:local, "snowflake") == old_text

@@ -6,5 +6,4 @@
 small { grid-column: 2; margin: 0; font-variant-numeric: tabular-nums }
 input[type="range"] { grid-column: 1 / -1; width: 100%; height: 1.5rem; min-height: 0 }
 
-.pair { display: flex; gap: 0.9rem; align-items: center }
-.pair select { flex: 1; width: 0 }
+.pair { display: grid; grid-template-columns: 1fr 1fr; padding-top: 0.2rem }

@@ -5,6 +5,7 @@ import ../state/player
 import ../state/workshop
 
 const octaves_tip = "Doubles the slow generations lower, and the quick ones higher"
+const swing_tip = "Plays each ornament's beats in pairs, long and then short"
 
 pub view Settings() {
   live chosen = workshop.design
@@ -41,16 +42,16 @@ pub view Settings() {
         on.change={workshop.end_gesture(:drag)}
       />
     </label>
+    <select
+      aria-label="Scale"
+      value={@chosen.scale}
+      on.change={workshop.change(it => it.scale = value)}
+    >
+      for scale in Scale.all {
+        <option value={scale.name}>{scale.label}</option>
+      }
+    </select>
     <div class="pair">
-      <select
-        aria-label="Scale"
-        value={@chosen.scale}
-        on.change={workshop.change(it => it.scale = value)}
-      >
-        for scale in Scale.all {
-          <option value={scale.name}>{scale.label}</option>
-        }
-      </select>
       <label data-tip={octaves_tip}>
         <input
           type="checkbox"
@@ -60,6 +61,16 @@ pub view Settings() {
           on.change={player.set_doubled(checked)}
         />
         "Octaves"
+      </label>
+      <label data-tip={swing_tip}>
+        <input
+          type="checkbox"
+          role="switch"
+          data-tip={swing_tip}
+          checked={@chosen.is_swung()}
+          on.change={workshop.change(it => it.set_swing(checked))}
+        />
+        "Swing"
       </label>
     </div>
   </section>

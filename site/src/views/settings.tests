@@ -1,5 +1,6 @@
-import test_tabs { css, open_tab, wait }
+import test_tabs { css, open_blank_tab, open_tab, wait }
 import ../audio/output { Output }
+import ../music/presets { Preset }
 import ./helpers { QuietOutput, melody, score_sent }
 
 with test_tabs, Output = QuietOutput {}
@@ -54,4 +55,36 @@ test "the keyboard can find out what Octaves does" {
   tab.press_in("Scale", "tab")
   wait(1s)
   expect tab.is_visible("Doubles the slow generations lower, and the quick ones higher")
+}
+
+test "Swing is switched by mouse or keyboard, and each switch is one step for Undo" {
+  tab = open_tab("/")
+  tab.click("Swing")
+  expect tab.is_checked("Swing")
+  tab.press_in("Octaves", "tab")
+  tab.press("space")
+  expect not tab.is_checked("Swing") and tab.is_focused("Swing")
+  tab.press("ctrl+z")
+  expect tab.is_checked("Swing")
+  tab.press("ctrl+z")
+  expect not tab.is_checked("Swing") and tab.is_disabled("Undo")
+}
+
+test "Swing fits on a phone, and is switched by a tap" {
+  tab = open_blank_tab()
+  tab.add_touch_screen()
+  tab.resize(340, 700)
+  tab.visit("/")
+  tab.tap("Swing")
+  expect tab.is_checked("Swing") and not tab.overflows_horizontally(css(".settings"))
+}
+
+test "Swing is off in each preset and in a surprise" {
+  tab = open_tab("/")
+  for title in Preset.all.map(it => "{it.title}") + ["Surprise me"] {
+    tab.click("Swing")
+    expect tab.is_checked("Swing")
+    tab.click(title)
+    expect not tab.is_checked("Swing")
+  }
 }
