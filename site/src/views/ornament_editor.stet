@@ -19,7 +19,11 @@ pub view OrnamentEditor(index: Int, ornament: Ornament) {
         on.input={workshop.adjust(:typing, it => it.ornaments[index].name = copy value)}
         on.blur={workshop.end_gesture(:typing)}
       />
-      <button class="ghost" aria-label="Hear this ornament" on.click={audition.ornament(ornament)}>
+      <button
+        class="ghost"
+        aria-label="Hear this ornament"
+        on.click={audition.ornament(ornament, workshop.design.is_swung())}
+      >
         <Icon name={icons.volume_2}/>"Hear"
       </button>
       <button
