@@ -17,6 +17,10 @@ test "the shortcuts do what the help says" {
   tab.press("?")
   expect tab.is_visible(role(:dialog, "How it works"))
   expect tab.has_text(role(:dialog, "How it works"), "the range with fewer generations wins")
+  expect tab.has_text(
+    role(:dialog, "How it works"),
+    "With Swing on, an ornament's beats go in pairs",
+  )
   tab.click("Close")
   expect not tab.is_visible(role(:dialog, "How it works"))
 }

@@ -67,6 +67,14 @@ pub view Help() {
           "note is left out, and later ones keep their numbers and instruments."
         </li>
         <li>
+          <strong>"Let it swing. "</strong>
+          "With Swing on, an ornament's beats go in pairs: the first takes two thirds of the "
+          "pair's time, and the second one third. A last beat with no partner keeps its length. "
+          "Every generation swings, within the notes of the one before. The shortest note still "
+          "holds, so the number of notes can change. The drawing pad and the little crystals in "
+          "the list stay even."
+        </li>
+        <li>
           <strong>"Read the snowflake. "</strong>
           "Each crystal is an ornament and its mirror image. Time runs from root to tip, and "
           "pitch sets the width. Its branches decorate its notes in later generations."
