@@ -1,6 +1,7 @@
 import codec
 import ../audio/listening { peak, samples_in, strength }
-import ../audio/synth { Part }
+import ../audio/synth { Part, parts_of }
+import ../music/examples { swung, two_lifts }
 import ../music/presets { little_star }
 
 test "the header is the one that Python's wave module writes for a second of CD sound" {
@@ -38,4 +39,16 @@ test "a recording grows from the plain melody, in the score's scale and with its
   expect [392.0, 415.3, 440.0].max_by(it => strength(last, it)) == 415.3
   expect strength(last, 415.3) > 0.05
   expect if is_doubled { strength(last, 207.7) > 0.05 } else { strength(last, 207.7) < 0.001 }
+}
+
+test "a recording swings" {
+  parts = parts_of(swung(two_lifts).generations())[2..]
+  score = Score { parts, scale: :major, slow_note_seconds: 5.4, is_doubled: false }
+  second_lap = samples_in(record(score, rate: 8000))[16 * 32_400..]
+
+  // F4, E4, B3 and the next C4 are each silent until their millisecond, and sound from then on.
+  for (hertz, start) in [(349.2, 2400), (329.6, 3600), (246.9, 4800), (261.6, 5400)] {
+    expect strength(second_lap[16 * (start - 150)..16 * start], hertz) < 0.01
+    expect strength(second_lap[16 * start..16 * (start + 150)], hertz) > 0.1
+  }
 }

@@ -1,4 +1,5 @@
 import ../music/design { Design }
+import ../music/examples { swung, two_lifts }
 import ../music/pattern { Pattern }
 import ../music/presets { little_star }
 
@@ -99,6 +100,11 @@ test "any snowflake fits its frame, and has few enough crystals to draw" (design
 test "sparks climb both flanks of a crystal while its notes play" {
   expect path_through(arms()[0].sparks(slow_note_ticks / 8)) == "M-19.4 -111.4L19.4 -111.4"
   expect arms()[0].sparks(slow_note_ticks).is_empty()
+}
+
+test "swung sparks reach a crystal's widest point as its second note starts" {
+  arm = sprouts_of(swung(two_lifts).generations())[0]
+  expect path_through(arm.sparks(slow_note_ticks * 2 / 3)) == "M-24.2 -233.8L24.2 -233.8"
 }
 
 test "a spark sets out from a branch's slanted foot without a jump" {

@@ -3,7 +3,8 @@ import sha256 { sha256 }
 import test_tabs { BrowserTab, TestFile, becomes_true, css, open_blank_tab, open_tab }
 import ../audio/listening { samples_in, strength }
 import ../files/midi_reading { read_song }
-import ../music/examples { late_starter, lift_and_run }
+import ../music/examples { late_starter, lift_and_run, swung, two_lifts }
+import ../picture/point { Point, between }
 import ./helpers { link_to }
 
 with test_tabs
@@ -64,6 +65,42 @@ test "a slow note that's decorated late has a whole arm, on the page and in the 
   expect (tab.attribute(css("[data-generation='2'] .facets"), "d") else "").bytes.count(
     it => it == 'M'
   ) == 2
+}
+
+test "the MIDI file swings" {
+  song = read_song(saved(open_tab(link_to(swung(two_lifts))), "Notes (MIDI)").body)
+  expect song.microseconds_in_beat == 1_350_000
+  notes = song.tracks[3].map(it => (it.key, it.start * 1350 / song.pulses_in_beat))
+  expect notes == [0, 5400, 10_800, 16_200, 21_600, 27_000].flat_map(bar => [
+    (60, bar),
+    (65, bar + 2400),
+    (64, bar + 3600),
+    (59, bar + 4800),
+  ])
+}
+
+fn point_of(text: Str) -> Point {
+  [x, y] = text.words().list().filter_map(it => it.to_float()) else panic("It isn't a point.")
+  Point { x, y }
+}
+
+test "a swung arm is widest two thirds of the way along, on the page, in Yours and in the picture" {
+  tab = open_tab(link_to(two_lifts))
+  tab.click("Swing")
+  picture = saved(tab, "Picture (SVG)").text()
+  tab.click("Yours")
+  thumbnail = tab.attribute(css(".entry .thumbnail [fill]"), "d") else ""
+  arms =
+    (tab.attribute(css(".crystals [data-generation='1'] [fill]"), "d") else "").split('M').list()
+  expect arms.size == 1 + 6
+  for arm in arms[1..] {
+    expect picture.contains("d='M{arm}'") and thumbnail.contains(arm)
+    [left_foot, left, tip, right, right_foot] =
+      arm.split('L').list().map(point_of) else panic("It has two notes.")
+    expect (left - right).length() > (left_foot - right_foot).length()
+    two_thirds = between(between(left_foot, right_foot, 0.5), tip, 2.0 / 3.0)
+    expect (between(left, right, 0.5) - two_thirds).length() < 0.15
+  }
 }
 
 test "the picture has the crystals that are on the page" {

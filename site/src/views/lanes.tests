@@ -1,7 +1,7 @@
 import test_tabs { BrowserTab, css, open_tab, wait }
 import ../audio/output { Output }
 import ../music/design { Design }
-import ../music/examples { late_starter, lift_and_run, turn_until }
+import ../music/examples { late_starter, lift_and_run, turn_until, two_lifts }
 import ./helpers { QuietOutput, link_to, score_sent }
 
 with test_tabs, Output = QuietOutput {}
@@ -41,6 +41,26 @@ test "a lane shows each note's time and pitch" {
 
   // Five notes become four each, and then one more does.
   expect tab.texts(css(".size")) == ["6 notes", "21 notes", "24 notes"]
+}
+
+test "the lanes swing, on every side" {
+  tab = open_tab(link_to(two_lifts))
+  expect lane(tab, 1, "x") == "0 120" and lane(tab, 2, "x") == "0 60 120 180"
+  tab.click("Swing")
+
+  // A lane's 240 units are 5.4 s.
+  for note in 1..=6 {
+    tab.click("Go to note {note}")
+    seconds = [1, 2].map(
+      generation => lane(tab, generation, "x")
+        .words()
+        .list()
+        .map(x => ((x.to_float() else panic("It isn't a number.")) * 5.4 / 240.0).to_fixed(3))
+        .join(" ")
+    )
+
+    expect seconds == ["0.000 3.600", "0.000 2.400 3.600 4.800"]
+  }
 }
 
 test "the line above the lanes names the first to decorate a slow note, or says why none does" {

@@ -160,3 +160,18 @@ test "a long name hides neither the interval nor the range" {
     }
   }
 }
+
+test "Swing changes the snowflake, and leaves the little crystals and the pad even" {
+  tab = open_tab("/")
+  drawings = [
+    (".crystals [data-generation='1'] .facets", "d"),
+    (".ornaments li.selected svg path", "d"),
+    (".pad .contour", "d"),
+    (".pad [aria-label='Beat 2'] .drawn", "x"),
+  ]
+  even = drawings.map(((target, name)) => tab.attribute(css(target), name) else panic("It's gone."))
+  tab.click("Swing")
+  expect drawings.map(((target, name)) => tab.attribute(css(target), name) else "")[1..]
+    == even[1..]
+  expect tab.attribute(css(drawings[0].0), "d") != even[0]
+}
