@@ -20,6 +20,19 @@ spec fn struck(
   [(plain.pitch + steps, plain.start + time_before(beat, beats, plain.end - plain.start, is_swung))]
 }
 
+// The pitches that an ornament's first few beats strike, which owe nothing to their timing.
+spec fn tune(plain: Note, interval: Int, ornament: Ornament, beats: Int) -> [Int] {
+  range_list(0, beats)
+    .flat_map(
+      beat => if 0 <= beat <= ornament.drawing.size
+          and ornament.steps_at(beat, interval) is some(steps) {
+        [plain.pitch + steps]
+      } else {
+        []
+      }
+    )
+}
+
 // The notes that an ornament puts in the place of `plain`, which is `interval` from the next note.
 // `index` is the ornament's position in its list.
 pub fn spell_out(
@@ -39,11 +52,15 @@ pub fn spell_out(
     == range_list(0, chosen.drawing.size + 1)
       .flat_map(it => struck(plain, interval, chosen, it, is_swung))
 
+  // Swing adds no note to the figure, drops none and retunes none.
+  claim result.map(made => made.pitch) == tune(plain, interval, chosen, chosen.drawing.size + 1)
+
   var notes = List<Note>(), pitch = plain.pitch, start = plain.start
   for beat in 1..chosen.beats() {
     // The notes so far, with the one that's still being held, are those of the beats so far.
     invariant notes.map(made => (made.pitch, made.start)) + [(pitch, start)]
       == range_list(0, beat).flat_map(it => struck(plain, interval, chosen, it, is_swung))
+    invariant notes.map(made => made.pitch) + [pitch] == tune(plain, interval, chosen, beat)
 
     steps = chosen.steps_at(beat, interval) else continue
     end = plain.start + beat_start(beat, chosen.beats(), plain.length(), is_swung)

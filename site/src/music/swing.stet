@@ -21,12 +21,27 @@ pub spec fn time_before(beat: Int, beats: Int, span: Int, is_swung: Bool) -> Int
   span * range_list(0, beat).sum(it => thirds_in(it, beats)) / (3 * beats)
 }
 
+proof fn pairs_add_up(beat: Int, beats: Int) {
+  require 0 <= beat <= beats
+  claim range_list(0, beat).sum(it => thirds_in(it, beats))
+    == 3 * beat + (if beat % 2 == 1 and beat < beats { 1 } else { 0 })
+
+  if beat > 0 { pairs_add_up(beat - 1, beats) }
+}
+
 // How far into a span one of its beats starts. They count from 0, and the one after the last starts
 // where the span ends.
 pub fn beat_start(beat: Int, beats: Int, span: Int, is_swung: Bool) -> Int {
   require 0 <= beat <= beats and beats > 0
   claim result == time_before(beat, beats, span, is_swung)
 
+  // Swing never moves a pair, or the end of the span.
+  claim if beat % 2 == 0 or beat == beats { result == span * beat / beats }
+
+  // It never hurries a beat, or holds one back beyond where the next would be.
+  claim if span >= 0 { span * beat / beats <= result <= span * (beat + 1) / beats }
+
+  proof pairs_add_up(beat, beats)
   is_late = is_swung and beat % 2 == 1 and beat < beats
   span * (3 * beat + (if is_late { 1 } else { 0 })) / (3 * beats)
 }
