@@ -27,11 +27,14 @@ async function check() {
 """
 
 # No shortest note gives the first ornament a wide leap, so each shorter choice is grown in turn.
-# The rest start late and take a sixth at a time, which makes as many generations as there can be.
+# The rest start late and take a sixth at a time, or a ninth with Swing, which makes as many
+# generations as there can be.
 idle = {"name": "Idle", "pattern": {"kind": "wide_leap"}, "drawing": [1]}
 slow = {"name": "Slow", "pattern": {"kind": "anything"}, "drawing": [None] * 4 + [1], "first": 8}
 halving = {"name": "Half", "pattern": {"kind": "anything"}, "drawing": [1]}
 for busy, division in [(slow, 1), (slow, 128), (halving, 1), (halving, 96)]:
     design = {"melody": [0, 1, 2, 3, 2, 1], "ornaments": [idle] + [busy] * 7, "division": division}
-    link = base64.urlsafe_b64encode(json.dumps(design).encode()).decode().rstrip("=")
-    run_probe(PROBE, address=f"/#{link}")
+    for swing in [False, True]:
+        text = json.dumps({**design, "swing": swing})
+        link = base64.urlsafe_b64encode(text.encode()).decode().rstrip("=")
+        run_probe(PROBE, address=f"/#{link}")
