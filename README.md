@@ -25,7 +25,7 @@ It's written in Stet, whose pages are experimental, and it has been tried only i
 
 ## The rules, and what's proved
 
-These are proved of the notes that the page works out, for any melody and any ornaments. Time is counted in ticks, of which a slow note has 96 × 60⁶.
+These are proved of the notes that the page works out, for any melody and any ornaments, with Swing on or off. Time is counted in ticks, of which a slow note has 96 × 60⁶.
 
 1. **Every original note keeps its pitch and starting time in all generations.** Each generation keeps those of the one before it, too.
 2. **An ornament fills exactly the span that it replaces,** so every generation fills the whole loop, with no gap or overlap. With Swing off, its beats divide that span evenly, to within a tick. Each beat that isn't held starts a note. On the interval that it was drawn for, its pitches are as drawn. On any other, each moves by its share of the difference, to within less than a step, and they're turned over for a fall.
@@ -33,7 +33,7 @@ These are proved of the notes that the page works out, for any melody and any or
 4. **Decoration stops at the chosen shortest note.** No note is shorter. It doesn't stop early, either: the winner is used whenever there's room for it. If there's no winner, or no room for it, the note stays plain in that generation, and no other rule stands in.
 5. **Growing always ends, and never while a later generation could add a note.** A generation that adds no note is left out, and later ones keep their numbers. So each has more notes than the one before, and none has more than 768.
 6. **An ornament acts only in its own generations.** Those before its first are exactly as they'd be with it switched off, however it's drawn. That deleting it gives the same notes too is only tested.
-7. **With Swing on, an ornament's beats go in pairs:** the first and second, the third and fourth, the fifth and sixth. The first of a pair takes two thirds of the pair's time, and the second one third, to within a tick. A last beat with no partner keeps its length. A held beat still belongs to the note before it, and the ornament's pitches are the same as without Swing. It applies in every generation, so a figure on a swung note swings within that note.
+7. **With Swing on, an ornament's beats go in pairs:** the first and second, the third and fourth, the fifth and sixth. The first of a pair takes two thirds of the pair's time, and the second one third, to within a tick. A last beat with no partner keeps its length. A held beat still belongs to the note before it, and on any interval the ornament has the same pitches as without Swing. It applies in every generation, so a figure on a swung note swings within that note.
 
 ### Where the proofs stop
 
@@ -67,16 +67,18 @@ The proofs are about calls that return. That nothing panics on the way is only t
 
 ## What's only tested
 
-- That rounding to ticks never changes whether there's room for an ornament. The test goes through every length that a note can have.
+- That rounding to ticks never changes whether there's room for an ornament. The test goes through every length that a note can have, even or swung.
 - Which way a stretched pitch is rounded. Whole snowflakes are compared with a slow model that keeps time in exact fractions.
-- That the page sends the synthesizer those very notes, after an edit, an Undo or a mute, and that the picture keeps in step with the sound.
+- That the page sends the synthesizer those very notes, after an edit, an Undo, a mute or a switch of Swing, and that the picture keeps in step with the sound.
 - The sound, by measuring the frequencies in the synthesizer's samples: every scale, each instrument's octave with Octaves on and off, and generations that join, play together, share an instrument's loudness and are muted. One script does the same for a few notes from the built page's audio thread. Nobody has judged it by ear.
 - The three kinds of file. MIDI files of generated designs are read back note by note, by a reader that shares no code with the writer.
 - The line above the lanes, and the note on an unused ornament, which is compared with growing the snowflake at each shorter choice. One script times that note on the built page.
-- That links and saves from before there were ranges give the same MIDI file and picture as they did, as do the first six presets. The default range isn't written, so they need no more room than they did.
+- That the sound, the lanes, the crystals and their sparks, thumbnails and the three files agree on when each note starts, even or swung. All are made from the same notes. A MIDI file rounds their times down to 1/86,400 of a slow note.
+- That Hear swings, that the pad and the little crystals don't, and that a link is refused if Swing is neither on nor off.
+- That links and saves from before there were ranges or Swing give the same MIDI file and picture as they did, as do the seven presets. Neither the default range nor a Swing that's off is written, so they need no more room than they did.
 - The picture, the lanes, the controls, Undo, saving and links. One script edits a link on the built page in a folder.
 - That Yours is the same in every tab, and what happens when there's no room. One script times the built page with 300 snowflakes, and then fills the browser's storage. A browser has no lock on that storage, so if two tabs save within a few milliseconds, one change can be lost.
-- That a new ornament wins some interval in every generation, and that the first six presets' notes haven't changed.
+- That a new ornament wins some interval in every generation, and that the presets' notes haven't changed.
 
 ## The code
 
