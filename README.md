@@ -25,31 +25,43 @@ It's written in Stet, whose pages are experimental, and it has been tried only i
 
 ## The rules, and what's proved
 
-These are proved of the notes that the page works out, for any melody and any ornaments, with Swing on or off. Time is counted in ticks, of which a slow note has 96 × 60⁶.
+These are proved of the notes that the page works out, for any melody and any ornaments, with Swing on or off. Times are rounded to a tick, which is less than a billionth of a second.
 
-1. **Every original note keeps its pitch and starting time in all generations.** Each generation keeps those of the one before it, too.
-2. **An ornament fills exactly the span that it replaces,** so every generation fills the whole loop, with no gap or overlap. With Swing off, its beats divide that span evenly, to within a tick. Each beat that isn't held starts a note. On the interval that it was drawn for, its pitches are as drawn. On any other, each moves by its share of the difference, to within less than a step, and they're turned over for a fall.
-3. **The most specific matching rule wins.** That's decided in each generation. A rule matches if it's switched on, the generation is in its range, and the interval has its size and direction: a step is 1 note of the scale, a skip 2, a leap 3 or more, and a wide leap 5 or more. Size counts first, then direction, and then range. A repeated note, a step, a skip and a wide leap are the most specific sizes, then a leap, and last any interval. For the same size, up or down alone beats "up or down". Next, the range with fewer generations wins. One that runs to the end has more than any that doesn't, and of two such, the later start wins. A tie goes to the first in the list, and a rule that's a special case of another always beats it.
-4. **Decoration stops at the chosen shortest note.** No note is shorter. It doesn't stop early, either: the winner is used whenever there's room for it. If there's no winner, or no room for it, the note stays plain in that generation, and no other rule stands in.
-5. **Growing always ends, and never while a later generation could add a note.** A generation that adds no note is left out, and later ones keep their numbers. So each has more notes than the one before, and none has more than 768.
-6. **An ornament acts only in its own generations.** Those before its first are exactly as they'd be with it switched off, however it's drawn. That deleting it gives the same notes too is only tested.
-7. **With Swing on, an ornament's beats go in pairs:** the first and second, the third and fourth, the fifth and sixth. The first of a pair takes two thirds of the pair's time, and the second one third, to within a tick. A last beat with no partner keeps its length. A held beat still belongs to the note before it, and on any interval the ornament has the same pitches as without Swing. It applies in every generation, so a figure on a swung note swings within that note.
+1. **Every original note keeps its pitch and starting time in all generations.** So does every note that a generation adds, in all the later ones.
+2. **An ornament fills exactly the span that it replaces,** so every generation fills the whole loop, with no gap or overlap.
+   - Each beat that isn't held starts a note. With Swing off, the beats are equally long.
+   - On the interval that it was drawn for, its pitches are as drawn. On any other, the drawing is stretched evenly to fit, and each pitch is rounded to a note of the scale. It's turned over for a fall.
+3. **The most specific matching ornament wins,** in each generation. An ornament matches if it's switched on, the generation is in its range, and the interval has its size and direction. A step is 1 note of the scale, a skip 2, a leap 3 or more, and a wide leap 5 or more. One that matches only some of what another does always beats it. The winner is found in this order:
+   - **Size.** A repeated note, a step, a skip and a wide leap come first, then a leap, and last any interval.
+   - **Direction.** Up or down alone beats "up or down".
+   - **Range.** The one with fewer generations wins. A range that runs to the end has more than any that doesn't. If both run to the end, the later start wins.
+   - **The list.** A tie goes to the first.
+4. **Decoration stops at the chosen shortest note.** No note is shorter. It doesn't stop early, either: the winner is used whenever there's room for it. If there's no winner, or no room for it, the note stays plain in that generation, and no other ornament stands in.
+5. **Growing always ends, and never while a later generation could add a note.** A generation that adds no note is left out, and later ones keep their numbers. No generation has more than 768 notes.
+6. **An ornament acts only in its own generations.** Those before its first are exactly as they'd be with it switched off, however it's drawn. That they'd be the same with it deleted is only tested.
+7. **With Swing on, an ornament's beats go in pairs:** the first and second, the third and fourth, the fifth and sixth.
+   - The first of a pair takes two thirds of the pair's time, and the second one third. A last beat with no partner keeps its length, and a held beat still belongs to the note before it.
+   - It applies in every generation, so a figure on a swung note swings within that note.
+   - Swing changes none of an ornament's pitches. It can change whether there's room for the ornament, and so which notes a snowflake has.
+
+### What else is proved
+
+Each of these is proved in part.
+
+- **The synthesizer picks the right notes.** Each time that it looks at the notes that it was sent, every generation that has joined takes the one that's due, in the chosen scale and with the chosen Octaves setting. No other generation has a note, and none is carried over a jump in the loop. That it looks often enough, keeps time, brings each generation in at the right corner, and turns a note into the right sound is only tested.
+- **Every scale starts on middle C, rises with each step, and repeats at the octave.** Which notes it has is only tested.
+- **A generation's MIDI channel is never the drums',** and no other generation has it on the same MIDI port. Writing the channel and the port to the file is only tested.
+- **Editing a snowflake takes no different snowflake out of Yours,** however many there are. One that's exactly alike counts as the same snowflake, and can be replaced.
+- **Deleting a snowflake takes just that one out of Yours,** and happens only after a yes to a question. That the question names the right one is only tested.
+- **Moving one end of a range puts it where you asked,** and moves the other only as far as it must.
+- **No name from a link has more than 20 characters.** That those are its first 20, and that the rest of the link comes through, is only tested.
 
 ### Where the proofs stop
 
-On the way from those notes to the ear, three more things are proved.
-
-- **The synthesizer holds the right notes.** Each time that it consults its score, every generation that should be playing holds the note that's due, in the score's scale and with its Octaves setting, and no other holds any. No note is held over a jump. That it consults the score often enough, which corner each generation joins at, what time it is, and turning a held note into sound are only tested.
-- **Every scale starts on middle C, rises with each step, and repeats at the octave.** Which notes it has is only tested.
-- **The MIDI channel that's chosen for a generation is never the drums',** and no other generation has it on the same MIDI port. Writing the channel and the port to the file is only tested.
-
-Of the list behind **Yours**, it's proved that an edit takes away no other snowflake, however many there are, and that a deletion takes away just one, which is the one that it's given. It's proved too that the page never makes that deletion without a yes to a question. That it tells the list of each edit, asks about the right snowflake, changes the list in no other way, and stores the result is only tested.
-
-It's proved that moving one end of a range puts it where it was asked for, and moves the other only as far as it must. That the editor does so in one step for Undo is only tested.
-
-It's proved that a link is never read as having a name of over 20 characters. That those are its first 20, and that all else comes through, is only tested.
-
-The proofs are about calls that return. That nothing panics on the way is only tested. They also rely on a design's limits, such as six notes, at most six beats and a range that's possible, which are checked at run time as a link or a save is read.
+- **The controls are only tested.** That includes whether the pad, the Swing switch and the rest set what they show, and what makes one step for Undo.
+- **Keeping Yours is only tested,** apart from the two rules above. That includes whether the page records each edit against the right snowflake, changes the list in no other way, stores it and reads it back. If a stored entry can't be read, all of Yours is shown as empty.
+- **That the page never stops with an error is only tested.** The proofs cover work that finishes.
+- **The proofs rely on a snowflake's limits,** such as six notes, at most six beats and a range that's possible. Those are checked each time that a link or a save is read.
 
 ## Other rules
 
