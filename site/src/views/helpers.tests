@@ -1,4 +1,4 @@
-import test_tabs { BrowserTab, css }
+import test_tabs { BrowserTab, css, open_blank_tab }
 import ../audio/output { Output }
 import ../audio/synth { Orders, Score }
 import ../music/design { Design }
@@ -14,6 +14,28 @@ pub QuietOutput is Output {
 }
 
 pub fn link_to(design: Design) -> Text { "/#{link.encode(design)}" }
+
+pub fn open_on_phone() -> BrowserTab {
+  tab = open_blank_tab()
+  tab.add_touch_screen()
+  tab.resize(390, 700)
+  tab.visit("/")
+  tab
+}
+
+// Puts a finger down `share` of the way along the target, and moves it to each offset from there,
+// in pixels. Returns whether that scrolled the page.
+pub fn swipe(tab: BrowserTab, target: Str, share: F64, offsets: [(F64, F64)]) -> ignorable Bool {
+  tab.hover(target)
+  box = tab.bounding_box(target)
+  tab.scroll_by(target, 0.0, box.y - 450.0)  // This leaves room to move either way.
+  (x, y) = (box.width * share, box.height / 2.0)
+  tab.finger_down(target, x, y)
+  top = tab.bounding_box(target).y
+  for (right, down) in offsets { tab.finger_move(target, x + right, y + down) }
+  tab.finger_up()
+  tab.bounding_box(target).y != top
+}
 
 pub fn melody(tab: BrowserTab) -> Text { tab.texts(css(".bead")).join(" ") }
 

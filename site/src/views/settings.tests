@@ -1,7 +1,7 @@
 import test_tabs { css, open_blank_tab, open_tab, wait }
 import ../audio/output { Output }
 import ../music/presets { Preset }
-import ./helpers { QuietOutput, melody, score_sent }
+import ./helpers { QuietOutput, melody, open_on_phone, score_sent, swipe }
 
 with test_tabs, Output = QuietOutput {}
 
@@ -87,4 +87,39 @@ test "Swing is off in each preset and in a surprise" {
     tab.click(title)
     expect not tab.is_checked("Swing")
   }
+}
+
+test "a swipe up from a slider scrolls the page, and changes nothing" {
+  tab = open_on_phone()
+  tab.tap("Swing")
+  shelf = tab.stored(:local, "shelf")
+  for slider in ["Shortest note", "Slow note", "Volume"] {
+    expect swipe(tab, slider, 0.1, [(0.0, -80.0)])
+  }
+
+  expect tab.texts(css(".settings small")) == ["1/96 · 50 ms", "4.8 s"]
+  expect tab.value("Volume") == "80" and tab.stored(:local, "shelf") == shelf
+  tab.tap("Undo")
+  expect not tab.is_checked("Swing") and tab.is_disabled("Undo")
+}
+
+test "a finger sets a slider by a sideways drag or a tap, and each is one step for Undo" {
+  tab = open_on_phone()
+  width = tab.bounding_box("Shortest note").width
+  tab.finger_down("Shortest note", width * 0.9, 12.0)
+  tab.finger_move("Shortest note", width * 0.54, 12.0)
+  expect tab.is_visible("1/16 · 300 ms")
+  tab.finger_up()
+  expect tab.stored(:local, "shelf") is some(shelf) and shelf.contains(`"division":16`)
+
+  swipe(tab, "Shortest note", 0.1, [])
+  expect tab.is_visible("1/2 · 2400 ms")
+  for shown in ["1/16 · 300 ms", "1/96 · 50 ms"] {
+    tab.tap("Undo")
+    expect tab.is_visible(shown)
+  }
+
+  expect tab.is_disabled("Undo")
+  tab.tap("Volume")
+  expect tab.value("Volume") == "50"
 }
