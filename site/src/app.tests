@@ -1,5 +1,5 @@
 import test_tabs { BrowserTab, css, open_tab, role }
-import ./views/helpers { QuietOutput, melody }
+import ./views/helpers { QuietOutput, melody, open_on_phone }
 
 with test_tabs, Output = QuietOutput {}
 
@@ -111,6 +111,47 @@ test "a second finger makes no difference to a drag, whatever it does" {
   }
 
   expect results.map(it => it == results[0]) == [true, true, true, true]
+}
+
+// All that the page shows, with what its fields hold, and all that it has stored.
+fn everything(tab: BrowserTab) -> List<Text?> {
+  [some(tab.screen())] + tab.stored_keys(:local).map(it => tab.stored(:local, it))
+}
+
+test "a touch that scrolls the page changes nothing, whichever control it starts on" {
+  set_time_limit(120s)
+  tab = open_on_phone()
+  for target in ["Swing", "Fewer beats", "Undo"] { tab.tap(target) }  // Both Undo and Redo are on.
+  before = everything(tab)
+
+  // Straight down, after a wobble to the side, and on a slant that turns sideways.
+  offsets: List<(F64, F64)> =
+    each([(0.0, 40.0)], [(9.0, 0.0), (9.0, 40.0)], [(30.0, 36.0), (90.0, 40.0)])
+  page = css(".machine")
+  whole = tab.bounding_box(page)
+
+  // Every field, and a few buttons. A finger on a gold note or the pad doesn't scroll.
+  for box in tab.bounding_boxes(css("main :is(input, select, .primary, [aria-pressed=true])")) {
+    (x, y) = (box.x - whole.x + box.width * 0.1, box.y - whole.y + box.height / 2.0)
+    tab.hover(page)  // A step that names the page may scroll it, so that comes before measuring.
+    tab.scroll_by(page, 0.0, tab.bounding_box(page).y + y - 400.0)
+    tab.finger_down(page, x, y)
+    top = tab.bounding_box(page).y
+    inward = if x < whole.width / 2.0 { 1.0 } else { -1.0 }
+    for (across, down) in offsets { tab.finger_move(page, x + across * inward, y + down) }
+    tab.finger_up()
+    expect tab.bounding_box(page).y != top and everything(tab) == before
+  }
+}
+
+test "a finger that lands on a slider while another is scrolling changes nothing" {
+  tab = open_on_phone()
+  before = everything(tab)
+  tab.finger_down("Scale", 200.0, 10.0)
+  tab.finger_move("Scale", 200.0, -30.0)
+  tab.finger_down("Slow note", 30.0, 12.0, finger: 2)
+  for finger in [2, 1] { tab.finger_up(finger: finger) }
+  expect everything(tab) == before
 }
 
 // A label may repeat its control's tooltip. The strip of winners says the same by its colors, which
