@@ -74,6 +74,7 @@ Each of these is proved in part.
 - **A note beyond hearing is silent, and one beyond MIDI's range is a rest.** Neither is folded back. Ornaments that climb can reach 65 steps or more above middle C, though no preset does.
 - **A crystal's weight goes by how deep it is,** and not by its generation. So does a thumbnail, which shows the arms and their branches, however late they sprout.
 - **Snowflakes that are exactly alike count as copies of one.** So editing a preset or a link that's just like an entry in Yours replaces that entry. Deleting one copy leaves the others.
+- **A touch that scrolls the page changes nothing,** even if it starts on a slider. A finger sets a slider when it lifts without scrolling, or once it has gone 15 pixels sideways.
 - **Back leaves a link's snowflake on show.** Undo or Yours goes back to your own.
 - **In a MIDI file, generations 15 and up each have a port of their own.** In a player that ignores ports, 0 to 13 still have their own channels, but the rest can cut each other's notes short.
 
@@ -89,6 +90,7 @@ Each of these is proved in part.
 - That Hear swings, that the pad and the little crystals don't, and that a link is refused if Swing is neither on nor off.
 - That links and saves from before there were ranges or Swing give the same MIDI file and picture as they did, as do the seven presets. Neither the default range nor a Swing that's off is written, so they need no more room than they did.
 - The picture, the lanes, the controls, Undo, saving and links. One script edits a link on the built page in a folder.
+- That a swipe from any field only scrolls. That's with Chromium's emulated touch, and not on a real phone.
 - That Yours is the same in every tab, and what happens when there's no room. One script times the built page with 300 snowflakes, and then fills the browser's storage. A browser has no lock on that storage, so if two tabs save within a few milliseconds, one change can be lost.
 - That a new ornament wins some interval in every generation, and that the presets' notes haven't changed.
 

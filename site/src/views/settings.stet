@@ -3,6 +3,7 @@ import ../music/design { divisions }
 import ../music/scale { Scale }
 import ../state/player
 import ../state/workshop
+import ./slider { Slider }
 
 const octaves_tip = "Doubles the slow generations lower, and the quick ones higher"
 const swing_tip = "Plays each ornament's beats in pairs, long and then short"
@@ -17,29 +18,27 @@ pub view Settings() {
     <label>
       <span>"Shortest note"</span>
       <small>{@shortest}</small>
-      <input
-        type="range"
+      <Slider
         aria-label="Shortest note"
         aria-valuetext={@shortest}
         min="0"
         max={divisions.size - 1}
-        value={divisions.partition_point(it => it < @chosen.division)}
-        on.input={workshop.adjust(:drag, it => it.division = divisions[value])}
-        on.change={workshop.end_gesture(:drag)}
+        setting={divisions.partition_point(it => it < @chosen.division)}
+        on.slide={workshop.adjust(:drag, it => it.division = divisions[value])}
+        on.release={workshop.end_gesture(:drag)}
       />
     </label>
     <label>
       <span>"Slow note"</span>
       <small>{@slow}</small>
-      <input
-        type="range"
+      <Slider
         aria-label="Slow note"
         aria-valuetext={@slow}
         min="15"
         max="80"
-        value={@chosen.slow_note}
-        on.input={workshop.adjust(:drag, it => it.slow_note = value)}
-        on.change={workshop.end_gesture(:drag)}
+        setting={@chosen.slow_note}
+        on.slide={workshop.adjust(:drag, it => it.slow_note = value)}
+        on.release={workshop.end_gesture(:drag)}
       />
     </label>
     <select

@@ -2,7 +2,7 @@
 .transport .primary { padding: 0.6rem 1.3rem; border-radius: 2rem; font-size: 1rem }
 
 label { display: flex; gap: 0.4rem; align-items: center; width: 8rem }
-input { min-width: 0 }
+label :global(input) { min-width: 0 }
 
 .alert { margin-top: 0.5rem }
 

@@ -2,6 +2,7 @@
 import icons { Icon }
 import ../state/player
 import ../state/speaker
+import ./slider { Slider }
 
 pub view Transport() {
   <div class="transport">
@@ -10,13 +11,12 @@ pub view Transport() {
     </button>
     <label>
       <Icon name={icons.volume_2}/>
-      <input
-        type="range"
+      <Slider
         aria-label="Volume"
         min="0"
         max="100"
-        value={player.volume}
-        on.input={player.set_volume(value)}
+        setting={player.volume}
+        on.slide={player.set_volume(value)}
       />
     </label>
   </div>
