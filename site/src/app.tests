@@ -31,6 +31,34 @@ test "typing a name sets off no shortcut" {
   expect tab.is_visible("Play") and tab.value("Name") == "spring?"
 }
 
+fn empty_the_name(tab: BrowserTab) {
+  tab.press_in("Name", "end")
+  for _ in 0..4 { tab.press("backspace") }
+  expect tab.value("Name") == ""
+}
+
+test "in a name, the Undo and Redo keys go from one snowflake to another, and mix up no names" {
+  tab = open_tab("/")
+  empty_the_name(tab)
+  for target in ["Fern", "Name"] { tab.click(target) }
+  shelf = tab.stored(:local, "shelf")
+  tab.press("ctrl+z")
+  expect tab.value("Name") == "" and melody(tab) == "C4 C4 G4 G4 A4 A4"
+  expect tab.stored(:local, "shelf") == shelf
+  tab.press("ctrl+shift+z")
+  expect tab.value("Name") == "Frond" and melody(tab) == "C4 D4 E♭4 G4 E♭4 D4"
+  tab.click("Yours")
+  expect tab.texts(css(".summary small")) == ["Unnamed, Run, Lilt, Flick"]
+}
+
+test "the Undo key doesn't undo again what the Undo button has" {
+  tab = open_tab("/")
+  empty_the_name(tab)
+  for target in ["Undo", "Name"] { tab.click(target) }
+  tab.press("ctrl+z")
+  expect tab.value("Name") == "Turn"
+}
+
 test "an Undo in the middle of a press can take away the beat or the ornament under it" {
   tab = open_tab("/")
   tab.click(each("More beats", "New ornament"))
