@@ -1,3 +1,4 @@
+import random
 import test_tabs { BrowserTab, css, open_tab, role }
 import ./views/helpers { QuietOutput, melody, open_on_phone }
 
@@ -57,6 +58,33 @@ test "the Undo key doesn't undo again what the Undo button has" {
   for target in ["Undo", "Name"] { tab.click(target) }
   tab.press("ctrl+z")
   expect tab.value("Name") == "Turn"
+}
+
+// All that the page shows, with what its fields hold, and all that it has stored.
+fn everything(tab: BrowserTab) -> List<Text?> {
+  [some(tab.screen())] + tab.stored_keys(:local).map(it => tab.stored(:local, it))
+}
+
+test "whatever came before, the Undo and Redo keys in a name do just what the buttons do" {
+  (by_keys, by_buttons) = (open_tab("/"), open_tab("/", browser: "other"))
+  var steps = ["Undo", "Undo", "Redo", "Name", "Fern", "Aurora", "Raise note 1", "Swing"].flat_map(
+    it => [it, it]
+  )
+  var rng = random.new(each(0..4))
+  rng.shuffle(edit steps)
+  for number, step in steps {
+    if step is "Undo" | "Redo" {
+      by_keys.press_in("Name", if step == "Undo" { "ctrl+z" } else { "ctrl+shift+z" })
+      if by_buttons.is_enabled(step) { by_buttons.click(step) }
+    } else {
+      for tab in [by_keys, by_buttons] {
+        if step == "Name" { tab.type(step, "N{number}") } else { tab.click(step) }
+      }
+    }
+
+    for tab in [by_keys, by_buttons] { tab.hover(css("h1")) }  // This puts away any tooltip.
+    expect everything(by_keys) == everything(by_buttons)
+  }
 }
 
 test "an Undo in the middle of a press can take away the beat or the ornament under it" {
@@ -139,11 +167,6 @@ test "a second finger makes no difference to a drag, whatever it does" {
   }
 
   expect results.map(it => it == results[0]) == [true, true, true, true]
-}
-
-// All that the page shows, with what its fields hold, and all that it has stored.
-fn everything(tab: BrowserTab) -> List<Text?> {
-  [some(tab.screen())] + tab.stored_keys(:local).map(it => tab.stored(:local, it))
 }
 
 test "a touch that scrolls the page changes nothing, whichever control it starts on" {
