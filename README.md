@@ -75,6 +75,7 @@ Each of these is proved in part.
 - **A crystal's weight goes by how deep it is,** and not by its generation. So does a thumbnail, which shows the arms and their branches, however late they sprout.
 - **Snowflakes that are exactly alike count as copies of one.** So editing a preset or a link that's just like an entry in Yours replaces that entry. Deleting one copy leaves the others.
 - **A touch that scrolls the page changes nothing,** even if it starts on a slider. A finger sets a slider when it lifts without scrolling, or once it has gone 15 pixels sideways.
+- **A name has no Undo of its own.** In its field, the Undo and Redo keys do what the buttons do, and so do the browser's own Undo and Redo, when its menu offers them.
 - **Back leaves a link's snowflake on show.** Undo or Yours goes back to your own.
 - **In a MIDI file, generations 15 and up each have a port of their own.** In a player that ignores ports, 0 to 13 still have their own channels, but the rest can cut each other's notes short.
 
@@ -89,7 +90,7 @@ Each of these is proved in part.
 - That the sound, the lanes, the crystals and their sparks, thumbnails and the three files agree on when each note starts, even or swung. All are made from the same notes. A MIDI file rounds their times down to 1/86,400 of a slow note.
 - That Hear swings, that the pad and the little crystals don't, and that a link is refused if Swing is neither on nor off.
 - That links and saves from before there were ranges or Swing give the same MIDI file and picture as they did, as do the seven presets. Neither the default range nor a Swing that's off is written, so they need no more room than they did.
-- The picture, the lanes, the controls, Undo, saving and links. One script edits a link on the built page in a folder.
+- The picture, the lanes, the controls, Undo, saving and links. One script edits a link on the built page in a folder, and another uses the browser's own Undo in a name.
 - That a swipe from any field only scrolls. That's with Chromium's emulated touch, and not on a real phone.
 - That Yours is the same in every tab, and what happens when there's no room. One script times the built page with 300 snowflakes, and then fills the browser's storage. A browser has no lock on that storage, so if two tabs save within a few milliseconds, one change can be lost.
 - That a new ornament wins some interval in every generation, and that the presets' notes haven't changed.

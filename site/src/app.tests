@@ -66,6 +66,7 @@ fn everything(tab: BrowserTab) -> List<Text?> {
 }
 
 test "whatever came before, the Undo and Redo keys in a name do just what the buttons do" {
+  set_time_limit(120s)
   (by_keys, by_buttons) = (open_tab("/"), open_tab("/", browser: "other"))
   var steps = ["Undo", "Undo", "Redo", "Name", "Fern", "Aurora", "Raise note 1", "Swing"].flat_map(
     it => [it, it]

@@ -19,7 +19,11 @@ var listener = Listener()
 var is_open = false
 
 pub fn handle_key(event: KeyEvent) {
-  shortcut = @listener.press(event, commands) else return
+  // The listener would leave these to a text field, but a name has no history of its own.
+  is_for_history = shortcuts.keys_of(event) is some(keys)
+    and commands.any(it => it.id is :undo | :redo and it.keys == keys)
+  key = KeyEvent { ..event, in_text_field: event.in_text_field and not is_for_history }
+  shortcut = @listener.press(key, commands) else return
   if event.repeat and shortcut is :play | :grow { return }
   match shortcut {
     :play => player.toggle()

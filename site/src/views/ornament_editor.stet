@@ -1,4 +1,5 @@
 // The controls for one ornament.
+import browser
 import format { Flat }
 import icons { Icon }
 import ../music/ornament { Ornament, choose, fewest_beats, longest_name, most_beats }
@@ -12,13 +13,7 @@ import ./pad { Pad }
 pub view OrnamentEditor(index: Int, ornament: Ornament) {
   <div class="editor">
     <div class="line">
-      <input
-        aria-label="Name"
-        maxlength={longest_name}
-        value={ornament.name}
-        on.input={workshop.adjust(:typing, it => it.ornaments[index].name = copy value)}
-        on.blur={workshop.end_gesture(:typing)}
-      />
+      <NameField index={index} name={ornament.name}/>
       <button
         class="ghost"
         aria-label="Hear this ornament"
@@ -69,6 +64,31 @@ pub view OrnamentEditor(index: Int, ornament: Ornament) {
     }
     <Winners edited={ornament}/>
   </div>
+}
+
+// The browser's own history of this field runs through every name that it has shown. So the text
+// that comes from there is turned down, and the page's Undo or Redo is done instead.
+view NameField(index: Int, name: Str) {
+  var has_focus = false
+
+  <input
+    aria-label="Name"
+    maxlength={longest_name}
+    value={name}
+    on.input={
+      match browser.event_of(event.handle)?.as<InputEvent>()?.input_type else "" {
+        // These also come from behind a dialog, where the page's Undo isn't on offer.
+        "historyUndo" => if @has_focus { workshop.undo() }
+        "historyRedo" => if @has_focus { workshop.redo() }
+        else => workshop.adjust(:typing, it => it.ornaments[index].name = copy value)
+      }
+    }
+    on.focus={@has_focus = true}
+    on.blur={
+      @has_focus = false
+      workshop.end_gesture(:typing)
+    }
+  />
 }
 
 view RangePicker(index: Int, range: Range) {
