@@ -245,6 +245,41 @@ test "a tab that missed a deletion doesn't undo it" {
   expect listed(tab) == "Edited B"
 }
 
+// This fills Chromium's real storage. Once the runtime has had its share, there's room for a few
+// dozen characters, and not for a snowflake.
+fn fill_storage(tab: BrowserTab) {
+  free_storage(tab)
+  used = tab.stored_keys(:local).sum(it => it.size + (tab.stored(:local, it) else "").utf16_size())
+  tab.store(:local, "filler", "x".repeat(5 * 1024 * 1024 - used - 200))
+}
+
+fn free_storage(tab: BrowserTab) { tab.store(:local, "filler", none) }
+
+fn tunes(tab: BrowserTab) -> List<Text> {
+  tab.click("Yours")
+  found = tab.texts(css(".summary span"))
+  tab.press("escape")
+  found
+}
+
+const raised_star = "D4 C4 G4 G4 A4 A4"
+const raised_fern = "D4 D4 E♭4 G4 E♭4 D4"
+
+test "an edit that found no room has its warning after a reload, and goes in once there's room" {
+  tab = open_tab("/")
+  for target in ["Raise note 1", "Fern"] { tab.click(target) }
+  fill_storage(tab)
+  tab.click("Raise note 1")
+  expect is_warning(tab)
+  tab.reload()
+  expect melody(tab) == raised_fern and is_warning(tab) and tunes(tab) == [raised_star]
+
+  free_storage(tab)
+  tab.reload()
+  expect melody(tab) == raised_fern and not is_warning(tab)
+  expect tunes(tab) == [raised_fern, raised_star]
+}
+
 type Move = start | rename | delete_oldest | fill_or_free
 
 test "as room comes and goes, both tabs list just what's stored, and say if an edit isn't" {
