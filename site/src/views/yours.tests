@@ -292,12 +292,16 @@ test "as room comes and goes, both tabs list just what's stored, and say if an e
   // For each tab, the name that its snowflake was last stored under, and any newer one.
   var bases: List<Text> = ["A", "A"], waiting: List<Text?> = [none, none]
   var stored: List<Text> = ["A", "B", "C"], is_full = false
+
+  // The same pairs, for the edits that were still waiting when a tab went to another snowflake.
+  var left_behind: List<List<(Text, Text)>> = [[], []]
   for number, (side, move) in moves {
     tab = tabs[side]
     match move {
       :start | :rename => {
         if move == :start {
           tab.click("Little Star")
+          if waiting[side] is some(name) { left_behind[side].push((bases[side], name)) }
           bases[side] = "Turn"
         }
 
@@ -317,6 +321,12 @@ test "as room comes and goes, both tabs list just what's stored, and say if an e
       }
     }
 
+    if not is_full {
+      for (base, name) in replace(edit left_behind[side], []) {
+        stored = [name] + stored.filter(it => it != base)
+      }
+    }
+
     if not is_full and waiting[side].take() is some(name) {
       stored = [name] + stored.filter(it => it != bases[side])
       bases[side] = name
@@ -324,6 +334,52 @@ test "as room comes and goes, both tabs list just what's stored, and say if an e
 
     expect stored_designs(tab).reversed().map(it => it.ornaments[0].name) == stored
     for either in tabs { expect listed(either) == stored.join(" ") }
-    expect is_warning(tab) == (waiting[side] is not none)
+    expect is_warning(tab) == (waiting[side] is not none or not left_behind[side].is_empty())
+  }
+}
+
+type Step = start | rename | look_away | reload | delete_oldest | fill_or_free
+
+// Every snowflake here takes as much room as any other, so the newest edit can always be noted.
+test "through picks, reloads and deletions, the page warns just while some work isn't in Yours" {
+  set_time_limit(120s)
+  tab = open_with(["Anne", "Beth"])
+  fill_storage(tab)
+  var steps = Step.all.flat_map(it => [it, it]) + [Step.start], rng = random.new(each(0..5))
+  rng.shuffle(edit steps)
+  var made: List<Text> = ["Beth", "Anne"], missing: List<Text> = [], is_full = true
+  for number, step in steps {
+    match step {
+      :start | :rename => {
+        if step == :start { tab.click("Little Star") }
+        edited = tab.value("Name")
+        made = made.filter(it => it != edited) + ["N{number.zero_pad(3)}"]
+        tab.type("Name", "N{number.zero_pad(3)}")
+      }
+      :look_away => tab.click("Little Star")
+      :reload => {
+        tab.reload()
+
+        // There's room to keep only one of them.
+        if missing.pop() is some(newest) { expect tab.value("Name") == newest }
+        made.retain(it => not missing.has(it))
+      }
+      :delete_oldest => {
+        oldest = copy stored_designs(tab).first()?.ornaments.first()?.name else continue
+        delete(tab, oldest)
+        made.retain(it => it != oldest)
+      }
+      :fill_or_free => {
+        is_full = not is_full
+        if is_full { fill_storage(tab) } else { free_storage(tab) }
+        continue
+      }
+    }
+
+    kept = stored_designs(tab).map(it => it.ornaments[0].name)
+    missing = made.filter(it => not kept.has(it))
+    expect (kept + missing).sorted() == made.sorted()
+    expect is_warning(tab) == not missing.is_empty()
+    expect is_full or missing.is_empty()
   }
 }
