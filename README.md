@@ -21,7 +21,8 @@ It's written in Stet, whose pages are experimental, and it has been tried only i
 - **A crystal** is an ornament and its mirror image: time runs from root to tip, and pitch sets the width. A note that stays plain and is decorated later sprouts its crystal where, and as large as, it would have earlier. Crystals that are too small to see aren't drawn, but are played.
 - **Copy link** shares a snowflake, and **Save** gives it as WAV, MIDI or SVG. As a link is opened, each name is cut to its first 20 characters (Unicode code points). Names that are already stored stay whole. A link is refused if it has an impossible range, or if Swing is neither on nor off. Links and saves from before there were ranges open with the default, and those from before there was Swing open with it off.
 - **Yours** has every snowflake that you edited in this browser, each as you left it. Editing one replaces its entry. One leaves only when you delete it, by the bin beside it, and confirm. It then goes from every tab. If it's on show it stays there, and comes back to Yours only if you change it, as Undo can. The page opens on the snowflake that you edited or picked last, even if that has been deleted.
-- **If the browser can't store any more,** the page says so, and drops nothing. Yours lists only what's stored. The changes to the snowflake on show are tried again at each edit, and when you delete a snowflake in that tab. The warning stays until they fit, or you open another snowflake or reload.
+- **If the browser can't store any more,** the page says so, and drops nothing. Yours lists only what's stored. An edit that doesn't fit waits, even if you go to another snowflake, and is tried again at each edit, pick and deletion in that tab. The warning stays until every one has fitted. If you delete the snowflake that's on show, its waiting changes go with it.
+- **One waiting edit outlasts a reload,** the one that you were on last. The page opens on it with the warning, and it goes into Yours once there's room, perhaps as a new entry beside its earlier version. Until then it's what the page opens on, whatever you pick, because that's its only stored copy. If there's no room even to note that it's unsaved, which takes 15 characters, the page opens on the last snowflake that was stored.
 
 ## The rules, and what's proved
 
@@ -92,7 +93,7 @@ Each of these is proved in part.
 - That links and saves from before there were ranges or Swing give the same MIDI file and picture as they did, as do the seven presets. Neither the default range nor a Swing that's off is written, so they need no more room than they did.
 - The picture, the lanes, the controls, Undo, saving and links. One script edits a link on the built page in a folder, and another uses the browser's own Undo in a name.
 - That a swipe from any field only scrolls. That's with Chromium's emulated touch, and not on a real phone.
-- That Yours is the same in every tab, and what happens when there's no room. One script times the built page with 300 snowflakes, and then fills the browser's storage. A browser has no lock on that storage, so if two tabs save within a few milliseconds, one change can be lost.
+- That Yours is the same in every tab, and what happens when there's no room, through edits, picks, deletions and reloads. One script times the built page with 300 snowflakes, and then fills the browser's storage. A browser has no lock on that storage, so if two tabs save within a few milliseconds, one change can be lost.
 - That a new ornament wins some interval in every generation, and that the presets' notes haven't changed.
 
 ## The code

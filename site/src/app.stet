@@ -3,6 +3,7 @@ import widgets/dialog { ConfirmDialog }
 import widgets/toasts { ToastList }
 import widgets/tooltips { Tooltips }
 import ./audio/output { BrowserOutput, Output }
+import ./state/keeper
 import ./state/shelf { Shelf }
 import ./state/workshop
 import ./views/flake { Flake }
@@ -44,7 +45,7 @@ view Page() {
         <Lanes/>
       </div>
     </main>
-    if workshop.is_out_of_room {
+    if keeper.is_out_of_room {
       <p class="alert danger no-room" role="alert">
         "Your changes couldn't be saved, because this browser can't store any more. To make room, "
         "delete a snowflake from Yours."

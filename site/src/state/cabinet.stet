@@ -1,9 +1,10 @@
 // The shelf as the browser has it stored.
 import json
 import storage
+import ../music/design { Design }
 import ./shelf { Shelf }
 
-const key = "shelf"
+pub const key = "shelf"
 
 live slot = storage.slot(key, Shelf {}, shows_notice: false)
 
@@ -20,6 +21,10 @@ fn catch_up() {
 }
 
 fn read_stored() -> Shelf? { json.try_decode<Shelf>(try Storage.get(:local, key)) }
+
+pub fn has_stored(design: Design) -> Bool {
+  read_stored() is some(shelf) and shelf.designs.has(design)
+}
 
 // Changes the newest shelf, or `first` if there's none. Returns false, and leaves the shelf as it
 // was, if there's no room.

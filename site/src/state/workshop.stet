@@ -1,29 +1,24 @@
 // The design that's being worked on, and all that follows from it.
 import router
-import storage
 import extra/undo { History }
 import widgets/toasts
 import ../music/design { Design }
 import ../music/link
-import ../music/presets
 import ../picture/crystal
 import ./cabinet
-import ./shelf { Shelf }
+import ./keeper
 
 // `opening` counts the snowflakes that have been opened in this tab. Two drafts that share it are
-// versions of one snowflake. If the browser had no room for the latest edits, `unsaved_since` is
-// the version from before them.
-data Draft { design: Design, opening: Int = 0, unsaved_since: Design? = none }
+// versions of one snowflake.
+data Draft { design: Design, opening: Int = 0 }
 
 pub type Gesture = press | drag | typing
 
 // Each tab has its own design, and a new one starts from whichever was edited or picked last.
-live saved = storage.slot("snowflake", presets.little_star, shows_notice: false)
-var draft = Draft { design: @saved.value }
+var draft = Draft { design: keeper.last_design() }
 pub live design = @draft.design
 
 pub live own_designs: List<Design> = cabinet.found?.designs else []
-pub live is_out_of_room = @draft.unsaved_since is not none or @saved.has_failed
 
 pub live generations = @design.generations()
 pub live sprouts = crystal.sprouts_of(@generations)
@@ -106,15 +101,12 @@ pub fn load(next: Design) {
 
 // If it's on show it stays there, and its next edit makes a new entry.
 pub fn delete_own(unwanted: Design, seen_at: Int) {
-  if not change_shelf(it => it.discard(unwanted, seen_at)) {
+  if not keeper.change_shelf(it => it.discard(unwanted, seen_at)) {
     toasts.show("This browser wouldn't delete the snowflake.", kind: :error)
     return
   }
 
-  // There may now be room for what didn't fit.
-  if @draft.unsaved_since == unwanted { @draft.unsaved_since = none }
-  if @draft.unsaved_since is some(earlier) { shelve(earlier) }
-  if @saved.has_failed { @saved.set(@saved.value) }
+  keeper.use_freed_room(unwanted, @design)
 }
 
 // Returns false if that snowflake is already open.
@@ -129,27 +121,12 @@ fn open(next: Design) -> ignorable Bool {
 // An edit changes the shelf, and so does undoing one. Going to another snowflake doesn't.
 fn move_to(next: Draft) {
   earlier = replace(edit @draft, next)
+  if next.opening == earlier.opening { keeper.record_edit(earlier.design, next.design) }
   save()
-  if next.opening == earlier.opening { shelve(earlier.unsaved_since else earlier.design) }
-}
-
-// Puts the design in the place of its earlier version.
-fn shelve(earlier: Design) {
-  edited = @design
-  is_stored = change_shelf(it => it.revise(earlier, edited))
-  @draft.unsaved_since = if is_stored { none } else { earlier }
-}
-
-// Returns false if there's no room.
-fn change_shelf(make_change: fn(edit Shelf)) -> Bool {
-  // A snowflake that was saved before the page had a shelf may be someone's own.
-  first = Shelf { designs: if @saved.found is some(only) { [only] } else { [] } }
-  cabinet.change(first, make_change)
 }
 
 fn save() {
-  // The last save isn't replaced until there's a shelf, which takes it in.
-  if cabinet.found is not none or change_shelf(_ => {}) { @saved.set(@design) }
+  keeper.remember(@design)
   drop_link()
 }
 

@@ -3,7 +3,9 @@ import json
 import random
 import test_tabs { BrowserTab, css, open_blank_tab, open_tab }
 import ../music/examples { swung, two_lifts }
+import ../music/presets
 import ../views/helpers { link_to, melody }
+import ./shelf { Shelf }
 
 with test_tabs
 

@@ -75,14 +75,12 @@ view NameField(index: Int, name: Str) {
     aria-label="Name"
     maxlength={longest_name}
     value={name}
-    on.input={
-      match browser.event_of(event.handle)?.as<InputEvent>()?.input_type else "" {
-        // These also come from behind a dialog, where the page's Undo isn't on offer.
-        "historyUndo" => if @has_focus { workshop.undo() }
-        "historyRedo" => if @has_focus { workshop.redo() }
-        else => workshop.adjust(:typing, it => it.ornaments[index].name = copy value)
-      }
-    }
+    on.input={match browser.event_of(event.handle)?.as<InputEvent>()?.input_type else "" {
+      // These also come from behind a dialog, where the page's Undo isn't on offer.
+      "historyUndo" => if @has_focus { workshop.undo() }
+      "historyRedo" => if @has_focus { workshop.redo() }
+      else => workshop.adjust(:typing, it => it.ornaments[index].name = copy value)
+    }}
     on.focus={@has_focus = true}
     on.blur={
       @has_focus = false

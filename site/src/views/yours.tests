@@ -4,7 +4,7 @@ import test_tabs { BrowserTab, css, open_blank_tab, open_tab, role }
 import ../music/examples { late_starter, lift_and_run, ranged, turn_until }
 import ../music/presets { little_star }
 import ../state/shelf { Shelf }
-import ./helpers { melody }
+import ./helpers { link_to, melody }
 
 with test_tabs
 
@@ -278,6 +278,74 @@ test "an edit that found no room has its warning after a reload, and goes in onc
   tab.reload()
   expect melody(tab) == raised_fern and not is_warning(tab)
   expect tunes(tab) == [raised_fern, raised_star]
+}
+
+test "with no room even for a note, the page opens on the last snowflake that was stored" {
+  tab = open_with(["A"])
+  tab.click("Fern")
+  tab.set_storage_full(true)
+  tab.click("Raise note 1")
+  expect is_warning(tab)
+  tab.reload()
+  expect melody(tab) == "C4 D4 E♭4 G4 E♭4 D4" and not is_warning(tab)
+}
+
+// Yours has "A" and "B", and "New" is on show, with no room for it there.
+fn open_with_waiting_edit() -> BrowserTab {
+  tab = open_with(["A", "B"])
+  fill_storage(tab)
+  tab.click("Little Star")
+  tab.type("Name", "New")
+  expect is_warning(tab)
+  tab
+}
+
+test "looking at other snowflakes, in any tab, doesn't cost a person an edit that's waiting" {
+  other = open_tab("/")
+  tab = open_with_waiting_edit()
+  match each("preset", "link", "other tab") {
+    "preset" => tab.click("Fern")
+    "link" => tab.visit(link_to(late_starter))
+    else => other.click("Fern")
+  }
+
+  tab.reload()
+  expect is_warning(tab) and open_tab("/").value("Name") == "New"
+  delete(tab, "B")
+  expect listed(tab) == "New A" and not is_warning(tab)
+}
+
+test "a pick that had to give way to a waiting edit is remembered once that's in Yours" {
+  tab = open_with_waiting_edit()
+  pick(tab, "B")
+  delete(tab, "A")
+  tab.reload()
+  expect tab.value("Name") == "B" and listed(tab) == "New B" and not is_warning(tab)
+}
+
+test "a waiting edit that another tab has put in Yours isn't put there again" {
+  (first, second) = (open_with_waiting_edit(), open_tab("/"))
+  delete(second, "B")
+  expect listed(first) == "New A" and not is_warning(first) and not is_warning(second)
+  delete(second, "New")
+  delete(first, "A")
+  first.reload()
+  expect listed(first) == "" and first.value("Name") == "New" and not is_warning(first)
+}
+
+test "a snowflake that's deleted while its changes wait opens with no warning, and stays out" {
+  tab = open_with(["A", "B"])
+
+  // With spaces after it, the last save has room for the changes, though Yours hasn't.
+  padding = " ".repeat(each(0, 200))
+  tab.store(:local, "snowflake", (tab.stored(:local, "snowflake") else "") + padding)
+  fill_storage(tab)
+  tab.click("New ornament")
+  expect is_warning(tab)
+  delete(tab, "A")
+  expect listed(tab) == "B" and not is_warning(tab)
+  tab.reload()
+  expect tab.is_visible("Edit Ornament 5") and listed(tab) == "B" and not is_warning(tab)
 }
 
 type Move = start | rename | delete_oldest | fill_or_free
