@@ -451,3 +451,39 @@ test "through picks, reloads and deletions, the page warns just while some work 
     expect is_full or missing.is_empty()
   }
 }
+
+fn replace_in_shelf(tab: BrowserTab, from: Str, to: Str) {
+  text = tab.stored(:local, "shelf") else ""
+  expect text.contains(from)
+  tab.store(:local, "shelf", text.replace(from, to))
+}
+
+// What Yours says about what it can't list.
+fn remarks(tab: BrowserTab) -> List<Text> {
+  tab.click("Yours")
+  found = tab.texts(css(".unreadable"))
+  tab.press("escape")
+  found
+}
+
+test "an entry that can't be read is counted, is kept, and comes back once it can be" {
+  tab = open_tab("/")
+  for preset in ["Little Star", "Fern", "Aurora"] {
+    for target in [preset, "Raise note 1"] { tab.click(target) }
+  }
+
+  replace_in_shelf(tab, `"hirajoshi"`, `"blues"`)
+  tab.reload()
+  expect tab.is_enabled("Yours")
+  expect tunes(tab) == ["D4 E4 G4 A4 F♯4 D4", raised_star]
+  expect remarks(tab) == ["1 snowflake can't be read by this page, and is still stored."]
+
+  for target in ["Raise note 2", "Yours", "Delete {raised_star} with Turn, Run, Lilt, Flick"] {
+    tab.click(target)
+  }
+
+  tab.click("Delete")
+  replace_in_shelf(tab, `"blues"`, `"hirajoshi"`)
+  tab.reload()
+  expect tunes(tab) == ["D4 F♯4 G4 A4 F♯4 D4", raised_fern] and remarks(tab) == []
+}
