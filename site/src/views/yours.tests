@@ -487,3 +487,73 @@ test "an entry that can't be read is counted, is kept, and comes back once it ca
   tab.reload()
   expect tunes(tab) == ["D4 F♯4 G4 A4 F♯4 D4", raised_fern] and remarks(tab) == []
 }
+
+// What a later page, or damage, might leave in an entry's place.
+const strangers: List<Text> = [
+  `{"melody":[0,0,0,0,0,0],"ornaments":[],"scale":"blues","more":{"big":12345678901234567890.10}}`,
+  `{"melody":[0,0,0,0,0,0,0],"ornaments":[]}`,
+  `{"melody":[0,0,0,0,0,0],"ornaments":[],"swing":0.6}`,
+  `{"name":"half \ud83d","name":"\u00e9 ❄"}`,
+  "\{}",
+  "[1,[2]]",
+  `"text"`,
+  "null",
+]
+
+fn star_named(name: Str) -> Text { json.encode(little_star).replace(`"Turn"`, json.quote(name)) }
+
+fn shelf_text(entries: [Text]) -> Text { `{"designs":[` + entries.join(",") + "]}" }
+
+test "whatever can't be read stays as it is, in its place, while the rest is listed and used" {
+  set_time_limit(120s)
+  count = each(1, 2, 5, 8)
+  var rng = random.new(count), names: List<Text> = ["A", "B", "C"]
+  var entries: List<Text> = strangers[..count] + names.map(star_named)
+  rng.shuffle(edit entries)
+  names.sort_by(name => -(entries.find(star_named(name)) else 0))
+  tab = open_blank_tab()
+  tab.store(:local, "shelf", shelf_text(entries))
+  tab.visit("/")
+
+  // It ends with none that can be read.
+  for number, is_edit in [true, false, true, false, false] {
+    expect listed(tab) == names.join(" ")
+    name = names.remove(rng.below(names.size))
+    entries.retain(it => it != star_named(name))
+    if is_edit {
+      pick(tab, name)
+      tab.type("Name", "N{number}")
+      names.insert(0, "N{number}")
+      entries.push(star_named("N{number}"))
+    } else {
+      delete(tab, name)
+    }
+
+    tab.click("Fern")
+    expect tab.stored(:local, "shelf") == shelf_text(entries)
+    expect remarks(tab) is [remark] and remark.starts_with("{count} snowflake")
+  }
+
+  expect listed(tab) == ""
+}
+
+test "if the list can't be read at all, the page says so, and goes on keeping its text" {
+  damaged = each(`{"designs":[`, "[]", `{"designs":7}`, `{"version":2,"entries":[{}]}`)
+  tab = open_blank_tab()
+  tab.store(:local, "shelf", damaged)
+  tab.visit("/")
+  expect tab.has_text(role(:alert), "Your list of snowflakes can't be read")
+
+  // It isn't replaced while there's no room to set it aside.
+  tab.set_storage_full(true)
+  tab.type("Name", "Mine")
+  expect tab.stored(:local, "shelf") == damaged and tab.has_text(role(:alert), "can't be read")
+  tab.set_storage_full(false)
+  tab.type("Name", "Ours")
+  for _ in 0..2 {
+    expect tab.stored(:local, "shelf.unread") == damaged and listed(tab) == "Ours"
+    expect remarks(tab) == ["An earlier list couldn't be read, and has been set aside."]
+    expect not tab.has_text(css("body"), "Your list of snowflakes can't be read")
+    tab.reload()
+  }
+}
