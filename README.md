@@ -23,6 +23,7 @@ It's written in Stet, whose pages are experimental, and it has been tried only i
 - **Yours** has every snowflake that you edited in this browser, each as you left it. Editing one replaces its entry. One leaves only when you delete it, by the bin beside it, and confirm. It then goes from every tab. If it's on show it stays there, and comes back to Yours only if you change it, as Undo can. The page opens on the snowflake that you edited or picked last, even if that has been deleted.
 - **If the browser can't store any more,** the page says so, and drops nothing. Yours lists only what's stored. An edit that doesn't fit waits, even if you go to another snowflake, and is tried again at each edit, pick and deletion in that tab. The warning stays until every one has fitted. If you delete the snowflake that's on show, its waiting changes go with it.
 - **One waiting edit outlasts a reload,** the one that you were on last. The page opens on it with the warning, and it goes into Yours once there's room, perhaps as a new entry beside its earlier version. Until then it's what the page opens on, whatever you pick, because that's its only stored copy. If there's no room even to note that it's unsaved, which takes 15 characters, the page opens on the last snowflake that was stored.
+- **An entry that this page can't read,** such as one from a later version, stays stored as it is, in its place. Yours lists the rest, and says how many can't be read. If the list can't be read at all, the page says so. The next pick or edit copies its text to `shelf.unread` in the browser's storage and starts a new list, and from then on Yours says that one was set aside.
 
 ## The rules, and what's proved
 
@@ -54,13 +55,14 @@ Each of these is proved in part.
 - **A generation's MIDI channel is never the drums',** and no other generation has it on the same MIDI port. Writing the channel and the port to the file is only tested.
 - **Editing a snowflake takes no different snowflake out of Yours,** however many there are. One that's exactly alike counts as the same snowflake, and can be replaced.
 - **Deleting a snowflake takes just that one out of Yours,** and happens only after a yes to a question. That the question names the right one is only tested.
+- **Neither an edit nor a deletion changes, drops or reorders the entries that can't be read.** Telling them from the rest as Yours is read, and writing them back in their places, is only tested.
 - **Moving one end of a range puts it where you asked,** and moves the other only as far as it must.
 - **No name from a link has more than 20 characters.** That those are its first 20, and that the rest of the link comes through, is only tested.
 
 ### Where the proofs stop
 
 - **The controls are only tested.** That includes whether the pad, the Swing switch and the rest set what they show, and what makes one step for Undo.
-- **Keeping Yours is only tested,** apart from the two rules above. That includes whether the page records each edit against the right snowflake, changes the list in no other way, stores it and reads it back. If a stored entry can't be read, all of Yours is shown as empty.
+- **Keeping Yours is only tested,** apart from the three rules above. That includes whether the page records each edit against the right snowflake, changes the list in no other way, stores it and reads it back.
 - **That the page never stops with an error is only tested.** The proofs cover work that finishes.
 - **The proofs rely on a snowflake's limits,** such as six notes, at most six beats and a range that's possible. Those are checked each time that a link or a save is read.
 

@@ -55,15 +55,10 @@ main {
 .stage { position: sticky; top: 0; grid-area: stage }
 .listening { display: grid; grid-area: listening; gap: 0.6rem }
 
-/* It's always in sight, and moves nothing that's being dragged. */
-.no-room {
-  position: sticky;
-  bottom: 0.75rem;
-  max-width: 34rem;
-  margin: 0.75rem auto 0;
-  border: 1px solid #fb8a94;
-  background: #4a1526;
-}
+/* They're always in sight, and move nothing that's being dragged. */
+.warnings { position: sticky; bottom: 0.75rem; max-width: 34rem; margin-inline: auto }
+.warnings > .alert { margin: 0.75rem 0 0 }
+.warnings > .danger { border: 1px solid #fb8a94; background: #4a1526 }
 
 .panel {
   display: grid;

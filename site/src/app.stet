@@ -3,6 +3,7 @@ import widgets/dialog { ConfirmDialog }
 import widgets/toasts { ToastList }
 import widgets/tooltips { Tooltips }
 import ./audio/output { BrowserOutput, Output }
+import ./state/cabinet
 import ./state/keeper
 import ./state/shelf { Shelf }
 import ./state/workshop
@@ -45,12 +46,20 @@ view Page() {
         <Lanes/>
       </div>
     </main>
-    if keeper.is_out_of_room {
-      <p class="alert danger no-room" role="alert">
-        "Your changes couldn't be saved, because this browser can't store any more. To make room, "
-        "delete a snowflake from Yours."
-      </p>
-    }
+    <div class="warnings">
+      if cabinet.is_unreadable {
+        <p class="alert warning" role="alert">
+          "Your list of snowflakes can't be read, so Yours is empty. Its text is kept, and your "
+          "next pick or edit starts a new list."
+        </p>
+      }
+      if keeper.is_out_of_room {
+        <p class="alert danger" role="alert">
+          "Your changes couldn't be saved, because this browser can't store any more. To make "
+          "room, delete a snowflake from Yours."
+        </p>
+      }
+    </div>
     <ConfirmDialog/>
     <ToastList/>
     <Tooltips/>

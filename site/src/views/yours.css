@@ -2,6 +2,8 @@
 
 small { overflow: hidden; text-overflow: ellipsis; white-space: nowrap }
 
+.unreadable { max-width: 19rem; margin: 0; padding: 0.5rem 0.6rem; color: var(--gold) }
+
 .entry { display: grid; grid-template-columns: minmax(0, 1fr) 2.75rem }
 .bin { display: flex; margin-inline: auto }
 

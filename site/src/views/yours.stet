@@ -4,6 +4,7 @@ import icons { Icon }
 import widgets/dialog
 import widgets/menus { Menu, MenuItem }
 import ../music/design { Design }
+import ../state/cabinet
 import ../state/workshop
 import ./thumbnail { Thumbnail }
 
@@ -13,9 +14,23 @@ const first_screenful = 16
 var unwanted: (Design, Int)? = none
 
 pub view Yours() {
-  <Menu class="ghost" disabled={workshop.own_designs.is_empty()}>
+  live unreadable = cabinet.found?.unreadable.size else 0
+  live is_empty = workshop.own_designs.is_empty() and @unreadable == 0 and not cabinet.has_set_aside
+
+  <Menu class="ghost" disabled={@is_empty}>
     view label() {
       <Icon name={icons.folder_open}/>"Yours"
+    }
+    if @unreadable > 0 {
+      <p class="unreadable" role="status">
+        "{@unreadable.with_noun("snowflake", "snowflakes")} can't be read by this page, and "
+        if @unreadable == 1 { "is still stored." } else { "are still stored." }
+      </p>
+    }
+    if cabinet.has_set_aside {
+      <p class="unreadable" role="status">
+        "An earlier list couldn't be read, and has been set aside."
+      </p>
     }
     for at, design in reverse workshop.own_designs key at {
       is_far = workshop.own_designs.size - at > first_screenful

@@ -557,3 +557,13 @@ test "if the list can't be read at all, the page says so, and goes on keeping it
     tab.reload()
   }
 }
+
+test "a long list that can't be read isn't replaced by a short one, with no room to set it aside" {
+  damaged = shelf_text(List.filled(9, star_named("A"))) + "]"
+  tab = open_blank_tab()
+  tab.store(:local, "shelf", damaged)
+  tab.visit("/")
+  fill_storage(tab)
+  tab.type("Name", "Mine")
+  expect tab.stored(:local, "shelf") == damaged and is_warning(tab)
+}
