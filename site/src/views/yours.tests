@@ -567,3 +567,22 @@ test "a long list that can't be read isn't replaced by a short one, with no room
   tab.type("Name", "Mine")
   expect tab.stored(:local, "shelf") == damaged and is_warning(tab)
 }
+
+test "picking the snowflake that's on show makes it the last pick, after another tab's edit" {
+  first = open_tab("/")
+  first.click("Fern")
+  second = open_tab("/")
+  for target in ["Aurora", "Raise note 1"] { second.click(target) }
+  first.click("Fern")
+  first.reload()
+  expect melody(first) == "C4 D4 E♭4 G4 E♭4 D4" and tunes(first) == ["D4 E4 G4 A4 F♯4 D4"]
+}
+
+test "picking the snowflake that a link has just opened makes it the last pick" {
+  tab = open_tab("/")
+  for target in ["Raise note 1", "Copy link", "Fern"] { tab.click(target) }
+  tab.visit("/#" + (tab.copied()?.cut('#').1 else panic("No link was copied.")))
+  pick(tab, "Turn")
+  later = open_tab("/")
+  expect melody(later) == raised_star and tunes(later) == [raised_star]
+}
