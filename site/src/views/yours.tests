@@ -2,7 +2,7 @@ import json
 import random
 import test_tabs { BrowserTab, css, open_blank_tab, open_tab, role }
 import ../music/examples { late_starter, lift_and_run, ranged, turn_until }
-import ../music/presets { little_star }
+import ../music/presets { Preset, little_star }
 import ../state/shelf { Shelf }
 import ./helpers { link_to, melody }
 
@@ -585,4 +585,45 @@ test "picking the snowflake that a link has just opened makes it the last pick" 
   pick(tab, "Turn")
   later = open_tab("/")
   expect melody(later) == raised_star and tunes(later) == [raised_star]
+}
+
+type Before = showed_another | picked_it | undid_to_it | opened_its_link
+type Meanwhile = nothing | other_tab_picked | unheard_pick
+
+test "every pick is the last pick, and is a step for Undo only if it changes what's on show" {
+  (name, before, meanwhile) = (each("Frond", "A"), each(Before.all), each(Meanwhile.all))
+  tab = open_blank_tab()
+  shelf = shelf_text([star_named("A"), star_named("B")])
+  tab.store(:local, "shelf", shelf)
+  design = if name == "A" { json.decode<Design>(star_named("A")) } else { Preset.frond.design }
+  tab.visit(if before == :opened_its_link { link_to(design) } else { "/" })
+  if before is :picked_it | :undid_to_it { pick_any(tab, name) }
+  if before == :undid_to_it {
+    for target in ["Aurora", "Undo"] { tab.click(target) }
+  }
+
+  match meanwhile {
+    :nothing => {}
+    :other_tab_picked => pick(open_tab("/"), "B")
+    :unheard_pick => tab.store(:local, "snowflake", star_named("B"), is_heard: false)
+  }
+
+  pick_any(tab, name)
+  expect open_tab("/").value("Name") == name and tab.stored(:local, "shelf") == shelf
+  expect tab.is_enabled("Redo") == (before == :undid_to_it)
+  tab.click("Undo")
+  expect tab.value("Name") == "Turn" and tab.is_disabled("Undo")
+}
+
+fn pick_any(tab: BrowserTab, name: Str) {
+  if name == "Frond" { tab.click("Fern") } else { pick(tab, name) }
+}
+
+test "picking the preset that's on show adds no entry, even as a new list is started" {
+  tab = open_blank_tab()
+  tab.store(:local, "snowflake", json.encode(Preset.frond.design))
+  tab.store(:local, "shelf", each(none, some("damaged")))
+  tab.visit("/")
+  tab.click("Fern")
+  expect listed(tab) == "" and tab.is_disabled("Undo")
 }
