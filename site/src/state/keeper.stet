@@ -3,7 +3,7 @@ import format { Flat }
 import json { Json }
 import storage
 import ../music/design { Design }
-import ../music/presets
+import ../music/presets { Preset }
 import ./cabinet
 import ./shelf { Shelf }
 
@@ -61,8 +61,13 @@ live other_tabs = storage.watch(
 
 // Returns false if there's no room.
 pub fn change_shelf(make_change: fn(edit Shelf)) -> Bool {
-  // A snowflake that was saved before the page had a shelf may be someone's own.
-  first = Shelf { designs: if @saved.found is some(only) { [only.design.value] } else { [] } }
+  // A snowflake that was saved before the page had a shelf may be someone's own, unless it's a
+  // preset.
+  var first = Shelf {}
+  if @saved.found?.design.value is some(only) and Preset.all.all(it => it.design != only) {
+    first.designs.push(only)
+  }
+
   cabinet.change(first, make_change)
 }
 

@@ -94,8 +94,10 @@ pub fn add_ornament() {
   select(@design.ornaments.size - 1)
 }
 
+// It's saved even if it's on show, since a link or another tab may have left a different save.
 pub fn load(next: Design) {
-  if open(next) { save() }
+  open(next)
+  save()
   select(0)
 }
 
@@ -109,13 +111,11 @@ pub fn delete_own(unwanted: Design, seen_at: Int) {
   keeper.use_freed_room(unwanted, @design)
 }
 
-// Returns false if that snowflake is already open.
-fn open(next: Design) -> ignorable Bool {
+fn open(next: Design) {
   @under_way = none
-  if next == @design { return false }
+  if next == @design { return }
   @history.record(@draft)
   @draft = Draft { design: next, opening: @draft.opening + 1 }
-  true
 }
 
 // An edit changes the shelf, and so does undoing one. Going to another snowflake doesn't.
