@@ -16,15 +16,18 @@ live other_tabs = storage.watch(key, on.outside_change: catch_up())
 // It's none if there's no shelf that can be read.
 pub live found = if @slot.has_failed { @stand_in } else { @slot.found }
 
-var stored_keys = Storage.keys(:local)
-
-pub live is_unreadable = @found is none and @stored_keys.has(key)
-
 // Before the slot replaces a text that it can't read, it copies that to this key.
-pub live has_set_aside = @stored_keys.has("{key}.unread")
+const aside_key = "{key}.unread"
+
+var has_text = is_stored(key)
+pub var has_set_aside = is_stored(aside_key)
+pub live is_unreadable = @has_text and @found is none
+
+fn is_stored(name: Str) -> Bool { Storage.get(:local, name) is not none }
 
 fn catch_up() {
-  @stored_keys = Storage.keys(:local)
+  @has_text = is_stored(key)
+  @has_set_aside = is_stored(aside_key)
   if @slot.has_failed { @stand_in = read_stored() } else { @slot.read_again() }
 }
 
@@ -42,7 +45,7 @@ pub fn change(first: Shelf, make_change: fn(edit Shelf)) -> Bool {
   var changed = copy before else first
   make_change(edit changed)
   @slot.set(changed)
-  @stored_keys = Storage.keys(:local)
+  @has_set_aside = is_stored(aside_key)
   @stand_in = if @slot.has_failed { before } else { none }
   not @slot.has_failed
 }
