@@ -9,6 +9,10 @@ It's written in Stet, whose pages are experimental, and it has been tried only i
     stet test --thorough --scripts
     stet release                      # writes the site to site/dist
 
+## An open question
+
+Should a pick replace an edit that's waiting for room, as the snowflake that the page opens on? Every pick is meant to count as the last, but no work is meant to go missing without a word, and full storage can't hold both. For now the edit is kept, and the pick counts once that's in Yours, if the tab is still open.
+
 ## Using it
 
 - **Hear it grow** starts from the bare hexagon, and adds a generation at each corner. The button in the middle plays and pauses.
@@ -21,8 +25,8 @@ It's written in Stet, whose pages are experimental, and it has been tried only i
 - **A crystal** is an ornament and its mirror image: time runs from root to tip, and pitch sets the width. A note that stays plain and is decorated later sprouts its crystal where, and as large as, it would have earlier. Crystals that are too small to see aren't drawn, but are played.
 - **Copy link** shares a snowflake, and **Save** gives it as WAV, MIDI or SVG. As a link is opened, each name is cut to its first 20 characters (Unicode code points). Names that are already stored stay whole. A link is refused if it has an impossible range, or if Swing is neither on nor off. Links and saves from before there were ranges open with the default, and those from before there was Swing open with it off.
 - **Yours** has every snowflake that you edited in this browser, each as you left it. Editing one replaces its entry. One leaves only when you delete it, by the bin beside it, and confirm. It then goes from every tab. If it's on show it stays there, and comes back to Yours only if you change it, as Undo can. The page opens on the snowflake that you edited or picked last, even if that has been deleted. Picking the one that's on show counts, and adds no step for Undo.
-- **If the browser can't store any more,** the page says so, and drops nothing. Yours lists only what's stored. An edit that doesn't fit waits, even if you go to another snowflake, and is tried again at each edit, pick and deletion in that tab. The warning stays until every one has fitted. If you delete the snowflake that's on show, its waiting changes go with it.
-- **One waiting edit outlasts a reload,** the one that you were on last. The page opens on it with the warning, and it goes into Yours once there's room, perhaps as a new entry beside its earlier version. Until then it's what the page opens on, whatever you pick, because that's its only stored copy. If there's no room even to note that it's unsaved, which takes 15 characters, the page opens on the last snowflake that was stored.
+- **If the browser can't store any more,** the page says so, and drops nothing from Yours. Yours lists only what's stored. An edit that doesn't fit waits, even if you go to another snowflake, and is tried again at each edit, pick and deletion in that tab. The warning stays until every one has fitted. If you delete the snowflake that's on show, its waiting changes go with it.
+- **One waiting edit outlasts a reload,** the one that you were on last, and any others are lost. The page opens on it with the warning, and it goes into Yours once there's room, perhaps as a new entry beside its earlier version. Until then it's what the page opens on, whatever you pick or put in Yours, because that's its only stored copy. If there's no room even to note that it's unsaved, which takes 15 characters, the page opens on the last snowflake that was stored.
 - **An entry that this page can't read,** such as one from a later version, stays stored as it is, in its place. Yours lists the rest, and says how many can't be read. If the list can't be read at all, the page says so. The next pick or edit copies its text to `shelf.unread` in the browser's storage and starts a new list, and from then on Yours says that one was set aside.
 
 ## The rules, and what's proved
