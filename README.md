@@ -9,10 +9,6 @@ It's written in Stet, whose pages are experimental, and it has been tried only i
     stet test --thorough --scripts
     stet release                      # writes the site to site/dist
 
-## An open question
-
-Should a pick replace an edit that's waiting for room, as the snowflake that the page opens on? Every pick is meant to count as the last, but no work is meant to go missing without a word, and full storage can't hold both. For now the edit is kept, and the pick counts once that's in Yours, if the tab is still open.
-
 ## Using it
 
 - **Hear it grow** starts from the bare hexagon, and adds a generation at each corner. The button in the middle plays and pauses.
@@ -26,7 +22,7 @@ Should a pick replace an edit that's waiting for room, as the snowflake that the
 - **Copy link** shares a snowflake, and **Save** gives it as WAV, MIDI or SVG. As a link is opened, each name is cut to its first 20 characters (Unicode code points). Names that are already stored stay whole. A link is refused if it has an impossible range, or if Swing is neither on nor off. Links and saves from before there were ranges open with the default, and those from before there was Swing open with it off.
 - **Yours** has every snowflake that you edited in this browser, each as you left it. Editing one replaces its entry. One leaves only when you delete it, by the bin beside it, and confirm. It then goes from every tab. If it's on show it stays there, and comes back to Yours only if you change it, as Undo can. The page opens on the snowflake that you edited or picked last, even if that has been deleted. Picking the one that's on show counts, and adds no step for Undo.
 - **If the browser can't store any more,** the page says so, and drops nothing from Yours. Yours lists only what's stored. An edit that doesn't fit waits, even if you go to another snowflake, and is tried again at each edit, pick and deletion in that tab. The warning stays until every one has fitted. If you delete the snowflake that's on show, its waiting changes go with it.
-- **One waiting edit outlasts a reload,** the one that you were on last, and any others are lost. The page opens on it with the warning, and it goes into Yours once there's room, perhaps as a new entry beside its earlier version. Until then it's what the page opens on, whatever you pick or put in Yours, because that's its only stored copy. If there's no room even to note that it's unsaved, which takes 15 characters, the page opens on the last snowflake that was stored.
+- **One waiting edit outlasts a reload,** the one that you were on last, and any others are lost. The page opens on it with the warning, and it goes into Yours once there's room, perhaps as a new entry beside its earlier version. An edit that's waiting for room outranks a later pick: until then it's what the page opens on, whatever you pick or put in Yours, because that's its only stored copy. The pick counts once the edit is in Yours, if the tab is still open. If there's no room even to note that it's unsaved, which takes 15 characters, the page opens on the last snowflake that was stored.
 - **An entry that this page can't read,** such as one from a later version, stays stored as it is, in its place. Yours lists the rest, and says how many can't be read. If the list can't be read at all, the page says so. The next pick or edit copies its text to `shelf.unread` in the browser's storage and starts a new list, and from then on Yours says that one was set aside.
 
 ## The rules, and what's proved
@@ -83,6 +79,9 @@ Each of these is proved in part.
 - **Snowflakes that are exactly alike count as copies of one.** So editing a preset or a link that's just like an entry in Yours replaces that entry. Deleting one copy leaves the others.
 - **A touch that scrolls the page changes nothing,** even if it starts on a slider. A finger sets a slider when it lifts without scrolling, or once it has gone 15 pixels sideways.
 - **A name has no Undo of its own.** In its field, the Undo and Redo keys do what the buttons do, and so do the browser's own Undo and Redo, when its menu offers them.
+- **A generation that isn't heard** is left out of the WAV and MIDI files, but is in the saved picture.
+- **If the sound's script fails to load,** only a reload brings the sound back.
+- **If the stored list becomes unreadable while a tab is open,** that tab goes on showing the list that it had.
 - **Back leaves a link's snowflake on show.** Undo or Yours goes back to your own.
 - **In a MIDI file, generations 15 and up each have a port of their own.** In a player that ignores ports, 0 to 13 still have their own channels, but the rest can cut each other's notes short.
 
