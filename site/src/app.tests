@@ -1,6 +1,7 @@
 import random
 import test_tabs { BrowserTab, css, open_tab, role }
-import ./views/helpers { QuietOutput, melody, open_on_phone }
+import ./views/helpers { QuietOutput, fern_tune, melody, open_on_phone, star_tune }
+import ./views/yours_helpers { titles }
 
 with test_tabs, Output = QuietOutput {}
 
@@ -44,12 +45,11 @@ test "in a name, the Undo and Redo keys go from one snowflake to another, and mi
   for target in ["Fern", "Name"] { tab.click(target) }
   shelf = tab.stored(:local, "shelf")
   tab.press("ctrl+z")
-  expect tab.value("Name") == "" and melody(tab) == "C4 C4 G4 G4 A4 A4"
+  expect tab.value("Name") == "" and melody(tab) == star_tune
   expect tab.stored(:local, "shelf") == shelf
   tab.press("ctrl+shift+z")
-  expect tab.value("Name") == "Frond" and melody(tab) == "C4 D4 E♭4 G4 E♭4 D4"
-  tab.click("Yours")
-  expect tab.texts(css(".summary small")) == ["Unnamed, Run, Lilt, Flick"]
+  expect tab.value("Name") == "Frond" and melody(tab) == fern_tune
+  expect titles(tab) == ["Unnamed, Run, Lilt, Flick"]
 }
 
 test "the Undo key doesn't undo again what the Undo button has" {

@@ -27,6 +27,13 @@ pub fn busy(seed: Int, ranges: [Range; 4], division: Division) -> Design {
   design
 }
 
+// Little Star, with its first ornament renamed.
+pub fn star_named(name: Str) -> Design {
+  var design = copy little_star
+  design.ornaments[0].name = name
+  design
+}
+
 pub fn late_lilt() -> Design {
   var design = copy little_star
   design.ornaments[2] = ranged(design.ornaments[2], 3)

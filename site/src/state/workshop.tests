@@ -1,21 +1,13 @@
-import codec
 import json
 import random
 import test_tabs { BrowserTab, css, open_blank_tab, open_tab }
-import ../music/examples { swung, two_lifts }
-import ../music/presets
-import ../views/helpers { link_to, melody }
+import ../music/examples { star_named, swung, two_lifts }
+import ../music/presets { Preset }
+import ../views/helpers { fern_tune, link_from, link_to, link_to_json, melody, star_tune }
+import ../views/yours_helpers { names_at_next_visit }
 import ./shelf { Shelf }
 
 with test_tabs
-
-const little_star = "C4 C4 G4 G4 A4 A4"
-const fern = "C4 D4 E♭4 G4 E♭4 D4"
-
-fn link_from(tab: BrowserTab) -> Text {
-  tab.click("Copy link")
-  "/#" + (tab.copied()?.cut('#').1 else panic("No link was copied."))
-}
 
 test "the design is kept over a reload, as it was after the last Undo" {
   tab = open_tab("/")
@@ -23,21 +15,21 @@ test "the design is kept over a reload, as it was after the last Undo" {
   tab.click("Music Box")
   tab.click("Undo")
   tab.reload()
-  expect melody(tab) == fern
+  expect melody(tab) == fern_tune
 }
 
 test "a Redo is kept over a reload too" {
   tab = open_tab("/")
   for button in ["Fern", "Undo", "Redo"] { tab.click(button) }
   tab.reload()
-  expect melody(tab) == fern
+  expect melody(tab) == fern_tune
 }
 
 test "a damaged save gives way to the first preset" {
   tab = open_blank_tab()
   tab.store(:local, "snowflake", `{"melody":[1,2],"ornaments":[]}`)
   tab.visit("/")
-  expect melody(tab) == little_star
+  expect melody(tab) == star_tune
 }
 
 test "two tabs keep their own designs, and the one edited last is saved" {
@@ -58,7 +50,9 @@ test "a friend's link shows their snowflake, and replaces one's own only when it
   tab = open_tab("/")
   tab.type("Name", "Mine")
   tab.visit(address)
-  expect melody(tab) == fern and tab.value("Name") == "Fröhlich ❄" and link_from(tab) == address
+  expect melody(tab) == fern_tune
+    and tab.value("Name") == "Fröhlich ❄"
+    and link_from(tab) == address
   expect open_tab("/").value("Name") == "Mine"
 
   tab.type("Name", "Ours")
@@ -69,17 +63,17 @@ test "a friend's link shows their snowflake, and replaces one's own only when it
 test "Back leaves a link's snowflake on show, and Undo goes back to one's own" {
   tab = open_tab("/")
   tab.type("Name", "Mine")
-  tab.visit("/#{link.encode(presets.Preset.frond.design)}")
+  tab.visit(link_to(Preset.frond.design))
   tab.back()
-  expect tab.address() == "/" and melody(tab) == fern
+  expect tab.address() == "/" and melody(tab) == fern_tune
   tab.click("Undo")
   expect tab.value("Name") == "Mine"
 }
 
 test "a link that's cut short, or asks for endless notes, is refused" {
-  endless = codec.base64_url(`{"melody":[0,0,0,0,0,0],"ornaments":[],"division":999999}`)
-  tab = open_tab("/#" + each("eyJtZWxvZHki", endless))
-  expect melody(tab) == little_star and tab.has_text(css(".toast"), "couldn't be read")
+  endless = link_to_json(`{"melody":[0,0,0,0,0,0],"ornaments":[],"division":999999}`)
+  tab = open_tab(each("/#eyJtZWxvZHki", endless))
+  expect melody(tab) == star_tune and tab.has_text(css(".toast"), "couldn't be read")
 }
 
 test "Swing is undone, redone, kept in Yours and shared with its snowflake" {
@@ -102,15 +96,9 @@ test "Swing is undone, redone, kept in Yours and shared with its snowflake" {
 
 test "a link in which Swing is neither on nor off is refused" {
   altered = json.encode(swung(two_lifts)).replace(`"swing":true`, `"swing":` + each("7", "null"))
-  tab = open_tab("/#" + codec.base64_url(altered))
-  expect melody(tab) == little_star and not tab.is_checked("Swing")
+  tab = open_tab(link_to_json(altered))
+  expect melody(tab) == star_tune and not tab.is_checked("Swing")
   expect tab.has_text(css(".toast"), "couldn't be read")
-}
-
-fn little_star_named(name: Str) -> Design {
-  var named = copy presets.little_star
-  named.ornaments[0].name = name
-  named
 }
 
 test "a link's names are cut to 20 characters, and all else is as it was sent" {
@@ -119,20 +107,11 @@ test "a link's names are cut to 20 characters, and all else is as it was sent" {
     ("Fröhlich ❄", "Fröhlich ❄"),
     ("Abcdefghijklmnopqrst", "Abcdefghijklmnopqrst"),
   )
-  tab = open_tab("/#" + link.encode(little_star_named(sent)))
+  tab = open_tab(link_to(star_named(sent)))
   expect tab.value("Name") == opened
-  expect link_from(tab) == "/#" + link.encode(little_star_named(opened))
+  expect link_from(tab) == link_to(star_named(opened))
   tab.type("Slow note", "30")
   expect names_at_next_visit() == [opened, opened]
-}
-
-// The first ornament's name in each snowflake that a later visit can get at.
-fn names_at_next_visit() -> List<Text> {
-  tab = open_tab("/")
-  var names: List<Text> = [tab.value("Name")]
-  tab.click("Yours")
-  for label in tab.texts(css("[role=menuitem] small")) { names.push(label.cut(',').0) }
-  names
 }
 
 test "listening to a preset doesn't cost a person their own snowflake" {
@@ -167,7 +146,7 @@ test "an old save isn't replaced while there's no room for a shelf" {
 
 test "a long name that's already stored is kept whole" {
   tab = open_blank_tab()
-  long = little_star_named("W".repeat(3000))
+  long = star_named("W".repeat(3000))
   tab.store(:local, "shelf", json.encode(Shelf { designs: [long] }))
   tab.store(:local, "snowflake", json.encode(long))
   tab.visit("/")
@@ -204,7 +183,7 @@ fn look_at(tab: BrowserTab, source: Source, afterward: Afterward) {
   match source {
     :preset => tab.click("Fern")
     :surprise => tab.click("Surprise me")
-    :friend => tab.visit("/#{link.encode(presets.Preset.box.design)}")
+    :friend => tab.visit(link_to(Preset.box.design))
   }
 
   if afterward == :stay or tab.is_disabled("Undo") { return }

@@ -5,7 +5,7 @@ import ../audio/listening { samples_in, strength }
 import ../files/midi_reading { read_song }
 import ../music/examples { late_starter, lift_and_run, swung, two_lifts }
 import ../picture/point { Point, between }
-import ./helpers { link_to }
+import ./helpers { link_to, link_to_json }
 
 with test_tabs
 
@@ -191,7 +191,7 @@ test "a link and a list from before there were ranges or Swing give the files th
     (old_deep, "Deep", "0d226dab 1115d3f2"),
     (old_ranged, "Early, Late", "c57ea188 eb51c294"),
   )
-  linked = open_tab("/#" + codec.base64_url(old_text), browser: "friend")
+  linked = open_tab(link_to_json(old_text), browser: "friend")
   expect fingerprints(linked) == files and not linked.is_checked("Swing")
 
   tab = open_blank_tab()

@@ -1,3 +1,5 @@
+// Helps any test of the page.
+import codec
 import test_tabs { BrowserTab, css, open_blank_tab }
 import ../audio/output { Output }
 import ../audio/synth { Orders, Score }
@@ -14,6 +16,15 @@ pub QuietOutput is Output {
 }
 
 pub fn link_to(design: Design) -> Text { "/#{link.encode(design)}" }
+
+// This is for a link that today's page wouldn't write.
+pub fn link_to_json(text: Str) -> Text { "/#{codec.base64_url(text)}" }
+
+// Clicks Copy link, and gives an address that a tab can visit.
+pub fn link_from(tab: BrowserTab) -> Text {
+  tab.click("Copy link")
+  "/#" + (tab.copied()?.cut('#').1 else panic("No link was copied."))
+}
 
 pub fn open_on_phone() -> BrowserTab {
   tab = open_blank_tab()
@@ -38,6 +49,12 @@ pub fn swipe(tab: BrowserTab, target: Str, share: F64, offsets: [(F64, F64)]) ->
 }
 
 pub fn melody(tab: BrowserTab) -> Text { tab.texts(css(".bead")).join(" ") }
+
+// The melodies of two presets, as they come and after Raise note 1.
+pub const star_tune = "C4 C4 G4 G4 A4 A4"
+pub const fern_tune = "C4 D4 E♭4 G4 E♭4 D4"
+pub const raised_star_tune = "D4 C4 G4 G4 A4 A4"
+pub const raised_fern_tune = "D4 D4 E♭4 G4 E♭4 D4"
 
 pub fn score_sent() -> Score {
   Output.send.calls.filter_map(it => it.args.orders.score).last() else panic("No score was sent.")

@@ -1,7 +1,7 @@
 import codec
 import test_tabs { BrowserTab, css, open_tab }
 import ../music/examples { late_lilt, named, ranged, six_cs, turn_until }
-import ./helpers { link_to }
+import ./helpers { link_from, link_to, link_to_json }
 
 with test_tabs
 
@@ -50,16 +50,16 @@ test "a range goes with a snowflake into Yours and its link, and an impossible o
   tab.click("Edit Run")
   expect range_shown(tab) == "2 to 3"
 
-  tab.click("Copy link")
-  shared = copy tab.copied()?.cut('#').1 else panic("No link was copied.")
-  friend = open_tab("/#{shared}", browser: "friend")
+  address = link_from(tab)
+  friend = open_tab(address, browser: "friend")
   friend.click("Edit Run")
   expect range_shown(friend) == "2 to 3" and friend.count(css(".toast")) == 0
 
-  bytes = codec.from_base64_exact(shared, codec.base64_url_safe) else panic("It isn't base64.")
+  sent = codec.from_base64_exact(address[2..], codec.base64_url_safe)?.utf8()
+    else panic("It isn't base64.")
   impossible = each(`"first":4,"last":3`, `"first":0,"last":3`, `"first":2,"last":9`)
   friend.click("Fern")
-  friend.visit("/#" + codec.base64_url(bytes.replace(`"first":2,"last":3`, impossible)))
+  friend.visit(link_to_json(sent.replace(`"first":2,"last":3`, impossible)))
   expect friend.has_text(css(".toast"), "couldn't be read") and friend.value("Name") == "Frond"
 }
 

@@ -1,10 +1,14 @@
 import json
 import random
 import test_tabs { BrowserTab, css, open_blank_tab, open_tab, role }
-import ../music/examples { late_starter, lift_and_run, ranged, turn_until }
+import ../music/examples { late_starter, lift_and_run, ranged, star_named, turn_until }
 import ../music/presets { Preset, little_star }
 import ../state/shelf { Shelf }
-import ./helpers { link_to, melody }
+import ../state/storage_helpers {
+  fill_storage, free_storage, is_warning, replace_in_shelf, shelf_text, stored_designs,
+}
+import ./helpers { fern_tune, link_from, link_to, melody, raised_fern_tune, raised_star_tune }
+import ./yours_helpers { delete, delete_button, listed, open_with, pick, remarks, titles, tunes }
 
 with test_tabs
 
@@ -19,13 +23,12 @@ test "one's own snowflakes are listed from the newest, and editing one again add
   tab.type("Shortest note", "0")
   tab.reload()
   tab.click("Yours")
-  expect tab.texts(css(".summary span")) == ["C4 G4 E4 C5 F4 A4", "C4 D4 E♭4 G4 E♭4 D4"]
+  expect tab.texts(css(".summary span")) == ["C4 G4 E4 C5 F4 A4", fern_tune]
   tab.click(css(".summary small", text: "Moss, Tendril"))
-  expect melody(tab) == "C4 D4 E♭4 G4 E♭4 D4" and tab.value("Name") == "Moss"
+  expect melody(tab) == fern_tune and tab.value("Name") == "Moss"
 
   tab.type("Name", "Lichen")
-  tab.click("Yours")
-  expect tab.texts(css(".summary small")) == ["Lichen, Tendril", "Arpeggio, Passing note, Curl"]
+  expect titles(tab) == ["Lichen, Tendril", "Arpeggio, Passing note, Curl"]
 }
 
 test "a thumbnail has its arms and their branches, however late they sprout" {
@@ -80,36 +83,6 @@ test "fifty tries don't push out the snowflake from before them" {
   expect tab.value("Name") == "Mine"
 }
 
-// Yours lists them in this order. Each is Little Star, with its first ornament renamed.
-fn open_with(names: [Str]) -> BrowserTab {
-  tab = open_tab("/")
-  for name in names.reversed() {
-    tab.click("Little Star")
-    tab.type("Name", name)
-  }
-
-  tab
-}
-
-fn listed(tab: BrowserTab) -> Text {
-  if tab.is_disabled("Yours") { return "" }
-  tab.click("Yours")
-  labels = tab.texts(css(".summary small"))
-  tab.press("escape")
-  labels.map(it => it.cut(',').0).join(" ")
-}
-
-fn pick(tab: BrowserTab, name: Str) {
-  tab.click("Yours")
-  tab.click(css(".summary small", text: "{name}, Run, Lilt, Flick"))
-}
-
-fn delete_button(name: Str) -> Text { "Delete C4 C4 G4 G4 A4 A4 with {name}, Run, Lilt, Flick" }
-
-fn delete(tab: BrowserTab, name: Str) {
-  for target in ["Yours", delete_button(name), "Delete"] { tab.click(target) }
-}
-
 test "Yours holds a snowflake as it was left, after any run of Undo and Redo" {
   tab = open_tab("/")
   tab.type("Name", "First")
@@ -125,8 +98,7 @@ test "Yours holds a snowflake as it was left, after any run of Undo and Redo" {
   for button in buttons.words() { tab.click(button) }
   tab.click("Fern")
   tab.reload()
-  tab.click("Yours")
-  expect tab.texts(css(".summary small")) == ["{name}, Run, Lilt, Flick"]
+  expect titles(tab) == ["{name}, Run, Lilt, Flick"]
 }
 
 test "a snowflake is deleted only once that's confirmed, and stays on show until it's changed" {
@@ -193,12 +165,6 @@ test "the last snowflake can be deleted, and looking at it again doesn't bring i
   expect listed(tab) == ""
 }
 
-fn stored_designs(tab: BrowserTab) -> List<Design> {
-  json.decode<Shelf>(tab.stored(:local, "shelf") else "").designs
-}
-
-fn is_warning(tab: BrowserTab) -> Bool { tab.has_text(css("body"), "couldn't be saved") }
-
 test "a tab that found no room can save again, once another has made some" {
   (first, second) = (open_with(["A", "B"]), open_tab("/"))
   first.set_storage_full(true)
@@ -245,26 +211,6 @@ test "a tab that missed a deletion doesn't undo it" {
   expect listed(tab) == "Edited B"
 }
 
-// This fills Chromium's real storage. Once the runtime has had its share, there's room for a few
-// dozen characters, and not for a snowflake.
-fn fill_storage(tab: BrowserTab) {
-  free_storage(tab)
-  used = tab.stored_keys(:local).sum(it => it.size + (tab.stored(:local, it) else "").utf16_size())
-  tab.store(:local, "filler", "x".repeat(5 * 1024 * 1024 - used - 200))
-}
-
-fn free_storage(tab: BrowserTab) { tab.store(:local, "filler", none) }
-
-fn tunes(tab: BrowserTab) -> List<Text> {
-  tab.click("Yours")
-  found = tab.texts(css(".summary span"))
-  tab.press("escape")
-  found
-}
-
-const raised_star = "D4 C4 G4 G4 A4 A4"
-const raised_fern = "D4 D4 E♭4 G4 E♭4 D4"
-
 test "an edit that found no room has its warning after a reload, and goes in once there's room" {
   tab = open_tab("/")
   for target in ["Raise note 1", "Fern"] { tab.click(target) }
@@ -272,12 +218,12 @@ test "an edit that found no room has its warning after a reload, and goes in onc
   tab.click("Raise note 1")
   expect is_warning(tab)
   tab.reload()
-  expect melody(tab) == raised_fern and is_warning(tab) and tunes(tab) == [raised_star]
+  expect melody(tab) == raised_fern_tune and is_warning(tab) and tunes(tab) == [raised_star_tune]
 
   free_storage(tab)
   tab.reload()
-  expect melody(tab) == raised_fern and not is_warning(tab)
-  expect tunes(tab) == [raised_fern, raised_star]
+  expect melody(tab) == raised_fern_tune and not is_warning(tab)
+  expect tunes(tab) == [raised_fern_tune, raised_star_tune]
 }
 
 test "with no room even for a note, the page opens on the last snowflake that was stored" {
@@ -287,7 +233,7 @@ test "with no room even for a note, the page opens on the last snowflake that wa
   tab.click("Raise note 1")
   expect is_warning(tab)
   tab.reload()
-  expect melody(tab) == "C4 D4 E♭4 G4 E♭4 D4" and not is_warning(tab)
+  expect melody(tab) == fern_tune and not is_warning(tab)
 }
 
 // Yours has "A" and "B", and "New" is on show, with no room for it there.
@@ -452,20 +398,6 @@ test "through picks, reloads and deletions, the page warns just while some work 
   }
 }
 
-fn replace_in_shelf(tab: BrowserTab, from: Str, to: Str) {
-  text = tab.stored(:local, "shelf") else ""
-  expect text.contains(from)
-  tab.store(:local, "shelf", text.replace(from, to))
-}
-
-// What Yours says about what it can't list.
-fn remarks(tab: BrowserTab) -> List<Text> {
-  tab.click("Yours")
-  found = tab.texts(css(".unreadable"))
-  tab.press("escape")
-  found
-}
-
 test "an entry that can't be read is counted, is kept, and comes back once it can be" {
   tab = open_tab("/")
   for preset in ["Little Star", "Fern", "Aurora"] {
@@ -475,17 +407,17 @@ test "an entry that can't be read is counted, is kept, and comes back once it ca
   replace_in_shelf(tab, `"hirajoshi"`, `"blues"`)
   tab.reload()
   expect tab.is_enabled("Yours")
-  expect tunes(tab) == ["D4 E4 G4 A4 F♯4 D4", raised_star]
+  expect tunes(tab) == ["D4 E4 G4 A4 F♯4 D4", raised_star_tune]
   expect remarks(tab) == ["1 snowflake can't be read by this page, and is still stored."]
 
-  for target in ["Raise note 2", "Yours", "Delete {raised_star} with Turn, Run, Lilt, Flick"] {
+  for target in ["Raise note 2", "Yours", "Delete {raised_star_tune} with Turn, Run, Lilt, Flick"] {
     tab.click(target)
   }
 
   tab.click("Delete")
   replace_in_shelf(tab, `"blues"`, `"hirajoshi"`)
   tab.reload()
-  expect tunes(tab) == ["D4 F♯4 G4 A4 F♯4 D4", raised_fern] and remarks(tab) == []
+  expect tunes(tab) == ["D4 F♯4 G4 A4 F♯4 D4", raised_fern_tune] and remarks(tab) == []
 }
 
 // What a later page, or damage, might leave in an entry's place.
@@ -500,17 +432,13 @@ const strangers: List<Text> = [
   "null",
 ]
 
-fn star_named(name: Str) -> Text { json.encode(little_star).replace(`"Turn"`, json.quote(name)) }
-
-fn shelf_text(entries: [Text]) -> Text { `{"designs":[` + entries.join(",") + "]}" }
-
 test "whatever can't be read stays as it is, in its place, while the rest is listed and used" {
   set_time_limit(120s)
   count = each(1, 2, 5, 8)
   var rng = random.new(count), names: List<Text> = ["A", "B", "C"]
-  var entries: List<Text> = strangers[..count] + names.map(star_named)
+  var entries: List<Text> = strangers[..count] + names.map(it => json.encode(star_named(it)))
   rng.shuffle(edit entries)
-  names.sort_by(name => -(entries.find(star_named(name)) else 0))
+  names.sort_by(name => -(entries.find(json.encode(star_named(name))) else 0))
   tab = open_blank_tab()
   tab.store(:local, "shelf", shelf_text(entries))
   tab.visit("/")
@@ -519,12 +447,12 @@ test "whatever can't be read stays as it is, in its place, while the rest is lis
   for number, is_edit in [true, false, true, false, false] {
     expect listed(tab) == names.join(" ")
     name = names.remove(rng.below(names.size))
-    entries.retain(it => it != star_named(name))
+    entries.retain(it => it != json.encode(star_named(name)))
     if is_edit {
       pick(tab, name)
       tab.type("Name", "N{number}")
       names.insert(0, "N{number}")
-      entries.push(star_named("N{number}"))
+      entries.push(json.encode(star_named("N{number}")))
     } else {
       delete(tab, name)
     }
@@ -559,7 +487,7 @@ test "if the list can't be read at all, the page says so, and goes on keeping it
 }
 
 test "a long list that can't be read isn't replaced by a short one, with no room to set it aside" {
-  damaged = shelf_text(List.filled(9, star_named("A"))) + "]"
+  damaged = shelf_text(List.filled(9, json.encode(star_named("A")))) + "]"
   tab = open_blank_tab()
   tab.store(:local, "shelf", damaged)
   tab.visit("/")
@@ -575,16 +503,18 @@ test "picking the snowflake that's on show makes it the last pick, after another
   for target in ["Aurora", "Raise note 1"] { second.click(target) }
   first.click("Fern")
   first.reload()
-  expect melody(first) == "C4 D4 E♭4 G4 E♭4 D4" and tunes(first) == ["D4 E4 G4 A4 F♯4 D4"]
+  expect melody(first) == fern_tune and tunes(first) == ["D4 E4 G4 A4 F♯4 D4"]
 }
 
 test "picking the snowflake that a link has just opened makes it the last pick" {
   tab = open_tab("/")
-  for target in ["Raise note 1", "Copy link", "Fern"] { tab.click(target) }
-  tab.visit("/#" + (tab.copied()?.cut('#').1 else panic("No link was copied.")))
+  tab.click("Raise note 1")
+  address = link_from(tab)
+  tab.click("Fern")
+  tab.visit(address)
   pick(tab, "Turn")
   later = open_tab("/")
-  expect melody(later) == raised_star and tunes(later) == [raised_star]
+  expect melody(later) == raised_star_tune and tunes(later) == [raised_star_tune]
 }
 
 type Before = showed_another | picked_it | undid_to_it | opened_its_link
@@ -593,9 +523,9 @@ type Meanwhile = nothing | other_tab_picked | unheard_pick
 test "every pick is the last pick, and is a step for Undo only if it changes what's on show" {
   (name, before, meanwhile) = (each("Frond", "A"), each(Before.all), each(Meanwhile.all))
   tab = open_blank_tab()
-  shelf = shelf_text([star_named("A"), star_named("B")])
+  shelf = shelf_text([json.encode(star_named("A")), json.encode(star_named("B"))])
   tab.store(:local, "shelf", shelf)
-  design = if name == "A" { json.decode<Design>(star_named("A")) } else { Preset.frond.design }
+  design = if name == "A" { star_named("A") } else { Preset.frond.design }
   tab.visit(if before == :opened_its_link { link_to(design) } else { "/" })
   if before is :picked_it | :undid_to_it { pick_any(tab, name) }
   if before == :undid_to_it {
@@ -605,7 +535,7 @@ test "every pick is the last pick, and is a step for Undo only if it changes wha
   match meanwhile {
     :nothing => {}
     :other_tab_picked => pick(open_tab("/"), "B")
-    :unheard_pick => tab.store(:local, "snowflake", star_named("B"), is_heard: false)
+    :unheard_pick => tab.store(:local, "snowflake", json.encode(star_named("B")), is_heard: false)
   }
 
   pick_any(tab, name)
