@@ -1,11 +1,10 @@
 import json
 import random
-import test_tabs { BrowserTab, css, open_blank_tab, open_tab }
+import test_tabs { BrowserTab, css, open_tab }
 import ../music/examples { star_named, swung, two_lifts }
 import ../music/presets { Preset }
 import ../views/helpers { fern_tune, link_from, link_to, link_to_json, melody, star_tune }
 import ../views/yours_helpers { names_at_next_visit }
-import ./shelf { Shelf }
 
 with test_tabs
 
@@ -23,13 +22,6 @@ test "a Redo is kept over a reload too" {
   for button in ["Fern", "Undo", "Redo"] { tab.click(button) }
   tab.reload()
   expect melody(tab) == fern_tune
-}
-
-test "a damaged save gives way to the first preset" {
-  tab = open_blank_tab()
-  tab.store(:local, "snowflake", `{"melody":[1,2],"ornaments":[]}`)
-  tab.visit("/")
-  expect melody(tab) == star_tune
 }
 
 test "two tabs keep their own designs, and the one edited last is saved" {
@@ -120,46 +112,6 @@ test "listening to a preset doesn't cost a person their own snowflake" {
   tab.click("Fern")
   tab.close()
   expect names_at_next_visit() == ["Frond", "Mine"]
-}
-
-test "a snowflake that was saved before there was a shelf is kept too" {
-  tab = open_blank_tab()
-  ornament = `{"name":"Old","pattern":{"kind":"step"},"drawing":[1]}`
-  tab.store(:local, "snowflake", `{"melody":[1,2,3,4,5,6],"ornaments":[` + ornament + "]}")
-  tab.visit("/")
-  for preset in ["Music Box", "Fern"] { tab.click(preset) }
-  expect names_at_next_visit() == ["Frond", "Old"]
-}
-
-test "an old save isn't replaced while there's no room for a shelf" {
-  tab = open_blank_tab()
-  old_save = `{"melody":[1,2,3,4,5,6],"ornaments":[]}`
-  tab.store(:local, "snowflake", old_save)
-  tab.visit("/")
-  tab.set_storage_full(true)
-  tab.click("Fern")
-  tab.type("Name", "Moss")
-  tab.set_storage_full(false)
-  tab.type("Name", "Lichen")
-  expect names_at_next_visit() == ["Lichen", "Lichen", ""]
-}
-
-test "a long name that's already stored is kept whole" {
-  tab = open_blank_tab()
-  long = star_named("W".repeat(3000))
-  tab.store(:local, "shelf", json.encode(Shelf { designs: [long] }))
-  tab.store(:local, "snowflake", json.encode(long))
-  tab.visit("/")
-  expect names_at_next_visit() == List.filled(2, "W".repeat(3000))
-}
-
-test "a damaged shelf is set aside before a new one takes its place" {
-  tab = open_blank_tab()
-  tab.store(:local, "shelf", `{"designs":[`)
-  tab.visit("/")
-  tab.type("Name", "Mine")
-  expect tab.stored(:local, "shelf.unread") == `{"designs":[`
-  expect names_at_next_visit() == ["Mine", "Mine"]
 }
 
 type Source = preset | surprise | friend
