@@ -1,12 +1,12 @@
+// The menu itself. What gets stored is tested in state/.
 import json
-import test_tabs { BrowserTab, css, open_blank_tab, open_tab, role }
+import test_tabs { css, open_blank_tab, open_tab, role }
 import ../music/design { Design }
-import ../music/examples { late_starter, lift_and_run, ranged, star_named, turn_until }
-import ../music/presets { Preset, little_star }
+import ../music/examples { late_starter, lift_and_run, ranged, turn_until }
+import ../music/presets { little_star }
 import ../state/shelf { Shelf }
-import ../state/storage_helpers { shelf_text, stored_designs }
-import ./helpers { fern_tune, link_from, link_to, melody, raised_star_tune }
-import ./yours_helpers { delete, delete_button, listed, open_with, pick, titles, tunes }
+import ./helpers { fern_tune, melody }
+import ./yours_helpers { delete_button, listed, open_with, pick, titles }
 
 with test_tabs
 
@@ -64,41 +64,6 @@ test "a long menu fits the window, and the keys reach its oldest" {
   expect tab.value("Name") == "Number 0"
 }
 
-test "fifty tries don't push out the snowflake from before them" {
-  set_time_limit(120s)
-  tab = open_tab("/")
-  tab.type("Name", "Mine")
-  for _ in 0..50 {
-    tab.click("Surprise me")
-    tab.type("Slow note", "30")
-  }
-
-  tab.reload()
-  tab.click("Yours")
-  names = tab.texts(css(".summary small"))
-  expect names.size == 51 and names.last() == "Mine, Run, Lilt, Flick"
-  tab.click(css(".summary small", text: "Mine, Run, Lilt, Flick"))
-  expect tab.value("Name") == "Mine"
-}
-
-test "Yours holds a snowflake as it was left, after any run of Undo and Redo" {
-  tab = open_tab("/")
-  tab.type("Name", "First")
-  tab.focus("Play")
-  tab.type("Name", "Second")
-  (buttons, name) = each(
-    ("Undo Redo", "Second"),
-    ("Undo", "First"),
-    ("Undo Undo Redo", "First"),
-    ("Undo Fern Undo Undo Redo", "First"),
-    ("Fern Undo Undo Redo Redo", "Second"),
-  )
-  for button in buttons.words() { tab.click(button) }
-  tab.click("Fern")
-  tab.reload()
-  expect titles(tab) == ["{name}, Run, Lilt, Flick"]
-}
-
 test "a snowflake is deleted only once that's confirmed, and stays on show until it's changed" {
   tab = open_with(["A", "B", "C"])
   pick(tab, "B")
@@ -127,14 +92,6 @@ test "a finger can delete a snowflake on a phone" {
   expect listed(tab) == "A"
 }
 
-test "an edit in another tab doesn't bring back a deleted snowflake" {
-  (first, second) = (open_with(["A", "B", "C"]), open_tab("/"))
-  delete(first, "A")
-  pick(second, "C")
-  second.type("Name", "Edited")
-  expect listed(first) == "Edited B" and listed(second) == "Edited B"
-}
-
 test "the snowflake that was asked about is deleted, though another tab has moved the rest" {
   (first, second) = (open_with(["A", "B", "C"]), open_tab("/"))
   for target in ["Yours", delete_button("B")] { first.click(target) }
@@ -151,79 +108,4 @@ test "of two that are alike, only the one that's picked is deleted" {
   (keys, left) = each(("down", "B A"), ("end", "A B"))
   for key in [keys, "enter", "tab", "enter"] { tab.press(key) }
   expect listed(tab) == left
-}
-
-test "the last snowflake can be deleted, and looking at it again doesn't bring it back" {
-  tab = open_with(["A"])
-  delete(tab, "A")
-  for button in ["Fern", "Undo"] { tab.click(button) }
-  expect tab.value("Name") == "A" and listed(tab) == ""
-  tab.reload()
-  tab.click("Fern")
-  expect listed(tab) == ""
-}
-
-test "a tab that missed a deletion doesn't undo it" {
-  tab = open_with(["A", "B", "C"])
-  tab.store(
-    :local,
-    "shelf",
-    json.encode(Shelf { designs: stored_designs(tab)[1..] }),
-    is_heard: false,
-  )
-  tab.type("Name", "Edited")
-  expect listed(tab) == "Edited B"
-}
-
-test "picking the snowflake that's on show makes it the last pick, after another tab's edit" {
-  first = open_tab("/")
-  first.click("Fern")
-  second = open_tab("/")
-  for target in ["Aurora", "Raise note 1"] { second.click(target) }
-  first.click("Fern")
-  first.reload()
-  expect melody(first) == fern_tune and tunes(first) == ["D4 E4 G4 A4 F♯4 D4"]
-}
-
-test "picking the snowflake that a link has just opened makes it the last pick" {
-  tab = open_tab("/")
-  tab.click("Raise note 1")
-  address = link_from(tab)
-  tab.click("Fern")
-  tab.visit(address)
-  pick(tab, "Turn")
-  later = open_tab("/")
-  expect melody(later) == raised_star_tune and tunes(later) == [raised_star_tune]
-}
-
-type Before = showed_another | picked_it | undid_to_it | opened_its_link
-type Meanwhile = nothing | other_tab_picked | unheard_pick
-
-test "every pick is the last pick, and is a step for Undo only if it changes what's on show" {
-  (name, before, meanwhile) = (each("Frond", "A"), each(Before.all), each(Meanwhile.all))
-  tab = open_blank_tab()
-  shelf = shelf_text([json.encode(star_named("A")), json.encode(star_named("B"))])
-  tab.store(:local, "shelf", shelf)
-  design = if name == "A" { star_named("A") } else { Preset.frond.design }
-  tab.visit(if before == :opened_its_link { link_to(design) } else { "/" })
-  if before is :picked_it | :undid_to_it { pick_any(tab, name) }
-  if before == :undid_to_it {
-    for target in ["Aurora", "Undo"] { tab.click(target) }
-  }
-
-  match meanwhile {
-    :nothing => {}
-    :other_tab_picked => pick(open_tab("/"), "B")
-    :unheard_pick => tab.store(:local, "snowflake", json.encode(star_named("B")), is_heard: false)
-  }
-
-  pick_any(tab, name)
-  expect open_tab("/").value("Name") == name and tab.stored(:local, "shelf") == shelf
-  expect tab.is_enabled("Redo") == (before == :undid_to_it)
-  tab.click("Undo")
-  expect tab.value("Name") == "Turn" and tab.is_disabled("Undo")
-}
-
-fn pick_any(tab: BrowserTab, name: Str) {
-  if name == "Frond" { tab.click("Fern") } else { pick(tab, name) }
 }
