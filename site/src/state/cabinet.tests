@@ -7,7 +7,7 @@ import ../music/presets { Preset }
 import ../views/helpers { melody, raised_fern_tune, raised_star_tune, star_tune }
 import ../views/yours_helpers { delete, listed, names_at_next_visit, pick, remarks, tunes }
 import ./shelf { Shelf }
-import ./storage_helpers { fill_storage, is_warning, replace_in_shelf, shelf_text }
+import ./storage_helpers { fill_storage, is_warning, replace_in_shelf, shelf_text, stored_designs }
 
 with test_tabs
 
@@ -79,6 +79,19 @@ test "an entry that can't be read is counted, is kept, and comes back once it ca
   replace_in_shelf(tab, `"blues"`, `"hirajoshi"`)
   tab.reload()
   expect tunes(tab) == ["D4 F♯4 G4 A4 F♯4 D4", raised_fern_tune] and remarks(tab) == []
+}
+
+test "an entry that another tab makes readable is listed with no reload" {
+  set_time_limit(120s)
+  tab = open_tab("/")
+  for target in ["Raise note 1", "Fern", "Raise note 1"] { tab.click(target) }
+  replace_in_shelf(tab, `"hirajoshi"`, `"blues"`)
+  tab.reload()
+  expect tunes(tab) == [raised_star_tune]
+  expect remarks(tab) == ["1 snowflake can't be read by this page, and is still stored."]
+
+  replace_in_shelf(tab, `"blues"`, `"hirajoshi"`)
+  expect tunes(tab) == [raised_fern_tune, raised_star_tune] and remarks(tab) == []
 }
 
 // What a later page, or damage, might leave in an entry's place.
@@ -154,6 +167,20 @@ test "if the list can't be read at all, the page says so, and goes on keeping it
     expect not tab.has_text(css("body"), "Your list of snowflakes can't be read")
     tab.reload()
   }
+}
+
+test "a tab keeps the list that it had when the stored one becomes unreadable, and stores it again" {
+  set_time_limit(120s)
+  tab = open_tab("/")
+  for target in ["Raise note 1", "Fern", "Raise note 1"] { tab.click(target) }
+  tab.store(:local, "shelf", `{"version":2}`)
+  expect tunes(tab) == [raised_fern_tune, raised_star_tune] and remarks(tab) == []
+  expect tab.count(css(".warnings .alert")) == 0
+
+  tab.click("Raise note 2")
+  expect tunes(tab) == ["D4 E♭4 E♭4 G4 E♭4 D4", raised_star_tune]
+  expect remarks(tab) == ["An earlier list couldn't be read, and has been set aside."]
+  expect tab.stored(:local, "shelf.unread") == `{"version":2}` and stored_designs(tab).size == 2
 }
 
 test "a long list that can't be read isn't replaced by a short one, with no room to set it aside" {

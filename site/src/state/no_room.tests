@@ -42,10 +42,42 @@ test "a deletion that the browser refuses says so, and can be tried again" {
   expect listed(tab) == "" and stored_designs(tab).is_empty()
 }
 
-test "an edit that found no room has its warning after a reload, and goes in once there's room" {
+// Yours has Little Star with its first note raised, and Fern is on show.
+fn open_full_on_fern() -> BrowserTab {
   tab = open_tab("/")
   for target in ["Raise note 1", "Fern"] { tab.click(target) }
   fill_storage(tab)
+  tab
+}
+
+test "edits of two snowflakes wait together, and go in at the next pick, in their order" {
+  set_time_limit(120s)
+  tab = open_full_on_fern()
+  for target in ["Raise note 1", "Aurora", "Raise note 1"] { tab.click(target) }
+  expect is_warning(tab) and tunes(tab) == [raised_star_tune]
+
+  free_storage(tab)
+  tab.click("Music Box")
+  expect not is_warning(tab)
+  expect tunes(tab) == ["D4 E4 G4 A4 F♯4 D4", raised_fern_tune, raised_star_tune]
+  tab.reload()
+  expect tab.texts(css(".gallery [aria-pressed=true]")) == ["Music Box"]
+}
+
+test "edits of one snowflake wait as one, through an Undo, and make one entry" {
+  set_time_limit(120s)
+  tab = open_full_on_fern()
+  for target in ["Raise note 1", "Raise note 1", "Undo"] { tab.click(target) }
+  expect is_warning(tab)
+
+  free_storage(tab)
+  tab.click("Raise note 2")
+  expect not is_warning(tab) and tunes(tab) == ["D4 E♭4 E♭4 G4 E♭4 D4", raised_star_tune]
+}
+
+test "an edit that found no room has its warning after a reload, and goes in once there's room" {
+  set_time_limit(120s)
+  tab = open_full_on_fern()
   tab.click("Raise note 1")
   expect is_warning(tab)
   tab.reload()
