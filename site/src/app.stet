@@ -6,7 +6,6 @@ import ./audio/output { BrowserOutput, Output }
 import ./state/cabinet
 import ./state/keeper
 import ./state/shelf { Shelf }
-import ./state/workshop
 import ./views/flake { Flake }
 import ./views/gallery { Gallery }
 import ./views/help
@@ -22,8 +21,8 @@ const config = site.Config { base: "./" }
 with Output = BrowserOutput {}
 
 // No snowflake is deleted until the person has said yes.
-claim before workshop.delete_own(_, _) { dialog.confirm returned true }
-claim never uses Shelf.discard except [workshop.delete_own]
+claim before keeper.delete_own(_, _, _) { dialog.confirm returned true }
+claim never uses Shelf.discard except [keeper.delete_own]
 
 view Page() {
   <div class="machine dark" on.keydown={help.handle_key(event)}>

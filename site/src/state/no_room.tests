@@ -89,7 +89,7 @@ test "an edit that found no room has its warning after a reload, and goes in onc
   expect tunes(tab) == [raised_fern_tune, raised_star_tune]
 }
 
-test "with no room even for a note, the page opens on the last snowflake that was stored" {
+test "with no room even for its mark, the page opens on the last snowflake that was stored" {
   tab = open_with(["A"])
   tab.click("Fern")
   tab.set_storage_full(true)
@@ -219,7 +219,7 @@ test "as room comes and goes, both tabs list just what's stored, and say if an e
 
 type Step = start | rename | look_away | reload | delete_oldest | fill_or_free
 
-// Every snowflake here takes as much room as any other, so the newest edit can always be noted.
+// Every snowflake here takes as much room as any other, so the newest edit can always be marked.
 test "through picks, reloads and deletions, the page warns just while some work isn't in Yours" {
   set_time_limit(120s)
   tab = open_with(["Anne", "Beth"])

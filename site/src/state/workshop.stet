@@ -101,16 +101,6 @@ pub fn load(next: Design) {
   select(0)
 }
 
-// If it's on show it stays there, and its next edit makes a new entry.
-pub fn delete_own(unwanted: Design, seen_at: Int) {
-  if not keeper.change_shelf(it => it.discard(unwanted, seen_at)) {
-    toasts.show("This browser wouldn't delete the snowflake.", kind: :error)
-    return
-  }
-
-  keeper.use_freed_room(unwanted, @design)
-}
-
 fn open(next: Design) {
   @under_way = none
   if next == @design { return }
@@ -121,12 +111,13 @@ fn open(next: Design) {
 // An edit changes the shelf, and so does undoing one. Going to another snowflake doesn't.
 fn move_to(next: Draft) {
   earlier = replace(edit @draft, next)
-  if next.opening == earlier.opening { keeper.record_edit(earlier.design, next.design) }
-  save()
+  if next.opening != earlier.opening { return save() }
+  keeper.keep_edit(earlier.design, next.design)
+  drop_link()
 }
 
 fn save() {
-  keeper.remember(@design)
+  keeper.keep_pick(@design)
   drop_link()
 }
 

@@ -3,8 +3,10 @@ import browser
 import icons { Icon }
 import widgets/dialog
 import widgets/menus { Menu, MenuItem }
+import widgets/toasts
 import ../music/design { Design }
 import ../state/cabinet
+import ../state/keeper
 import ../state/workshop
 import ./thumbnail { Thumbnail }
 
@@ -87,6 +89,11 @@ task ask_to_delete {
     accept: "Delete",
     is_destructive: true,
   )
-  if is_sure { workshop.delete_own(design, at) }
+
+  // If it's on show it stays there, and its next edit makes a new entry.
+  if is_sure and not keeper.delete_own(design, at, workshop.design) {
+    toasts.show("This browser wouldn't delete the snowflake.", kind: :error)
+  }
+
   @unwanted = none
 }
