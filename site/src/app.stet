@@ -3,7 +3,6 @@ import widgets/dialog { ConfirmDialog }
 import widgets/toasts { ToastList }
 import widgets/tooltips { Tooltips }
 import ./audio/output { BrowserOutput, Output }
-import ./state/cabinet
 import ./state/keeper
 import ./state/shelf { Shelf }
 import ./views/flake { Flake }
@@ -46,7 +45,7 @@ view Page() {
       </div>
     </main>
     <div class="warnings">
-      if cabinet.is_unreadable {
+      if keeper.is_list_unreadable {
         <p class="alert warning" role="alert">
           "Your list of snowflakes can't be read, so Yours is empty. Its text is kept, and your "
           "next pick or edit starts a new list."

@@ -1,51 +1,116 @@
-// The shelf as the browser has it stored.
+// The browser's storage, which no other file touches. It holds the shelf, which Yours lists, and
+// the last save, which the page opens on.
+import format { Flat }
+import json { Json }
 import storage
 import ../music/design { Design }
+import ../music/presets { Preset }
 import ./shelf { Shelf }
 
-pub const key = "shelf"
+const shelf_key = "shelf"
+const last_save_key = "snowflake"
 
-live slot =
-  storage.slot(key, Shelf {}, from_text: shelf.read, to_text: shelf.write, shows_notice: false)
+// Before the slot replaces a shelf that it can't read, it copies the text to this key.
+const aside_key = "{shelf_key}.unread"
 
-// After a failed save, a slot holds what isn't stored, and no longer follows other tabs. So this
-// stands in for it until a save succeeds.
-var stand_in: Shelf? = none
-live other_tabs = storage.watch(key, on.outside_change: catch_up())
+// The snowflake that was edited or picked last. `unsaved` marks it as an edit that Yours had no
+// room for. They're one value, so that such an edit is never stored without its mark.
+data LastSave { design: Flat<Design>, unsaved: Bool = false }
 
-// It's none if there's no shelf that can be read.
-pub live found = if @slot.has_failed { @stand_in } else { @slot.found }
+LastSave is Json { omits_defaults = true }
 
-// Before the slot replaces a text that it can't read, it copies that to this key.
-const aside_key = "{key}.unread"
+// What a tab knows of the stored shelf. `shelf` is none if there isn't one that can be read.
+pub data Survey { shelf: Shelf?, is_unreadable: Bool, has_set_aside: Bool }
 
-var has_text = is_stored(key)
-pub var has_set_aside = is_stored(aside_key)
-pub live is_unreadable = @has_text and @found is none
+pub helper open_cabinet(on.outside_change) {
+  live shelf_slot = storage.slot(
+    shelf_key,
+    Shelf {},
+    from_text: shelf.read,
+    to_text: shelf.write,
+    shows_notice: false,
+  )
 
-fn is_stored(name: Str) -> Bool { Storage.get(:local, name) is not none }
+  live last_slot =
+    storage.slot(last_save_key, LastSave { design: Flat(presets.little_star) }, shows_notice: false)
 
-fn catch_up() {
-  @has_text = is_stored(key)
-  @has_set_aside = is_stored(aside_key)
-  if @slot.has_failed { @stand_in = read_stored() } else { @slot.read_again() }
+  live other_tabs = storage.watch(shelf_key, on.outside_change: follow_other_tab())
+
+  pub var seen = survey(@shelf_slot.found)
+  pub live has_last_save_failed = @last_slot.has_failed
+
+  pub fn last_design() -> Design { @last_slot.value.design.value }
+
+  // Changes the newest shelf. Returns false, and leaves it as it was, if there's no room.
+  pub fn change_shelf(make_change: fn(edit Shelf)) -> Bool {
+    before = newest_shelf()
+    var changed = copy before else first_shelf()
+    make_change(edit changed)
+    store_shelf(changed, before)
+  }
+
+  // Returns false if there's no room.
+  pub fn save_last(design: Design, is_marked: Bool) -> Bool {
+    // The last save isn't replaced until there's a shelf, which takes it in.
+    if @seen.shelf is none and not start_shelf() { return false }
+    @last_slot.set(LastSave { design: Flat(design), unsaved: is_marked })
+    not @last_slot.has_failed
+  }
+
+  // Another tab may have just started one, which is then kept.
+  fn start_shelf() -> Bool {
+    before = newest_shelf()
+    store_shelf(before else first_shelf(), before)
+  }
+
+  // A snowflake that was saved before the page had a shelf may be someone's own, unless it's a
+  // preset.
+  fn first_shelf() -> Shelf {
+    only = @last_slot.found?.design.value else return Shelf {}
+    if Preset.all.any(it => it.design == only) { Shelf {} } else { Shelf { designs: [only] } }
+  }
+
+  fn store_shelf(next: Shelf, before: Shelf?) -> Bool {
+    @shelf_slot.set(next)
+    @seen = survey(if @shelf_slot.has_failed { before } else { @shelf_slot.found })
+    not @shelf_slot.has_failed
+  }
+
+  // If the stored text has become unreadable, the slot gives the shelf that it had.
+  fn newest_shelf() -> Shelf? {
+    if @shelf_slot.has_failed { return read_past_slot(shelf_key, shelf.read) }
+    @shelf_slot.read_again()
+    @shelf_slot.found
+  }
+
+  fn follow_other_tab() {
+    @seen = survey(newest_shelf())
+    on.outside_change()
+  }
 }
 
-fn read_stored() -> Shelf? { shelf.read(try Storage.get(:local, key)) }
-
-pub fn has_stored(design: Design) -> Bool {
-  read_stored() is some(stored) and stored.designs.has(design)
+pub fn is_on_shelf(design: Design) -> Bool {
+  read_past_slot(shelf_key, shelf.read) is some(stored) and stored.designs.has(design)
 }
 
-// Changes the newest shelf, or `first` if there's none. Returns false, and leaves the shelf as it
-// was, if there's no room.
-pub fn change(first: Shelf, make_change: fn(edit Shelf)) -> Bool {
-  catch_up()
-  before = copy @found
-  var changed = copy before else first
-  make_change(edit changed)
-  @slot.set(changed)
-  @has_set_aside = is_stored(aside_key)
-  @stand_in = if @slot.has_failed { before } else { none }
-  not @slot.has_failed
+// The last save, if it's marked as unsaved.
+pub fn marked_design() -> Design? {
+  last = try read_past_slot(last_save_key, json.try_decode<LastSave>)
+  if last.unsaved { last.design.value } else { none }
 }
+
+// After a failed save, a slot holds what isn't stored, and no longer follows other tabs. This gives
+// what really is stored.
+fn read_past_slot<T: Owned>(key: Str, from_text: fn(Str) -> T?) -> T? {
+  from_text(try Storage.get(:local, key))
+}
+
+fn survey(found: Shelf?) -> Survey {
+  Survey {
+    shelf: found,
+    is_unreadable: found is none and is_stored(shelf_key),
+    has_set_aside: is_stored(aside_key),
+  }
+}
+
+fn is_stored(key: Str) -> Bool { Storage.get(:local, key) is not none }

@@ -3,21 +3,8 @@
 // An edit comes to `keep_edit`, and joins the line of those that are waiting. `store_what_fits`
 // then puts it on the shelf and in the last save. Unless storage is full, it has left the line by
 // the time that the click is over.
-import format { Flat }
-import json { Json }
-import storage
 import ../music/design { Design }
-import ../music/presets { Preset }
-import ./cabinet
-import ./shelf { Shelf }
-
-const key = "snowflake"
-
-// The snowflake that was edited or picked last. `unsaved` marks it as an edit that Yours had no
-// room for. They're one value, so that such an edit is never stored without its mark.
-data LastSave { design: Flat<Design>, unsaved: Bool = false }
-
-LastSave is Json { omits_defaults = true }
+import ./cabinet { is_on_shelf, marked_design, open_cabinet }
 
 // On the shelf, `edited` is to take the place of `earlier`.
 data Revision { earlier: Design, edited: Design }
@@ -25,15 +12,21 @@ data Revision { earlier: Design, edited: Design }
 // An edit that isn't in Yours yet. `marked` is the version of it that was put in the last save.
 data Waiting { revision: Revision, marked: Design? = none }
 
-live saved = storage.slot(key, LastSave { design: Flat(presets.little_star) }, shows_notice: false)
+live cabinet = open_cabinet(on.outside_change: drop_edits_shelved_elsewhere())
 var waiting: List<Waiting> = []
 
 // What the last save should have, until it does.
 var due: Design? = none
 
-pub live is_out_of_room = not @waiting.is_empty() or @saved.has_failed
+// What Yours lists, from the oldest, and what it has to say about the rest.
+pub live own_designs: List<Design> = @cabinet.seen.shelf?.designs else []
+pub live unreadable_entries = @cabinet.seen.shelf?.unreadable.size else 0
+pub live is_list_unreadable = @cabinet.seen.is_unreadable
+pub live has_set_aside = @cabinet.seen.has_set_aside
 
-pub fn last_design() -> Design { @saved.value.design.value }
+pub live is_out_of_room = not @waiting.is_empty() or @cabinet.has_last_save_failed
+
+pub fn last_design() -> Design { @cabinet.last_design() }
 
 // Puts the edit in Yours, and makes it the snowflake that the page opens on.
 pub fn keep_edit(earlier: Design, edited: Design) {
@@ -51,7 +44,7 @@ pub fn keep_pick(design: Design) {
 // Takes a snowflake out of Yours, and uses the room that this frees. If it's on show, its waiting
 // changes go with it. Returns false if the browser refuses.
 pub fn delete_own(unwanted: Design, seen_at: Int, on_show: Design) -> Bool {
-  if not cabinet.change(first_shelf(), it => it.discard(unwanted, seen_at)) { return false }
+  if not @cabinet.change_shelf(it => it.discard(unwanted, seen_at)) { return false }
   store_what_fits(abandoned: Revision { earlier: unwanted, edited: on_show })
   true
 }
@@ -59,10 +52,7 @@ pub fn delete_own(unwanted: Design, seen_at: Int, on_show: Design) -> Bool {
 task use_room_as_page_opens { store_what_fits() }
 
 // Another tab can find a waiting edit in the last save, and put it in Yours.
-live other_tabs = storage.watch(
-  cabinet.key,
-  on.outside_change: @waiting.retain(it => not cabinet.has_stored(it.revision.edited)),
-)
+fn drop_edits_shelved_elsewhere() { @waiting.retain(it => not is_on_shelf(it.revision.edited)) }
 
 // An edit that carries on from one that's waiting is merged with it.
 fn line_up(earlier: Design, edited: Design) {
@@ -95,12 +85,12 @@ fn adopt(marked: Design) {
 fn shelve_waiting_edits() {
   for tried in replace(edit @waiting, []) {
     Revision { earlier, edited } = tried.revision
-    if not cabinet.change(first_shelf(), it => it.revise(earlier, edited)) { @waiting.push(tried) }
+    if not @cabinet.change_shelf(it => it.revise(earlier, edited)) { @waiting.push(tried) }
   }
 }
 
 fn unmark_unless_waiting(marked: Design) {
-  if not is_waiting(marked) { @saved.set(LastSave { design: Flat(marked) }) }
+  if not is_waiting(marked) { _ = @cabinet.save_last(marked, is_marked: false) }
 }
 
 fn is_waiting(marked: Design) -> Bool { @waiting.any(it => it.marked == marked) }
@@ -111,25 +101,7 @@ fn save_what_is_due() {
 
   // The only stored copy of an edit gives way to nothing but another that has nowhere else to go.
   if place is none and marked_design() is not none { return }
-
-  // The last save isn't replaced until there's a shelf, which takes it in.
-  if cabinet.found is none and not cabinet.change(first_shelf(), _ => {}) { return }
-  @saved.set(LastSave { design: Flat(design), unsaved: place is not none })
-  if @saved.has_failed { return }
+  if not @cabinet.save_last(design, is_marked: place is not none) { return }
   @due = none
   if place is some(at) { @waiting[at].marked = design }
-}
-
-// A snowflake that was saved before the page had a shelf may be someone's own, unless it's a
-// preset.
-fn first_shelf() -> Shelf {
-  only = @saved.found?.design.value else return Shelf {}
-  if Preset.all.any(it => it.design == only) { Shelf {} } else { Shelf { designs: [only] } }
-}
-
-// The last save, if it's marked as unsaved. After a failed save, the slot doesn't hold what's
-// stored.
-fn marked_design() -> Design? {
-  last = try json.try_decode<LastSave>(try Storage.get(:local, key))
-  if last.unsaved { last.design.value } else { none }
 }

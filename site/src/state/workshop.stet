@@ -5,7 +5,6 @@ import widgets/toasts
 import ../music/design { Design }
 import ../music/link
 import ../picture/crystal
-import ./cabinet
 import ./keeper
 
 // `opening` counts the snowflakes that have been opened in this tab. Two drafts that share it are
@@ -17,8 +16,6 @@ pub type Gesture = press | drag | typing
 // Each tab has its own design, and a new one starts from whichever was edited or picked last.
 var draft = Draft { design: keeper.last_design() }
 pub live design = @draft.design
-
-pub live own_designs: List<Design> = cabinet.found?.designs else []
 
 pub live generations = @design.generations()
 pub live sprouts = crystal.sprouts_of(@generations)

@@ -5,7 +5,6 @@ import widgets/dialog
 import widgets/menus { Menu, MenuItem }
 import widgets/toasts
 import ../music/design { Design }
-import ../state/cabinet
 import ../state/keeper
 import ../state/workshop
 import ./thumbnail { Thumbnail }
@@ -16,8 +15,8 @@ const first_screenful = 16
 var unwanted: (Design, Int)? = none
 
 pub view Yours() {
-  live unreadable = cabinet.found?.unreadable.size else 0
-  live is_empty = workshop.own_designs.is_empty() and @unreadable == 0 and not cabinet.has_set_aside
+  live unreadable = keeper.unreadable_entries
+  live is_empty = keeper.own_designs.is_empty() and @unreadable == 0 and not keeper.has_set_aside
 
   <Menu class="ghost" disabled={@is_empty}>
     view label() {
@@ -29,13 +28,13 @@ pub view Yours() {
         if @unreadable == 1 { "is still stored." } else { "are still stored." }
       </p>
     }
-    if cabinet.has_set_aside {
+    if keeper.has_set_aside {
       <p class="unreadable" role="status">
         "An earlier list couldn't be read, and has been set aside."
       </p>
     }
-    for at, design in reverse workshop.own_designs key at {
-      is_far = workshop.own_designs.size - at > first_screenful
+    for at, design in reverse keeper.own_designs key at {
+      is_far = keeper.own_designs.size - at > first_screenful
       <div class="entry" class.far={is_far} role="group">
         <MenuItem on.click={workshop.load(design)}>
           if is_far { <LateThumbnail shown={design}/> } else { <Thumbnail shown={design}/> }
