@@ -11,13 +11,13 @@ pub view Gallery() {
       <button
         class="plain"
         aria-pressed={workshop.design == preset.design}
-        on.click={workshop.load(preset.design)}
+        on.click={workshop.pick(preset.design)}
       >
         <span class="emblem"><Thumbnail shown={preset.design}/></span>
         {preset.title}
       </button>
     }
-    <button class="plain" on.click={workshop.load(surprise(Random.below(1_000_000_000)))}>
+    <button class="plain" on.click={workshop.pick(surprise(Random.below(1_000_000_000)))}>
       <span class="emblem dice"><Icon name={icons.dices}/></span>
       "Surprise me"
     </button>

@@ -7,6 +7,7 @@ import ../music/pattern { Direction, Kind, compared_intervals, describe_interval
 import ../music/range { Bound, Range, latest_bound, steady_generation }
 import ../music/reasons { Disuse, why_unused }
 import ../state/audition
+import ../state/selection
 import ../state/workshop
 import ./pad { Pad }
 
@@ -159,7 +160,11 @@ view Winners(edited: Ornament) {
   <div>
     <div class="line examined">
       "Winners in"
-      <select aria-label="Winners in" value={workshop.examined} on.change={workshop.examine(value)}>
+      <select
+        aria-label="Winners in"
+        value={selection.generation}
+        on.change={selection.choose_generation(value)}
+      >
         for generation in 1..steady_generation {
           <option value={generation}>"generation {generation}"</option>
         }
@@ -168,7 +173,7 @@ view Winners(edited: Ornament) {
     </div>
     <ol class="winners" aria-label="Who wins each interval">
       for interval in compared_intervals {
-        winner = choose(workshop.design.ornaments, interval, workshop.examined)
+        winner = choose(workshop.design.ornaments, interval, selection.generation)
           .map(at => workshop.design.ornaments[at])
         verdict = "{describe_interval(interval)}: {winner?.title() else "stays plain"}"
         <li

@@ -5,6 +5,7 @@ import ../music/growth { times_used }
 import ../music/ornament { Ornament }
 import ../music/range { Range }
 import ../picture/crystal { emblem }
+import ../state/selection
 import ../state/workshop
 import ./ornament_editor { OrnamentEditor }
 
@@ -17,7 +18,7 @@ pub view OrnamentList() {
       <button
         class="ghost small"
         disabled={@ornaments.size == most_ornaments}
-        on.click={workshop.add_ornament()}
+        on.click={add_ornament()}
       >
         <Icon name={icons.plus}/>"New ornament"
       </button>
@@ -27,8 +28,8 @@ pub view OrnamentList() {
         <Card index={index} ornament={ornament}/>
       }
     </ul>
-    if @ornaments.get(workshop.selected) is some(ornament) {
-      <OrnamentEditor key={workshop.selected} index={workshop.selected} ornament={ornament}/>
+    if @ornaments.get(selection.ornament) is some(ornament) {
+      <OrnamentEditor key={selection.ornament} index={selection.ornament} ornament={ornament}/>
     } else {
       <p class="empty">
         "With no ornaments, the melody stays a plain hexagon. Add one, and it sprouts."
@@ -37,20 +38,25 @@ pub view OrnamentList() {
   </section>
 }
 
+fn add_ornament() {
+  workshop.change(it => it.add_ornament())
+  selection.choose_ornament(workshop.design.ornaments.size - 1)
+}
+
 view Card(index: Int, ornament: Ornament) {
   live uses = times_used(workshop.generations, index)
 
   <li
-    class.selected={index == workshop.selected}
+    class.selected={index == selection.ornament}
     class.off={not ornament.is_on}
     style.color={ornament.tint.color}
   >
     <button
       class="plain"
       aria-label="Edit {ornament.title()}"
-      aria-pressed={index == workshop.selected}
+      aria-pressed={index == selection.ornament}
       data-tip="Used {@uses.with_noun("time", "times")}"
-      on.click={workshop.select(index)}
+      on.click={selection.choose_ornament(index)}
     >
       <svg viewBox="-2 -14 104 28" preserveAspectRatio="none" aria-hidden="true">
         <path d="{emblem(ornament)}Z"/>

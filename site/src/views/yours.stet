@@ -36,7 +36,7 @@ pub view Yours() {
     for at, design in reverse keeper.own_designs key at {
       is_far = keeper.own_designs.size - at > first_screenful
       <div class="entry" class.far={is_far} role="group">
-        <MenuItem on.click={workshop.load(design)}>
+        <MenuItem on.click={workshop.pick(design)}>
           if is_far { <LateThumbnail shown={design}/> } else { <Thumbnail shown={design}/> }
           <span class="summary">
             <span>{tune_of(design)}</span>
