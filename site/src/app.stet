@@ -4,10 +4,13 @@ import widgets/toasts { ToastList }
 import widgets/tooltips { Tooltips }
 import ./audio/output { BrowserOutput, Output }
 import ./state/keeper
+import ./state/player
 import ./state/shelf { Shelf }
+import ./state/workshop
 import ./views/flake { Flake }
 import ./views/gallery { Gallery }
 import ./views/help
+import ./views/keys
 import ./views/lanes { Lanes }
 import ./views/ornament_list { OrnamentList }
 import ./views/settings { Settings }
@@ -24,7 +27,7 @@ claim before keeper.delete_own(_, _, _) { dialog.confirm returned true }
 claim never uses Shelf.discard except [keeper.delete_own]
 
 view Page() {
-  <div class="machine dark" on.keydown={help.handle_key(event)}>
+  <div class="machine dark" on.keydown={handle_key(event)}>
     <header>
       <hgroup>
         <h1>"Snowflake Ornament Machine"</h1>
@@ -62,4 +65,16 @@ view Page() {
     <ToastList/>
     <Tooltips/>
   </div>
+}
+
+fn handle_key(event: KeyEvent) {
+  shortcut = keys.take_shortcut(event) else return
+  if event.repeat and shortcut is :play | :grow { return }
+  match shortcut {
+    :play => player.toggle()
+    :grow => player.grow_from_seed()
+    :undo => workshop.undo()
+    :redo => workshop.redo()
+    :help => help.open()
+  }
 }

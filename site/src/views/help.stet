@@ -1,41 +1,15 @@
-// The explanation of the page, and the keyboard shortcuts that it lists.
+// The explanation of the page, with a list of its keyboard shortcuts.
 import icons { Icon }
 import widgets/dialog { Dialog }
-import widgets/shortcuts { Command, Listener }
-import ../state/player
-import ../state/workshop
+import widgets/shortcuts
+import ./keys
 
-type Shortcut = play | grow | undo | redo | help
-
-const commands: List<Command<Shortcut>> = [
-  Command { id: :play, label: "Play or pause", keys: "p" },
-  Command { id: :grow, label: "Hear it grow", keys: "g" },
-  Command { id: :undo, label: "Undo", keys: "mod+z" },
-  Command { id: :redo, label: "Redo", keys: "mod+shift+z" },
-  Command { id: :help, label: "Show this help", keys: "?" },
-]
-
-var listener = Listener()
 var is_open = false
 
-pub fn handle_key(event: KeyEvent) {
-  // The listener would leave these to a text field, but a name has no history of its own.
-  is_for_history = shortcuts.keys_of(event) is some(keys)
-    and commands.any(it => it.id is :undo | :redo and it.keys == keys)
-  key = KeyEvent { ..event, in_text_field: event.in_text_field and not is_for_history }
-  shortcut = @listener.press(key, commands) else return
-  if event.repeat and shortcut is :play | :grow { return }
-  match shortcut {
-    :play => player.toggle()
-    :grow => player.grow_from_seed()
-    :undo => workshop.undo()
-    :redo => workshop.redo()
-    :help => @is_open = true
-  }
-}
+pub fn open() { @is_open = true }
 
 pub view Help() {
-  <button class="ghost" on.click={@is_open = true}><Icon name={icons.info}/>"Help"</button>
+  <button class="ghost" on.click={open()}><Icon name={icons.info}/>"Help"</button>
   if @is_open {
     <Dialog aria-label="How it works" on.close={@is_open = false}>
       <h2 tabindex="-1" autofocus>"How it works"</h2>
@@ -84,7 +58,7 @@ pub view Help() {
           "pitch sets the width. Its branches decorate its notes in later generations."
         </li>
       </ol>
-      <shortcuts.Sheet commands={commands}/>
+      <shortcuts.Sheet commands={keys.commands}/>
       <small>
         "The up and down arrows move a note that has the focus, and Delete rubs out a drawn one."
       </small>

@@ -67,8 +67,10 @@ pub view OrnamentEditor(index: Int, ornament: Ornament) {
   </div>
 }
 
-// The browser's own history of this field runs through every name that it has shown. So the text
-// that comes from there is turned down, and the page's Undo or Redo is done instead.
+// A name has no Undo of its own, because the browser's history of this field runs through every
+// name that it has shown. The Undo and Redo keys are taken by `take_shortcut`, in keys.stet. The
+// browser's menu still gets here, so its text is turned down, and the page's Undo or Redo is done
+// instead.
 view NameField(index: Int, name: Str) {
   var has_focus = false
 
