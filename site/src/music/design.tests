@@ -241,7 +241,7 @@ test "with Swing on, a held beat still belongs to the note before it" {
 }
 
 test "Aurora without its Trill has the same pitches when it swings" {
-  var even = copy Preset.lights.design
+  var even = copy Preset.aurora.design
   even.ornaments[3].is_on = false
   generations = swung(even).generations()
   expect generations.map(it => it.notes.size) == [6, 18, 54, 108]

@@ -76,7 +76,7 @@ const sleigh_ride = Design {
   slow_note: 36,
 }
 
-const diamond_dust = Design {
+const diamonds = Design {
   melody: [0, 3, 0, 4, 1, 4],
   ornaments: [
     rule("Prism", :ice, :leap, [3, 6, 1]),
@@ -103,11 +103,11 @@ const aurora = Design {
 }
 
 pub table Preset | title: Str    | design: Design {
-  star           | "Little Star" | little_star
-  frost          | "First Frost" | first_frost
-  box            | "Music Box"   | music_box
-  frond          | "Fern"        | fern
-  sleigh         | "Sleigh Ride" | sleigh_ride
-  dust           | "Diamonds"    | diamond_dust
-  lights         | "Aurora"      | aurora
+  little_star    | "Little Star" | little_star
+  first_frost    | "First Frost" | first_frost
+  music_box      | "Music Box"   | music_box
+  fern           | "Fern"        | fern
+  sleigh_ride    | "Sleigh Ride" | sleigh_ride
+  diamonds       | "Diamonds"    | diamonds
+  aurora         | "Aurora"      | aurora
 }

@@ -30,7 +30,7 @@ test "a friend's link shows their snowflake, and replaces one's own only when it
 test "Back leaves a link's snowflake on show, and Undo goes back to one's own" {
   tab = open_tab("/")
   tab.type("Name", "Mine")
-  tab.visit(link_to(Preset.frond.design))
+  tab.visit(link_to(Preset.fern.design))
   tab.back()
   expect tab.address() == "/" and melody(tab) == fern_tune
   tab.click("Undo")

@@ -51,7 +51,7 @@ test "a long name that's already stored is kept whole" {
 
 test "picking the preset that's on show adds no entry, even as a new list is started" {
   tab = open_blank_tab()
-  tab.store(:local, "snowflake", json.encode(Preset.frond.design))
+  tab.store(:local, "snowflake", json.encode(Preset.fern.design))
   tab.store(:local, "shelf", each(none, some("damaged")))
   tab.visit("/")
   tab.click("Fern")

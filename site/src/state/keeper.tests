@@ -108,7 +108,7 @@ test "every pick is the last pick, and is a step for Undo only if it changes wha
   tab = open_blank_tab()
   shelf = shelf_text([json.encode(star_named("A")), json.encode(star_named("B"))])
   tab.store(:local, "shelf", shelf)
-  design = if name == "A" { star_named("A") } else { Preset.frond.design }
+  design = if name == "A" { star_named("A") } else { Preset.fern.design }
   tab.visit(if before == :opened_its_link { link_to(design) } else { "/" })
   if before is :picked_it | :undid_to_it { pick_any(tab, name) }
   if before == :undid_to_it {
@@ -149,7 +149,7 @@ fn look_at(tab: BrowserTab, source: Source, afterward: Afterward) {
   match source {
     :preset => tab.click("Fern")
     :surprise => tab.click("Surprise me")
-    :friend => tab.visit(link_to(Preset.box.design))
+    :friend => tab.visit(link_to(Preset.music_box.design))
   }
 
   if afterward == :stay or tab.is_disabled("Undo") { return }

@@ -96,5 +96,5 @@ test "an answer that was on its way doesn't undo a jump, or lose an edit"
   Output.ready = lap + 5.0
   wait(100ms)
   expect tab.name_of(css(".bead.sounding")) == "Note 4"
-  expect is_being_played(Preset.frond.design)
+  expect is_being_played(Preset.fern.design)
 }

@@ -18,7 +18,7 @@ pub view Flake() {
       aria-label="A snowflake of {@notes} notes"
     >
       for generation in workshop.generations[1..] key generation.number {
-        <Generation generation={generation.number}/>
+        <Crystals generation={generation.number}/>
       }
       <path class="hexagon" d={hexagon_outline()}/>
       <path class="etching" d={hexagon_outline()} transform="scale(0.86)"/>
@@ -32,7 +32,8 @@ pub view Flake() {
   </div>
 }
 
-view Generation(generation: Int) {
+// The crystals that one generation adds.
+view Crystals(generation: Int) {
   live sprouts = workshop.sprouts.filter(it => it.generation == generation)
 
   <g

@@ -12,10 +12,10 @@ const span_width = 240.0
 const lane_height = 42.0
 const note_height = 4.0
 
-// All the lanes share one range of pitches, so an original note is at the same height in each.
-data Range { lowest: Int, highest: Int }
+// All the lanes share one span of pitches, so an original note is at the same height in each.
+data PitchSpan { lowest: Int, highest: Int }
 
-fn Range.top_of(self, pitch: Int) -> F64 {
+fn PitchSpan.top_of(self, pitch: Int) -> F64 {
   share = if @lowest == @highest { 0.5 } else { F64(@highest - pitch) / F64(@highest - @lowest) }
   3.0 + share * (lane_height - note_height - 6.0)
 }
@@ -34,7 +34,7 @@ live excerpts = workshop.generations.map(whole => Generation {
 
 live pitches = @excerpts.flat_map(excerpt => excerpt.notes.map(it => it.pitch)) + [@next_pitch]
 
-live range = Range {
+live pitch_span = PitchSpan {
   lowest: @pitches.min() else panic("There's always the next pitch."),
   highest: @pitches.max() else panic("There's always the next pitch."),
 }
@@ -116,7 +116,7 @@ view Roll(notes: [Note]) {
       <rect
         class.original={at == 0}
         x={width_of(note.start % slow_note_ticks)}
-        y={@range.top_of(note.pitch)}
+        y={@pitch_span.top_of(note.pitch)}
         width={width_of(note.length()) - 0.5}
         height={note_height}
         rx="1.5"
@@ -126,7 +126,7 @@ view Roll(notes: [Note]) {
     <circle
       class="original"
       cx={span_width + 6.0}
-      cy={@range.top_of(@next_pitch) + note_height / 2.0}
+      cy={@pitch_span.top_of(@next_pitch) + note_height / 2.0}
       r="3"
     />
     <path
