@@ -4,8 +4,9 @@ import test_tabs { BrowserTab, TestFile, becomes_true, css, open_blank_tab, open
 import ../audio/listening { samples_in, strength }
 import ../files/midi_reading { read_song }
 import ../music/examples { late_starter, lift_and_run, swung, two_lifts }
-import ../picture/point { Point, between }
-import ./helpers { link_to, link_to_json }
+import ../picture/path_reading { count_shapes, points_in, shapes_in }
+import ../picture/point { between }
+import ./helpers { link_to, link_to_json, path_at }
 
 with test_tabs
 
@@ -62,9 +63,7 @@ test "a slow note that's decorated late has a whole arm, on the page and in the 
     expect tab.attribute(path, "d")?.contains(tip) == true
   }
 
-  expect (tab.attribute(css("[data-generation='2'] .facets"), "d") else "").bytes.count(
-    it => it == 'M'
-  ) == 2
+  expect count_shapes(path_at(tab, "[data-generation='2'] .facets")) == 2
 }
 
 test "the MIDI file swings" {
@@ -79,24 +78,17 @@ test "the MIDI file swings" {
   ])
 }
 
-fn point_of(text: Str) -> Point {
-  [x, y] = text.words().list().filter_map(it => it.to_float()) else panic("It isn't a point.")
-  Point { x, y }
-}
-
 test "a swung arm is widest two thirds of the way along, on the page, in Yours and in the picture" {
   tab = open_tab(link_to(two_lifts))
   tab.click("Swing")
   picture = saved(tab, "Picture (SVG)").text()
   tab.click("Yours")
-  thumbnail = tab.attribute(css(".entry .thumbnail [fill]"), "d") else ""
-  arms =
-    (tab.attribute(css(".crystals [data-generation='1'] [fill]"), "d") else "").split('M').list()
-  expect arms.size == 1 + 6
-  for arm in arms[1..] {
-    expect picture.contains("d='M{arm}'") and thumbnail.contains(arm)
-    [left_foot, left, tip, right, right_foot] =
-      arm.split('L').list().map(point_of) else panic("It has two notes.")
+  thumbnail = path_at(tab, ".entry .thumbnail [fill]")
+  arms = shapes_in(path_at(tab, ".crystals [data-generation='1'] [fill]"))
+  expect arms.size == 6
+  for arm in arms {
+    expect picture.contains("d='{arm}'") and thumbnail.contains(arm)
+    [left_foot, left, tip, right, right_foot] = points_in(arm) else panic("It has two notes.")
     expect (left - right).length() > (left_foot - right_foot).length()
     two_thirds = between(between(left_foot, right_foot, 0.5), tip, 2.0 / 3.0)
     expect (between(left, right, 0.5) - two_thirds).length() < 0.15
@@ -116,9 +108,9 @@ test "the picture has every facet of every generation on the page" {
   tab = open_tab("/")
   picture = saved(tab, "Picture (SVG)").text()
   for generation in 1..=4 {
-    facets = tab.attribute(css(".crystals [data-generation='{generation}'] .facets"), "d") else ""
+    facets = shapes_in(path_at(tab, ".crystals [data-generation='{generation}'] .facets"))
     expect not facets.is_empty()
-    for facet in facets.split('M') { expect picture.contains(facet) }
+    for facet in facets { expect picture.contains(facet) }
   }
 }
 

@@ -1,12 +1,13 @@
 import test_tabs { BrowserTab, css, open_tab }
 import ../music/ornament { Tint }
+import ../picture/path_reading { count_shapes }
+import ./helpers { path_at }
 
 with test_tabs
 
 fn crystals(tab: BrowserTab, generation: Int, tint: Tint) -> Int {
-  path = css(".crystals [data-generation='{generation}'] [fill='{tint.color}']")
-  if tab.count(path) == 0 { return 0 }
-  (tab.attribute(path, "d") else "").bytes.count(it => it == 'M')
+  selector = ".crystals [data-generation='{generation}'] [fill='{tint.color}']"
+  if tab.count(css(selector)) == 0 { 0 } else { count_shapes(path_at(tab, selector)) }
 }
 
 test "each crystal has the color of the ornament that made it" {

@@ -1,7 +1,8 @@
 import test_tabs { css, open_tab, wait }
 import ../audio/output { Output }
 import ../music/examples { lift_and_run }
-import ./helpers { QuietOutput, link_to }
+import ../picture/path_reading { count_shapes }
+import ./helpers { QuietOutput, link_to, path_at }
 
 with test_tabs, Output = QuietOutput {}
 
@@ -38,7 +39,7 @@ test "a crystal that sprouts late has sparks as it plays" {
   tab.click("Go to note 2")
   tab.click("Play")
   wait(1s)
-  sparks = css(".glow [data-generation='2'] .sparks")
-  expect (tab.attribute(sparks, "d") else "").bytes.count(it => it == 'M') == 2
-  expect tab.attribute(sparks, "stroke-width") == "9"
+  sparks = ".glow [data-generation='2'] .sparks"
+  expect count_shapes(path_at(tab, sparks)) == 2
+  expect tab.attribute(css(sparks), "stroke-width") == "9"
 }

@@ -56,6 +56,11 @@ pub const fern_tune = "C4 D4 E♭4 G4 E♭4 D4"
 pub const raised_star_tune = "D4 C4 G4 G4 A4 A4"
 pub const raised_fern_tune = "D4 D4 E♭4 G4 E♭4 D4"
 
+// What an SVG <path> draws.
+pub fn path_at(tab: BrowserTab, selector: Str) -> Text {
+  tab.attribute(css(selector), "d") else panic("It isn't a path.")
+}
+
 // All that the page shows, with what its fields hold, and all that it has stored.
 pub fn everything(tab: BrowserTab) -> List<Text?> {
   [some(tab.screen())] + tab.stored_keys(:local).map(it => tab.stored(:local, it))

@@ -4,8 +4,9 @@ import test_tabs { css, open_blank_tab, open_tab, role }
 import ../music/design { Design }
 import ../music/examples { late_starter, lift_and_run, ranged, turn_until }
 import ../music/presets { little_star }
+import ../picture/path_reading { count_shapes }
 import ../state/shelf { Shelf }
-import ./helpers { fern_tune, melody }
+import ./helpers { fern_tune, melody, path_at }
 import ./yours_helpers { delete_button, listed, open_with, pick, titles }
 
 with test_tabs
@@ -42,10 +43,10 @@ test "a thumbnail has its arms and their branches, however late they sprout" {
   tab.click("Yours")
   var outlines = ""
   for at in 1..=design.ornaments.size {
-    outlines.add(tab.attribute(css(".entry .thumbnail path:nth-child({at})"), "d") else "")
+    outlines.add(path_at(tab, ".entry .thumbnail path:nth-child({at})"))
   }
 
-  expect outlines.bytes.count(it => it == 'M') == crystals
+  expect count_shapes(outlines) == crystals
 }
 
 test "a long menu fits the window, and the keys reach its oldest" {
