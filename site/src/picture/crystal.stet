@@ -10,7 +10,10 @@ import ../music/note { Note, index_at, interval_after, notes_between, slow_note_
 import ../music/ornament { Ornament }
 import ./point { Point, between, path_through, toward }
 
-pub const frame_radius = 330.0
+// The frame is a square, with the snowflake's middle at its own.
+pub const frame_side = 660.0
+pub const frame_view_box = "{-frame_side / 2.0} {-frame_side / 2.0} {frame_side} {frame_side}"
+
 const hexagon_radius = 96.0
 const arm_length = 226.0
 const sixth = tau / 6.0

@@ -92,9 +92,15 @@ test "each generation has twice the mirror images of the last" {
 }
 
 test "any snowflake fits its frame, and has few enough crystals to draw" (design: Design) {
-  buds = sprouts_of(design.generations()).flat_map(it => it.buds)
-  expect buds.all(bud => (bud.root + toward(bud.angle) * bud.length).length() < frame_radius)
-  expect buds.size < 10_000
+  sprouts = sprouts_of(design.generations())
+  for sprout in sprouts {
+    for bud in sprout.buds {
+      points = [-1.0, 1.0].flat_map(flank => sprout.profile.map(it => bud.place(it, flank)))
+      expect points.all(it => max(it.x.abs(), it.y.abs()) < frame_side / 2.0)
+    }
+  }
+
+  expect sprouts.sum(it => it.buds.size) < 10_000
 }
 
 test "sparks climb both flanks of a crystal while its notes play" {

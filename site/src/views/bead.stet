@@ -1,7 +1,7 @@
 // One of the six slow notes, on its corner of the hexagon.
 import icons { Icon }
 import ../music/design { highest_pitch, lowest_pitch }
-import ../picture/crystal { corner_point, frame_radius }
+import ../picture/crystal { corner_point, frame_side }
 import ../state/audition
 import ../state/player
 import ../state/workshop
@@ -15,7 +15,7 @@ pub view Bead(corner: Int) {
   var grip: Grip? = none
   live pitch = workshop.design.melody[corner]
   live name = workshop.design.scale.note_name(@pitch)
-  live percent = corner_point(corner) * (50.0 / frame_radius)
+  live percent = corner_point(corner) * (100.0 / frame_side)
 
   fn tune(wanted: Int) {
     allowed = wanted.clamp(lowest_pitch, highest_pitch)

@@ -1,6 +1,6 @@
 // The snowflake itself.
 import ../music/design { corners }
-import ../picture/crystal { Sprout, fill_opacity, hexagon_outline, stroke_width }
+import ../picture/crystal { Sprout, fill_opacity, frame_view_box, hexagon_outline, stroke_width }
 import ../state/player
 import ../state/workshop
 import ./bead { Bead }
@@ -13,7 +13,7 @@ pub view Flake() {
   <div class="flake">
     <svg
       class="crystals"
-      viewBox="-330 -330 660 660"
+      viewBox={frame_view_box}
       role="img"
       aria-label="A snowflake of {@notes} notes"
     >

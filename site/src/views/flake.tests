@@ -1,7 +1,8 @@
 import test_tabs { BrowserTab, css, open_tab }
+import ../music/examples { named, six_cs }
 import ../music/ornament { Tint }
-import ../picture/path_reading { count_shapes }
-import ./helpers { path_at }
+import ../picture/path_reading { count_shapes, points_in }
+import ./helpers { link_to, path_at }
 
 with test_tabs
 
@@ -19,4 +20,21 @@ test "each crystal has the color of the ornament that made it" {
 
   // Its first generation has a repeat, a leap, 20 steps and a skip, and each shows on both flanks.
   expect tints.map(tint => crystals(tab, 2, tint)) == [2, 2, 40, 2]
+}
+
+test "a snowflake can reach further than half its frame's side, and still fit the square" {
+  tab = open_tab(link_to(six_cs(128, [named("Reach", :anything, [none, 6, none, none])])))
+  var outlines = ""
+  for generation in 1..=tab.count(css(".crystals [data-generation]")) {
+    layers = ".crystals [data-generation='{generation}'] > g"
+    for at in 1..=tab.count(css(layers)) {
+      outlines.add(path_at(tab, "{layers}:nth-child({at}) [fill]"))
+    }
+  }
+
+  // A path's points are rounded to a tenth.
+  points = points_in(outlines)
+  expect points.map(it => it.length()).max()?.is_near(338.2, 0.1) == true
+  expect points.map(it => max(it.x.abs(), it.y.abs())).max() == 327.5
+  expect tab.attribute(css(".crystals"), "viewBox") == "-330 -330 660 660"
 }

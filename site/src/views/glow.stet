@@ -1,7 +1,7 @@
 // Lights up what's being played. It's a drawing of its own, over the snowflake, so that the browser
 // needn't paint every crystal again at each frame.
 import ../music/note { slow_note_ticks }
-import ../picture/crystal { Sprout, hexagon_spark }
+import ../picture/crystal { Sprout, frame_view_box, hexagon_spark }
 import ../picture/point { path_through }
 import ../state/player
 import ../state/workshop
@@ -14,7 +14,7 @@ fn is_lit(sprout: Sprout) -> Bool {
 }
 
 pub view Glow() {
-  <svg class="glow" viewBox="-330 -330 660 660" aria-hidden="true">
+  <svg class="glow" viewBox={frame_view_box} aria-hidden="true">
     for sprout in workshop.sprouts.filter(it => is_lit(it))
         key (sprout.generation, sprout.start()) {
       <Lit sprout={sprout}/>
