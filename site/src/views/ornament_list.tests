@@ -1,7 +1,8 @@
 import codec
 import test_tabs { BrowserTab, css, open_tab, role }
 import ../audio/output { Output }
-import ./helpers { QuietOutput, score_sent }
+import ../picture/path_reading { points_in }
+import ./helpers { QuietOutput, path_at, score_sent }
 
 with test_tabs, Output = QuietOutput {}
 
@@ -164,14 +165,25 @@ test "a long name hides neither the interval nor the range" {
 test "Swing changes the snowflake, and leaves the little crystals and the pad even" {
   tab = open_tab("/")
   drawings = [
-    (".crystals [data-generation='1'] .facets", "d"),
-    (".ornaments li.selected svg path", "d"),
-    (".pad .contour", "d"),
-    (".pad [aria-label='Beat 2'] .drawn", "x"),
+    ".crystals [data-generation='1'] .facets",
+    ".ornaments li.selected svg path",
+    ".pad .contour",
   ]
-  even = drawings.map(((target, name)) => tab.attribute(css(target), name) else panic("It's gone."))
+  expect_even_turn(tab)
+  before = drawings.map(it => path_at(tab, it))
   tab.click("Swing")
-  expect drawings.map(((target, name)) => tab.attribute(css(target), name) else "")[1..]
-    == even[1..]
-  expect tab.attribute(css(drawings[0].0), "d") != even[0]
+  expect_even_turn(tab)
+  after = drawings.map(it => path_at(tab, it))
+  expect after[0] != before[0] and after[1..] == before[1..]
+}
+
+fn expect_even_turn(tab: BrowserTab) {
+  // The outline goes out along one flank to the tip, and back along the other.
+  corners = points_in(path_at(tab, ".ornaments li.selected svg path"))
+  expect corners.map(it => it.x) == [0.0, 25.0, 50.0, 75.0, 100.0, 75.0, 50.0, 25.0, 0.0]
+  expect corners.max_by(it => it.y.abs())?.x == 25.0
+
+  bars =
+    [2, 3, 4].map(it => tab.attribute(css(".pad [aria-label='Beat {it}'] .drawn"), "x") else "")
+  expect bars == ["92", "152", "212"]
 }
