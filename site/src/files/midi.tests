@@ -1,22 +1,15 @@
 import codec
 import ../audio/synth { parts_of }
 import ../music/design { Design }
+import ../music/examples { ornament_for }
 import ../music/note { Note }
-import ../music/ornament { Ornament }
-import ../music/pattern { Pattern }
 import ../music/presets { little_star }
 import ./midi_reading { Song, read_song }
 
 // Each generation takes only a sixth from the longest note, so there are 18 of them.
 const deep = Design {
   ..little_star,
-  ornaments: [
-    Ornament {
-      name: "",
-      pattern: Pattern { kind: :anything },
-      drawing: [none, none, none, none, 1],
-    },
-  ],
+  ornaments: [ornament_for(:anything, [none, none, none, none, 1])],
   division: 128,
 }
 

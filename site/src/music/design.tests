@@ -1,6 +1,6 @@
 import json
 import ./examples {
-  busy, late_lilt, late_starter, lift_and_run, named, ranged, six_cs, six_long_cs, swung,
+  busy, late_lilt, late_starter, lift_and_run, ornament_for, ranged, six_cs, six_long_cs, swung,
   turn_until, two_lifts,
 }
 import ./growth { spell_out }
@@ -180,8 +180,8 @@ test "the generations before an ornament's first are as they'd be if it were del
 }
 
 test "an ornament for one generation takes over just there" {
-  dip = ranged(named("Dip", :anything, [-1]), 2, last: 2)
-  expect each_slow_note(six_cs(8, [named("Broad", :anything, [3]), dip]))
+  dip = ranged(ornament_for(:anything, [-1], name: "Dip"), 2, last: 2)
+  expect each_slow_note(six_cs(8, [ornament_for(:anything, [3], name: "Broad"), dip]))
     == ["0: C4", "1: C4 E4", "2: C4 B3 E4 F4", "3: C4 A3 B3 E4 E4 G4 F4 C4"]
 }
 
@@ -214,7 +214,7 @@ fn timed(design: Design, number: Int) -> Text {
 }
 
 test "Swing gives the first of two beats two thirds of their time" {
-  design = six_long_cs(ranged(named("Lift", :anything, [3]), 1, last: 1))
+  design = six_long_cs(ranged(ornament_for(:anything, [3], name: "Lift"), 1, last: 1))
   expect timed(design, 1) == "C4@0 E4@2700"
   expect timed(swung(design), 1) == "C4@0 E4@3600"
 }
@@ -225,7 +225,7 @@ test "a figure on a swung note swings within that note" {
 }
 
 fn swung_figure(drawing: Drawing) -> Text {
-  timed(swung(six_long_cs(ranged(named("", :repeat, drawing), 1, last: 1))), 1)
+  timed(swung(six_long_cs(ranged(ornament_for(:repeat, drawing), 1, last: 1))), 1)
 }
 
 test "swung beats go in pairs, and a last one with no partner keeps its length" {
@@ -252,7 +252,7 @@ test "Aurora without its Trill has the same pitches when it swings" {
 
 test "the shortest note goes by swung lengths" {
   // The short note of a pair would be a third of a slow note.
-  lift = named("Lift", :anything, [3])
+  lift = ornament_for(:anything, [3], name: "Lift")
   expect each_slow_note(six_cs(2, [lift])) == ["0: C4", "1: C4 E4"]
   expect each_slow_note(swung(six_cs(2, [lift]))) == ["0: C4"]
 
@@ -260,20 +260,16 @@ test "the shortest note goes by swung lengths" {
   expect swung(six_cs(8, [lift])).generations().map(it => it.notes.size) == [6, 12, 18, 24]
 
   // The first of four beats is a quarter when it's even, and a third when it swings.
-  early = ranged(named("", :repeat, [1, none, none]), 1, last: 1)
+  early = ranged(ornament_for(:repeat, [1, none, none]), 1, last: 1)
   expect each_slow_note(six_cs(3, [early])) == ["0: C4"]
   expect each_slow_note(swung(six_cs(3, [early]))) == ["0: C4", "1: C4 D4"]
 }
 
 // It takes only a ninth from the longest note each time.
 test "the deepest swung snowflake is that of the slow model" {
-  deep = swung(six_cs(128, [named("", :anything, [none, none, none, none, 1])]))
+  deep = swung(six_cs(128, [ornament_for(:anything, [none, none, none, none, 1])]))
   expect deep.generations().size == 24
   expect_model(deep)
-}
-
-fn rule(kind: Kind, direction: Direction, drawing: Drawing) -> Ornament {
-  Ornament { name: "", pattern: Pattern { kind, direction }, drawing }
 }
 
 // Twelve rounds of quarters, sixths and fifths leave a note of just 3/128, which has room for
@@ -282,12 +278,12 @@ test "an ornament that only just fits is used, however its note was arrived at" 
   expect_model(Design {
     melody: [-4, 6, -4, 6, -4, 6],
     ornaments: [
-      rule(:anything, :up, [none, none, 0]),
-      rule(:step, :up, [-3, none, none, none, none]),
-      rule(:repeat, :either, [none, none, none, none, -1]),
-      rule(:step, :down, [none, none, none, none, 6]),
-      rule(:leap, :down, [none, none, none, 3]),
-      rule(:skip, :down, [2, -1]),
+      ornament_for(:anything, [none, none, 0], going: :up),
+      ornament_for(:step, [-3, none, none, none, none], going: :up),
+      ornament_for(:repeat, [none, none, none, none, -1]),
+      ornament_for(:step, [none, none, none, none, 6], going: :down),
+      ornament_for(:leap, [none, none, none, 3], going: :down),
+      ornament_for(:skip, [2, -1], going: :down),
     ],
     division: 128,
   })
@@ -304,7 +300,7 @@ fn Length.divide(self, beats: Int, from: Int, to: Int, is_swung: Bool) -> List<L
   }
 
   plain = Note { pitch: 0, start: 0, end: @ticks }
-  notes = spell_out(plain, 0, rule(:anything, :either, drawing), 0, is_swung)
+  notes = spell_out(plain, 0, ornament_for(:anything, drawing), 0, is_swung)
   dealt = model_shares(beats, is_swung)
   shares = [dealt[..from].sum(), dealt[from..to].sum(), dealt[to..].sum()].filter(it => it > 0)
   List.filled_by(shares.size, at => {

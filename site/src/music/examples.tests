@@ -2,7 +2,7 @@
 import format { Flat }
 import ./design { Design, Division }
 import ./ornament { Drawing, Ornament, Tint }
-import ./pattern { Kind, Pattern }
+import ./pattern { Direction, Kind, Pattern }
 import ./presets { little_star }
 import ./range { Bound, Range }
 import ./surprise { surprise }
@@ -11,8 +11,14 @@ pub fn ranged(ornament: Ornament, first: Bound, last: Bound? = none) -> Ornament
   Ornament { ..ornament, range: Flat(Range { first, last }) }
 }
 
-pub fn named(name: Str, kind: Kind, drawing: Drawing, tint: Tint = :ice) -> Ornament {
-  Ornament { name, pattern: Pattern { kind }, drawing, tint }
+pub fn ornament_for(
+  kind: Kind,
+  drawing: Drawing = [1, 2, 3],
+  going: Direction = :either,
+  name: Str = "",
+  tint: Tint = :ice,
+) -> Ornament {
+  Ornament { name, pattern: Pattern { kind, direction: going }, drawing, tint }
 }
 
 pub fn six_cs(division: Division, ornaments: List<Ornament>) -> Design {
@@ -41,14 +47,15 @@ pub fn late_lilt() -> Design {
 }
 
 // It has generations 0, 3 and 4.
-pub const late_starter = six_cs(64, [ranged(named("Late", :anything, [3]), 3, last: 4)])
+pub const late_starter =
+  six_cs(64, [ranged(ornament_for(:anything, [3], name: "Late"), 3, last: 4)])
 
 // The first side is decorated in generation 1, and the second and fifth in generation 2.
 pub const lift_and_run = Design {
   melody: [0, 1, 4, 4, 4, 0],
   ornaments: [
-    ranged(named("Lift", :step, [2], tint: :mint), 1, last: 1),
-    ranged(named("Run", :leap, [2], tint: :rose), 2),
+    ranged(ornament_for(:step, [2], name: "Lift", tint: :mint), 1, last: 1),
+    ranged(ornament_for(:leap, [2], name: "Run", tint: :rose), 2),
   ],
   scale: :major,
   division: 4,
@@ -57,8 +64,8 @@ pub const lift_and_run = Design {
 // Turn never has room, and keeps Flick out until it has had its last generation.
 pub fn turn_until(last: Bound?) -> Design {
   six_cs(2, [
-    ranged(named("Turn", :repeat, [1, 0, -1]), 1, last: last),
-    named("Flick", :anything, [3]),
+    ranged(ornament_for(:repeat, [1, 0, -1], name: "Turn"), 1, last: last),
+    ornament_for(:anything, [3], name: "Flick"),
   ])
 }
 
@@ -72,4 +79,4 @@ pub fn swung(design: Design, is_on: Bool = true) -> Design {
 pub fn six_long_cs(only: Ornament) -> Design { Design { ..six_cs(64, [only]), slow_note: 54 } }
 
 // Each slow note becomes C4 E4, and then C4 F4 E4 B3. Swing is off.
-pub const two_lifts = six_long_cs(ranged(named("Lift", :anything, [3]), 1, last: 2))
+pub const two_lifts = six_long_cs(ranged(ornament_for(:anything, [3], name: "Lift"), 1, last: 2))

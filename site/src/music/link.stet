@@ -37,6 +37,14 @@ test "a link gives back its design, with the first 20 code points of each name" 
   expect decode(encode(sent)) == opened
 }
 
+test "an ornament in a link goes either way, and is switched on, unless the link says otherwise" {
+  text =
+    `{"melody":[0,0,0,0,0,0],"ornaments":[{"name":"","pattern":{"kind":"leap"},"drawing":[2]}]}`
+  opened = decode(codec.base64_url(text))?.ornaments.first() else panic("It was refused.")
+  expect opened.pattern.direction == :either and opened.is_on
+  expect opened.range.value.first == 1 and opened.range.value.last is none
+}
+
 // The proofs take a design's limits for granted, so a link mustn't get round them.
 test "a link is refused if any part of it is out of range" {
   valid = `{"melody":[0,0,0,0,0,8],"division":128,"slow_note":15,"swing":true,"ornaments":[`

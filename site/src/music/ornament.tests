@@ -1,9 +1,4 @@
-import ./examples { ranged }
-import ./pattern { Direction, Kind }
-
-fn ornament_for(kind: Kind, direction: Direction = :either) -> Ornament {
-  Ornament { name: "", pattern: Pattern { kind, direction }, drawing: [1, 2, 3] }
-}
+import ./examples { ornament_for, ranged }
 
 fn figure(ornament: Ornament, interval: Int) -> List<Int?> {
   List.filled_by(ornament.beats(), beat => ornament.steps_at(beat, interval))
@@ -12,22 +7,30 @@ fn figure(ornament: Ornament, interval: Int) -> List<Int?> {
 test "the most specific match wins, wherever it is in the list" {
   ornaments = [
     ornament_for(:anything),
-    ornament_for(:leap, :up),
+    ornament_for(:leap, going: :up),
     ornament_for(:leap),
-    ornament_for(:wide_leap, :up),
+    ornament_for(:wide_leap, going: :up),
   ]
   expect [0, 3, -3, 9, -9].map(it => choose(ornaments, it, 1)) == [0, 1, 2, 3, 2]
 }
 
 test "size counts before direction" {
-  catch_alls = [ornament_for(:anything, :up), ornament_for(:anything, :down), ornament_for(:leap)]
+  catch_alls = [
+    ornament_for(:anything, going: :up),
+    ornament_for(:anything, going: :down),
+    ornament_for(:leap),
+  ]
   expect [-9, -3, -2, 2, 3, 9].map(it => choose(catch_alls, it, 1)) == [2, 2, 1, 0, 2, 2]
-  leaps = [ornament_for(:leap, :up), ornament_for(:leap, :down), ornament_for(:wide_leap)]
+  leaps = [
+    ornament_for(:leap, going: :up),
+    ornament_for(:leap, going: :down),
+    ornament_for(:wide_leap),
+  ]
   expect [-5, -4, 4, 5].map(it => choose(leaps, it, 1)) == [2, 1, 0, 2]
 }
 
 test "a direction that's left over doesn't help a repeated note to win" {
-  expect choose([ornament_for(:repeat), ornament_for(:repeat, :up)], 0, 1) == 0
+  expect choose([ornament_for(:repeat), ornament_for(:repeat, going: :up)], 0, 1) == 0
 }
 
 test "a tie goes to the first ornament that's switched on" {
@@ -46,7 +49,7 @@ test "after size and direction, the range with fewer generations wins" {
     (ranged(step, 1, last: 2), ranged(step, 2, last: 3), 0),
     (ranged(step, 1, last: 3), ranged(step, 2, last: 3), 1),
     (ranged(anything, 2, last: 2), step, 1),
-    (ranged(step, 2, last: 2), ornament_for(:step, :up), 1),
+    (ranged(step, 2, last: 2), ornament_for(:step, going: :up), 1),
   )
   expect choose([a, b], 1, 2) == winner
 }

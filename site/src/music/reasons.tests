@@ -1,5 +1,5 @@
 import ./design { Division }
-import ./examples { busy, named, ranged, six_cs }
+import ./examples { busy, ornament_for, ranged, six_cs }
 import ./range { Range }
 
 fn uses_at(design: Design, division: Int, index: Int) -> Bool {
@@ -45,7 +45,7 @@ test "the reasons are true of a busy design" (seed: Int, ranges: [Range; 4], div
 }
 
 test "an ornament isn't said to be beaten if it wins in just one of its generations" {
-  step = named("", :step, [1])
+  step = ornament_for(:step, [1])
   design = six_cs(8, [ranged(step, 1, last: 8), step])
   expect why_unused(design, design.generations(), 1) == some(:nothing_fits)
 }

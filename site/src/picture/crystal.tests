@@ -1,6 +1,5 @@
 import ../music/design { Design }
-import ../music/examples { swung, two_lifts }
-import ../music/pattern { Pattern }
+import ../music/examples { ornament_for, swung, two_lifts }
 import ../music/presets { little_star }
 
 fn arms() -> List<Sprout> {
@@ -114,7 +113,7 @@ test "swung sparks reach a crystal's widest point as its second note starts" {
 }
 
 test "a spark sets out from a branch's slanted foot without a jump" {
-  halving = Ornament { name: "", pattern: Pattern { kind: :repeat }, drawing: [0] }
+  halving = ornament_for(:repeat, [0])
   design = Design { melody: [0, 0, 0, 0, 0, 0], ornaments: [halving], division: 8 }
   branch = sprouts_of(design.generations())[1]
   expect branch.generation == 2

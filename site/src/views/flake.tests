@@ -1,5 +1,5 @@
 import test_tabs { BrowserTab, css, open_tab }
-import ../music/examples { named, six_cs }
+import ../music/examples { ornament_for, six_cs }
 import ../music/ornament { Tint }
 import ../picture/path_reading { count_shapes, points_in }
 import ./helpers { link_to, path_at }
@@ -23,7 +23,9 @@ test "each crystal has the color of the ornament that made it" {
 }
 
 test "a snowflake can reach further than half its frame's side, and still fit the square" {
-  tab = open_tab(link_to(six_cs(128, [named("Reach", :anything, [none, 6, none, none])])))
+  tab = open_tab(link_to(six_cs(128, [
+    ornament_for(:anything, [none, 6, none, none], name: "Reach"),
+  ])))
   var outlines = ""
   for generation in 1..=tab.count(css(".crystals [data-generation]")) {
     layers = ".crystals [data-generation='{generation}'] > g"

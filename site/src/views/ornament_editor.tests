@@ -1,6 +1,6 @@
 import codec
 import test_tabs { BrowserTab, css, open_tab }
-import ../music/examples { late_lilt, named, ranged, six_cs, turn_until }
+import ../music/examples { late_lilt, ornament_for, ranged, six_cs, turn_until }
 import ./helpers { link_from, link_to, link_to_json }
 
 with test_tabs
@@ -111,8 +111,8 @@ test "the strip can show the generations after every range has stopped" {
 
 test "the note on an unused ornament gives the true reason" {
   // Broad makes skips in generation 1, and halves the notes in every generation.
-  broad = named("Broad", :anything, [3])
-  (step, skip) = (named("Idle", :step, [1]), named("Idle", :skip, [1]))
+  broad = ornament_for(:anything, [3], name: "Broad")
+  (step, skip) = (ornament_for(:step, [1], name: "Idle"), ornament_for(:skip, [1], name: "Idle"))
   (division, idle, rival, note) = each(
     (
       1,
@@ -123,13 +123,13 @@ test "the note on an unused ornament gives the true reason" {
     (
       8,
       step,
-      named("Same", :anything, [1]),
+      ornament_for(:anything, [1], name: "Same"),
       "No interval that it fits comes up. Try changing the melody.",
     ),
     (
       8,
       ranged(broad, 2, last: 3),
-      named("Turn", :repeat, [0]),
+      ornament_for(:repeat, [0], name: "Turn"),
       "Of the intervals that come up in generations 2 to 3, others win all that it fits.",
     ),
     (2, skip, broad, "The shortest note leaves it nothing to decorate. It would be used at 1/4."),
@@ -154,7 +154,7 @@ test "the note on an unused ornament gives the true reason" {
     ),
     (
       8,
-      ranged(named("Idle", :repeat, [none]), 4),
+      ranged(ornament_for(:repeat, [none], name: "Idle"), 4),
       broad,
       "It only holds, so its intervals stay plain.",
     ),

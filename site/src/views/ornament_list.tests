@@ -1,8 +1,9 @@
-import codec
 import test_tabs { BrowserTab, css, open_tab, role }
 import ../audio/output { Output }
+import ../music/design { Design }
+import ../music/examples { ornament_for, six_cs }
 import ../picture/path_reading { points_in }
-import ./helpers { QuietOutput, path_at, score_sent }
+import ./helpers { QuietOutput, link_to, path_at, score_sent }
 
 with test_tabs, Output = QuietOutput {}
 
@@ -26,12 +27,6 @@ test "a new, more specific ornament takes its intervals from the old one" {
   expect tab.texts(css(".winners .fits")) == ["7", "6", "5"]
 }
 
-// It's in the major scale, with a shortest note of 1/2.
-fn open_link(melody: Str, ornaments: [Str]) -> BrowserTab {
-  design = `{"scale":"major","division":2,"melody":` + melody + `,"ornaments":[`
-  open_tab("/#" + codec.base64_url(design + ornaments.join(",") + "]}"))
-}
-
 // The winners from seven steps down to seven up, with a dash for each interval that stays plain.
 fn strip(tab: BrowserTab) -> Text {
   verdicts = List.filled_by(15, at => verdict(tab, at - 7))
@@ -45,19 +40,17 @@ fn first_generation(tab: BrowserTab) -> Text {
 }
 
 test "a run for a leap beats a catch-all for any interval up" {
-  tab = open_link("[0,4,5,5,5,0]", [
-    `{"name":"Rise","pattern":{"kind":"anything","direction":"up"},"drawing":[3]}`,
-    `{"name":"Run","pattern":{"kind":"leap"},"drawing":[2]}`,
-  ])
+  rise = ornament_for(:anything, [3], going: :up, name: "Rise")
+  run = ornament_for(:leap, [2], name: "Run")
+  tab = open_tab(link_to(Design { ..six_cs(2, [rise, run]), melody: [0, 4, 5, 5, 5, 0] }))
   expect first_generation(tab) == "C4 E4 G4 B4 A4 A4 A4 F4 C4"
   expect strip(tab) == "Run Run Run Run Run - - - Rise Rise Run Run Run Run Run"
 }
 
 test "a wide leap either way beats a leap up" {
-  tab = open_link("[0,5,5,2,2,2]", [
-    `{"name":"Climb","pattern":{"kind":"leap","direction":"up"},"drawing":[2]}`,
-    `{"name":"Vault","pattern":{"kind":"wide_leap"},"drawing":[6]}`,
-  ])
+  climb = ornament_for(:leap, [2], going: :up, name: "Climb")
+  vault = ornament_for(:wide_leap, [6], name: "Vault")
+  tab = open_tab(link_to(Design { ..six_cs(2, [climb, vault]), melody: [0, 5, 5, 2, 2, 2] }))
   expect first_generation(tab) == "C4 B4 A4 A4 E4 E4 E4"
   expect strip(tab) == "Vault Vault Vault - - - - - - - Climb Climb Vault Vault Vault"
 }
