@@ -11,18 +11,10 @@ const piano: List<(Text, F64)> = [
   ("G4", 392.0), ("A♭4", 415.3), ("A4", 440.0), ("B♭4", 466.2), ("B4", 493.9), ("C5", 523.3),
 ]
 
-fn playing(design: Design, heard: fn(Int) -> Bool, position: F64) -> Synth {
-  parts = parts_of(design.generations())
-  var synth = Synth(rate)
-  synth.score = Score {
-    parts: parts.filter(it => heard(it.generation)),
-    slow_note_seconds: 2.0,
-    is_doubled: false,
-  }
-
-  synth.position = position
-  synth.is_playing = true
-  synth
+// The generations that are heard, at their written pitches, with two seconds to a slow note.
+fn score_of(design: Design, heard: fn(Int) -> Bool) -> Score {
+  parts = parts_of(design.generations()).filter(it => heard(it.generation))
+  Score { parts, slow_note_seconds: 2.0, is_doubled: false }
 }
 
 // A part whose notes share the lap equally.
@@ -37,10 +29,10 @@ fn part_of(generation: Int, pitches: [Int]) -> Part {
   Part { generation, place: generation, notes }
 }
 
-// It starts after the growing lap, on the orders that the page would give.
-fn performing(score: Score) -> Synth {
+// It starts on the orders that the page would give, and by default after the growing lap.
+fn performing(score: Score, from: F64 = 6.0) -> Synth {
   var synth = Synth(rate)
-  synth.obey(Orders { is_playing: true, score, jump: 6.0 })
+  synth.obey(Orders { is_playing: true, score, jump: from })
   synth
 }
 
@@ -63,13 +55,13 @@ fn transcribe(edit synth: Synth, count: Int, seconds: F64) -> Text {
 }
 
 test "the bass plays the melody, and comes round again" {
-  var synth = playing(little_star, it => it == 0, 0.0)
+  var synth = performing(score_of(little_star, it => it == 0), from: 0.0)
   expect transcribe(edit synth, 7, 2.0) == "C4 C4 G4 G4 A4 A4 C4"
   expect synth.position.is_near(7.0, 0.0001)
 }
 
 test "the first generation plays the turn and then the run, in time" {
-  var synth = playing(little_star, it => it == 1, 6.0)
+  var synth = performing(score_of(little_star, it => it == 1))
   expect transcribe(edit synth, 9, 0.5) == "C4 D4 C4 A3 C4 C4 D4 E4 G4"
 }
 
@@ -109,7 +101,7 @@ test "Octaves spreads the generations from bass to top line, and the written pit
 }
 
 test "on the growing lap, a generation waits for its corner" {
-  var synth = playing(little_star, it => it == 1, 0.0)
+  var synth = performing(score_of(little_star, it => it == 1), from: 0.0)
   expect peak(listen(edit synth, 1.99)) < 0.0001
   expect peak(listen(edit synth, 0.05)) > 0.05
 }
@@ -204,7 +196,7 @@ test "the quickest notes are each struck within a millisecond of their time" {
 }
 
 test "pausing or muting lets the sound die away" (is_paused: Bool) {
-  var synth = playing(little_star, _ => true, 6.0)
+  var synth = performing(score_of(little_star, _ => true))
   expect peak(listen(edit synth, 0.5)) > 0.1
   if is_paused { synth.is_playing = false } else { synth.score.parts.clear() }
   _ = listen(edit synth, 3.0)
@@ -213,7 +205,7 @@ test "pausing or muting lets the sound die away" (is_paused: Bool) {
 }
 
 test "a note that's retuned while it sounds is heard at once" {
-  var synth = playing(little_star, it => it == 0, 0.0)
+  var synth = performing(score_of(little_star, it => it == 0), from: 0.0)
   expect transcribe(edit synth, 1, 0.5) == "C4"
   synth.score.parts[0].notes[0].pitch = 2
   expect transcribe(edit synth, 1, 0.5) == "E4"
@@ -295,7 +287,7 @@ test "a chime sounds while the score is paused, unless the volume is off" {
 test "any design is heard at a corner, where every voice strikes, and stays clear of clipping" (
   design: Design,
 ) {
-  var synth = playing(design, _ => true, 6.0)
+  var synth = performing(score_of(design, _ => true))
   expect 0.05 < peak(listen(edit synth, 0.05)) < 0.9
 }
 
