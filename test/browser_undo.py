@@ -3,14 +3,7 @@
 from support.built_page import run_probe
 
 PROBE = b"""
-const frame = () => new Promise(done => requestAnimationFrame(() => setTimeout(done)));
-const button = text => [...document.querySelectorAll("button")].find(it => it.innerText === text);
 const shown = () => control("Name").value;
-const stored = () => JSON.parse(localStorage.shelf).designs.map(it => it.ornaments[0].name);
-
-function expect(what, isSo) {
-  if (!isSo) throw `expected ${what}, with "${shown()}" on show and [${stored()}] in Yours`;
-}
 
 async function click(target) {
   target.focus();
@@ -46,7 +39,7 @@ const changes = [
   },
 ];
 
-async function check() {
+async function undoAndRedo() {
   await retype("Mine");
   await command("undo");
   expect("Undo to take back the typing", shown() === "Turn");
@@ -73,6 +66,10 @@ async function check() {
   await command("undo");
   expect("nothing to change behind a dialog", shown() === "Last" && stored().includes("Last"));
 }
+
+const check = () => undoAndRedo().catch(complaint => {
+  throw `${complaint}, with "${shown()}" on show and [${stored()}] in Yours`;
+});
 """
 
 run_probe(PROBE)

@@ -1,8 +1,6 @@
 #!/usr/bin/env python3
 """Edits a shared snowflake on a page that's in a folder. The page tests only serve it at the top."""
-import base64
-
-from support.built_page import run_probe
+from support.built_page import link_to, run_probe
 
 PROBE = b"""
 async function check() {
@@ -14,6 +12,6 @@ async function check() {
 }
 """
 
-link = base64.urlsafe_b64encode(b'{"melody":[7,0,0,0,0,0],"ornaments":[]}').decode().rstrip("=")
-run_probe(PROBE, folder="/toys/snow", address=f"/#{link}")
-run_probe(PROBE, folder="/my%20toys", address=f"/index.html?from=a%20friend#{link}")
+link = link_to({"melody": [7, 0, 0, 0, 0, 0], "ornaments": []})
+run_probe(PROBE, folder="/toys/snow", address=f"/{link}")
+run_probe(PROBE, folder="/my%20toys", address=f"/index.html?from=a%20friend{link}")

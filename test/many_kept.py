@@ -3,15 +3,8 @@
 from support.built_page import run_probe
 
 PROBE = b"""
-const frame = () => new Promise(done => requestAnimationFrame(() => setTimeout(done)));
-const button = text => [...document.querySelectorAll("button")].find(it => it.innerText === text);
 const count = selector => document.querySelectorAll(selector).length;
-const stored = () => JSON.parse(localStorage.shelf).designs.map(it => it.ornaments[0].name);
 const isWarning = () => document.body.innerText.includes("couldn't be saved");
-
-function expect(what, isSo) {
-  if (!isSo) throw `expected ${what}`;
-}
 
 // Each has as many ornaments, beats and notes as a design can.
 function design(number) {
@@ -21,25 +14,6 @@ function design(number) {
     drawing: [1, 3, -2, 4, 6],
   }));
   return { melody: [0, 1, 2, 3, 4, 5], ornaments, division: 128 };
-}
-
-function slide(value) {
-  control("Slow note").value = value;
-  control("Slow note").dispatchEvent(new Event("input", { bubbles: true }));
-}
-
-// The best of several tries, in milliseconds, since the machine may be busy.
-async function timeToDraw(step, undo = () => {}) {
-  const times = [];
-  for (let turn = 0; turn < 10; turn++) {
-    await frame();
-    const start = performance.now();
-    step(turn);
-    await frame();
-    times.push(performance.now() - start);
-    undo();
-  }
-  return Math.min(...times);
 }
 
 function fillStorage() {
@@ -56,10 +30,9 @@ async function check() {
     await new Promise(() => {});
   }
 
+  await expectQuickDrag();
   const toggle = () => button("Yours").click();
-  const dragging = await timeToDraw(turn => slide(20 + turn));
   const opening = await timeToDraw(toggle, toggle);
-  expect(`a quick drag, not ${dragging} ms a step`, dragging < 100);
   expect(`Yours to open quickly, not in ${opening} ms`, opening < 250);
 
   await frame();
@@ -75,7 +48,7 @@ async function check() {
   fillStorage();
   button("Fern").click();
   await frame();
-  slide(30);
+  setSlowNote(30);
   await until("a warning", isWarning);
   expect("nothing to be dropped", `${stored()}` === `${before}`);
 

@@ -1,5 +1,7 @@
 """Opens the built page in Chromium, and runs a probe inside it."""
+import base64
 import http.server
+import json
 import os
 import pathlib
 import queue
@@ -10,23 +12,7 @@ import tempfile
 import threading
 
 SITE = pathlib.Path(os.environ["SITE"])
-
-# This follows the probe's own code, which defines `check`, and posts its verdict.
-RUNNER = b"""
-const control = label => document.querySelector(`[aria-label="${label}"]`);
-
-async function until(what, condition) {
-  for (let tries = 0; !condition(); tries++) {
-    if (tries === 600) throw `never got ${what}`;
-    await new Promise(done => setTimeout(done, 50));
-  }
-}
-
-until("the page", () => control("Play"))
-  .then(check)
-  .then(() => "ok", String)
-  .then(body => fetch("/verdict", { method: "POST", body }));
-"""
+RUNNER = pathlib.Path(__file__).with_name("probe.js").read_bytes()
 
 
 class Handler(http.server.SimpleHTTPRequestHandler):
@@ -56,6 +42,11 @@ class Handler(http.server.SimpleHTTPRequestHandler):
 
     def log_message(self, *args):
         pass
+
+
+def link_to(design):
+    """Gives the part of a link to the design that starts at the #."""
+    return "#" + base64.urlsafe_b64encode(json.dumps(design).encode()).decode().rstrip("=")
 
 
 def run_probe(probe, folder="", address="/"):
