@@ -1,21 +1,14 @@
 import codec
 import sha256 { sha256 }
-import test_tabs { BrowserTab, TestFile, becomes_true, css, open_blank_tab, open_tab }
+import test_tabs { BrowserTab, css, open_blank_tab, open_tab }
 import ../audio/listening { samples_in, strength }
 import ../files/midi_reading { read_song }
 import ../music/examples { late_starter, lift_and_run, swung, two_lifts }
 import ../picture/path_reading { count_shapes, points_in, shapes_in }
 import ../picture/point { between }
-import ./helpers { link_to, link_to_json, path_at }
+import ./helpers { link_to, link_to_json, path_at, saved }
 
 with test_tabs
-
-fn saved(tab: BrowserTab, item: Str) -> TestFile {
-  tab.click("Save")
-  tab.click(item)
-  expect becomes_true(5s, () => tab.downloads().size == 1)
-  tab.downloads()[0]
-}
 
 test "the notes are those of the generations that are heard" {
   tab = open_tab("/")
@@ -24,6 +17,22 @@ test "the notes are those of the generations that are heard" {
 
   // There's a track for the tempo, and one for each of the other four generations.
   expect file.name == "snowflake.mid" and file.body.be16(10) == 5
+}
+
+test "a generation that isn't heard is left out of the MIDI file, but is in the picture" {
+  tab = open_tab("/")
+  whole = saved(tab, "Picture (SVG)").body
+  mixes: List<(Text, List<Int>)> = [
+    ("Hear generation 2", [6, 23, 211, 356]),
+    ("Solo generation 1", [23]),
+  ]
+  for (control, sizes) in mixes {
+    tab.click(control)
+
+    // The first track has only the tempo.
+    expect read_song(saved(tab, "Notes (MIDI)").body).tracks.map(it => it.size) == [0] + sizes
+    expect saved(tab, "Picture (SVG)").body == whole
+  }
 }
 
 test "the notes are in the chosen scale and at the chosen speed, with or without Octaves" {
@@ -138,9 +147,8 @@ test "with every generation muted, there's no sound to save" {
 }
 
 fn fingerprints(tab: BrowserTab) -> Text {
-  for item in ["Save", "Notes (MIDI)", "Save", "Picture (SVG)"] { tab.click(item) }
-  expect becomes_true(5s, () => tab.downloads().size == 2)
-  tab.downloads().map(it => codec.hex(sha256(it.body)[..4])).join(" ")
+  files = ["Notes (MIDI)", "Picture (SVG)"].map(it => saved(tab, it))
+  files.map(it => codec.hex(sha256(it.body)[..4])).join(" ")
 }
 
 test "the presets give the MIDI files and pictures that they always have" {

@@ -1,6 +1,6 @@
 // Helps any test of the page.
 import codec
-import test_tabs { BrowserTab, css, open_blank_tab }
+import test_tabs { BrowserTab, TestFile, becomes_true, css, open_blank_tab }
 import ../audio/output { Output }
 import ../audio/synth { Orders, Score }
 import ../music/design { Design }
@@ -59,6 +59,15 @@ pub const raised_fern_tune = "D4 D4 E♭4 G4 E♭4 D4"
 // What an SVG <path> draws.
 pub fn path_at(tab: BrowserTab, selector: Str) -> Text {
   tab.attribute(css(selector), "d") else panic("It isn't a path.")
+}
+
+// Picks an item from the Save menu, and gives the file that comes of it.
+pub fn saved(tab: BrowserTab, item: Str) -> TestFile {
+  earlier = tab.downloads().size
+  tab.click("Save")
+  tab.click(item)
+  expect becomes_true(5s, () => tab.downloads().size == earlier + 1)
+  tab.downloads()[earlier]
 }
 
 // All that the page shows, with what its fields hold, and all that it has stored.
