@@ -1,7 +1,26 @@
 import test_tabs { BrowserTab, css, open_tab }
-import ./views/helpers { QuietOutput, everything, open_on_phone }
+import ./files/midi_reading { read_song }
+import ./views/helpers { QuietOutput, everything, melody, open_on_phone, saved, star_tune }
+import ./views/yours_helpers { titles }
 
 with test_tabs, Output = QuietOutput {}
+
+test "the README's first snowflake comes out as it says" {
+  tab = open_tab("/")
+  expect melody(tab) == star_tune
+  tab.click("Raise note 1")
+  expect tab.is_visible("Down 1 step: Lilt decorates it in generation 1.")
+  tab.click("New ornament")
+  tab.type("Name", "Wisp")
+  expect tab.value("Direction") == "up"
+  tab.type("Direction", "down")
+  expect tab.is_visible("Down 1 step: Wisp decorates it in generation 1.")
+  for button in ["Hear it grow", "Pause"] { tab.click(button) }
+  file = saved(tab, "Notes (MIDI)")
+  expect file.name == "snowflake.mid"
+  expect read_song(file.body).tracks[1..].map(it => it.size) == [6, 22, 69, 217, 313]
+  expect titles(tab) == ["Turn, Run, Lilt, Flick, Wisp"]
+}
 
 test "an Undo in the middle of a press can take away the beat or the ornament under it" {
   tab = open_tab("/")
