@@ -43,10 +43,9 @@ pub helper open_cabinet(on.outside_change) {
 
   // Changes the newest shelf. Returns false, and leaves it as it was, if there's no room.
   pub fn change_shelf(make_change: fn(edit Shelf)) -> Bool {
-    before = newest_shelf()
-    var changed = copy before else first_shelf()
+    var changed = shelf_to_store()
     make_change(edit changed)
-    store_shelf(changed, before)
+    store_shelf(changed)
   }
 
   // Returns false if there's no room.
@@ -57,10 +56,12 @@ pub helper open_cabinet(on.outside_change) {
     not @last_slot.has_failed
   }
 
-  // Another tab may have just started one, which is then kept.
-  fn start_shelf() -> Bool {
-    before = newest_shelf()
-    store_shelf(before else first_shelf(), before)
+  fn start_shelf() -> Bool { store_shelf(shelf_to_store()) }
+
+  // Another tab may have just changed the shelf, or started one.
+  fn shelf_to_store() -> Shelf {
+    catch_up()
+    @seen.shelf else first_shelf()
   }
 
   // A snowflake that was saved before the page had a shelf may be someone's own, unless it's a
@@ -70,10 +71,16 @@ pub helper open_cabinet(on.outside_change) {
     if Preset.all.any(it => it.design == only) { Shelf {} } else { Shelf { designs: [only] } }
   }
 
-  fn store_shelf(next: Shelf, before: Shelf?) -> Bool {
+  fn store_shelf(next: Shelf) -> Bool {
     @shelf_slot.set(next)
-    @seen = survey(if @shelf_slot.has_failed { before } else { @shelf_slot.found })
+    @seen = survey(if @shelf_slot.has_failed { @seen.shelf } else { @shelf_slot.found })
     not @shelf_slot.has_failed
+  }
+
+  // Keeping the old value where it's equal makes a drag quicker while storage is full.
+  fn catch_up() {
+    newest = survey(newest_shelf())
+    if newest != @seen { @seen = newest }
   }
 
   // If the stored text has become unreadable, the slot gives the shelf that it had.
@@ -84,7 +91,7 @@ pub helper open_cabinet(on.outside_change) {
   }
 
   fn follow_other_tab() {
-    @seen = survey(newest_shelf())
+    catch_up()
     on.outside_change()
   }
 }
