@@ -5,7 +5,9 @@ import test_tabs { BrowserTab, css, open_blank_tab, open_tab }
 import ../music/examples { star_named }
 import ../music/presets { Preset }
 import ../views/helpers { fern_tune, link_from, link_to, melody, raised_star_tune }
-import ../views/yours_helpers { delete, listed, names_at_next_visit, open_with, pick, tunes }
+import ../views/yours_helpers {
+  delete, listed, names_at_next_visit, open_with, pick, titles, tunes,
+}
 import ./shelf { Shelf }
 import ./storage_helpers { shelf_text, stored_designs }
 
@@ -29,10 +31,9 @@ test "fifty tries don't push out the snowflake from before them" {
   }
 
   tab.reload()
-  tab.click("Yours")
-  names = tab.texts(css(".summary small"))
+  names = titles(tab)
   expect names.size == 51 and names.last() == "Mine, Run, Lilt, Flick"
-  tab.click(css(".summary small", text: "Mine, Run, Lilt, Flick"))
+  pick(tab, "Mine")
   expect tab.value("Name") == "Mine"
 }
 

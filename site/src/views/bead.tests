@@ -1,12 +1,12 @@
 import test_tabs { css, open_tab }
 import ../audio/output { Output }
-import ./helpers { QuietOutput, melody }
+import ./helpers { QuietOutput, melody, star_tune }
 
 with test_tabs, Output = QuietOutput {}
 
 test "the arrows and the keys retune one note, and Undo and Redo retrace that" {
   tab = open_tab("/")
-  expect melody(tab) == "C4 C4 G4 G4 A4 A4" and tab.is_disabled("Undo")
+  expect melody(tab) == star_tune and tab.is_disabled("Undo")
   tab.click("Raise note 2")
   tab.press_in("Note 6", "down")
   expect melody(tab) == "C4 D4 G4 G4 A4 G4"
@@ -27,7 +27,7 @@ test "a drag stops at the top of the range, and is one step to undo" {
   tab.point_at("Note 1", 15.0, 20.0)
   expect melody(tab) == "G5 C4 G4 G4 A4 A4" and tab.is_disabled("Raise note 1")
   tab.click("Undo")
-  expect melody(tab) == "C4 C4 G4 G4 A4 A4" and tab.is_disabled("Undo")
+  expect melody(tab) == star_tune and tab.is_disabled("Undo")
 }
 
 test "an interrupted touch lets go of the note" {
